@@ -1,0 +1,25 @@
+# Notes
+
+## Open questions
+SPEC.md is a brief, so these were decided here. Each is the owner's to change.
+- **How long is long enough?** An overlap needs three different signatures that aren't blank.
+- **Can two scans of a frame have different signatures?** No: they're compared exactly. A run with a
+  misread, skipped or doubled frame won't join over that frame, and its volunteer can withdraw it.
+- **Who says that a frame is blank, and how sharp it is?** The scanner. The server doesn't look
+  inside an image.
+- **Is a blank frame kept?** It keeps its position, and only matches another blank. Its image is
+  never requested.
+- **What if a later run shows that an overlap also fits elsewhere?** The join is undone, since a
+  wrong order is worse than a gap. A repeat on the film that no run has revealed can't be noticed.
+- **Which way does a stretch read?** The way that most of its runs were wound, or on a tie, the way
+  of its earliest run. Nothing tells the order of separate stretches, so they're listed oldest first.
+- **Who may connect?** Volunteers with a token from the operator. All of them may read every reel.
+
+## Rules that must always hold
+1. Runs are joined only on a long enough overlap that fits in just one place.
+2. Blank frames alone never join anything.
+3. Every frame that I scanned is in a stretch, in order, and each position appears once.
+4. Each position shows the sharpest image that was completely received for it.
+5. I'm asked for an image exactly when it's new, or sharper than the one that the server has.
+6. An image that was cut short or damaged is never used.
+7. Once the server has confirmed my run or my image, a crash doesn't lose it.
