@@ -1,0 +1,11 @@
+// What a scanner says about each frame of a run.
+
+// Blank frames all look alike, so they have no mark to tell them apart.
+pub type Signature = blank | mark(u64)
+
+// Higher is sharper.
+pub type Sharpness = u16
+
+pub data Frame { signature: Signature, sharpness: Sharpness }
+
+pub const blank_frame = Frame { signature: :blank, sharpness: 0 }

@@ -1,0 +1,58 @@
+// These tests run the real main on a simulated network, disk and clock.
+import server/scenarios { checkpoint, close, power_loss, send_sigterm, start, write_bytes }
+
+with scenarios
+
+fn with_server(scenario: fn()) {
+  scenarios.run(main, settings: ["--listen", "127.0.0.1:8090"], scenario)
+}
+
+// Sends text on the named connection, which stays open. Returns the reply, which is empty if there
+// wasn't one.
+fn send(connection: Str, text: Str) -> Text {
+  write_bytes(connection, text, 10s).bytes().utf8_lossy().trim_end()
+}
+
+// Lists a run of the reel "r". Each character of `film` is a frame's signature, or _ for a blank.
+fn list_run(connection: Str, run: Str, film: Str, sharpness: Int = 50) -> Text {
+  lines = film.char_list().map(c => if c == '_' { "blank\n" } else { "{c} {sharpness}\n" })
+  send(connection, "RUN r {run} {film.size}\n{lines.join("")}")
+}
+
+test "a run can be sent again, but not changed, even after a power failure" {
+  with_server(() => {
+    expect list_run("before", "one", "12_3") == "OK"
+    power_loss()
+    start([])
+    expect list_run("after", "one", "12_4") == "ERR exists"
+    expect list_run("after", "one", "12_3") == "OK"
+  })
+}
+
+test "a run that's cut off isn't kept" {
+  with_server(() => {
+    expect send("ann", "RUN r one 3\n1 50\n2 50\n") == ""
+    close("ann")
+    expect list_run("ann", "one", "456") == "OK"
+  })
+}
+
+test "a malformed request closes the connection, and what follows it isn't run" {
+  with_server(() => {
+    malformed = each("DANCE", "RUN r two 1\nnonsense", "x".repeat(600))
+    reply = write_bytes("stranger", "{malformed}\nRUN r one 1\n1 50\n", 1s)
+    expect reply.bytes() == "ERR bad\n"
+    expect reply.is_closed()
+    expect list_run("ann", "one", "456") == "OK"
+  })
+}
+
+test "a shutdown doesn't wait for an idle client" {
+  with_server(() => {
+    expect list_run("ann", "one", "123") == "OK"
+    since = checkpoint()
+    send_sigterm()
+    expect since.exit_codes() == [0]
+    expect checkpoint().at - since.at < 1000
+  })
+}

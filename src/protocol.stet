@@ -1,0 +1,35 @@
+// Parses the lines that a client sends. README.md describes the protocol.
+import ./frames { blank_frame, Frame, Sharpness, Signature }
+import ./state { max_frames_per_run, Name }
+
+pub type FrameCount = Int where 1 <= it <= max_frames_per_run
+
+// A request's first line.
+pub type Request = run(reel: Name, run: Name, frame_count: FrameCount)
+
+pub fn parse_request(line: [u8]) -> Request? {
+  match (try line.utf8()).words().list() {
+    ["RUN", reel, run, count] =>
+      :run(try Name.of(reel), try Name.of(run), try FrameCount.of(try count.parse_digits(10)))
+    else => none
+  }
+}
+
+// Parses one of the lines that follow RUN.
+pub fn parse_frame(line: [u8]) -> Frame? {
+  match (try line.utf8()).words().list() {
+    ["blank"] => blank_frame
+    [mark, sharpness] => Frame {
+      signature: try parse_mark(mark),
+      sharpness: try Sharpness.of(try sharpness.parse_digits(10)),
+    }
+    else => none
+  }
+}
+
+fn parse_mark(word: Str) -> Signature? {
+  if word.size > 16 { return none }
+  var mark: u64 = 0
+  for digit in word.bytes { mark = (mark << 4) | u64(try digit.to_digit(16)) }
+  :mark(mark)
+}

@@ -1,0 +1,19 @@
+expect parse_request("RUN r-1 ann.1 20000") == some(:run("r-1", "ann.1", 20_000))
+
+test "a malformed request is refused" {
+  line = each("", "RUN", "run r a 1", "RUN r a 0", "RUN r a 20001", "RUN r a -1", "RUN r a/b 1")
+  expect parse_request(line) is none
+}
+
+test "every signature and sharpness can be sent" (mark: u64, sharpness: Sharpness) {
+  frame = parse_frame("{mark.hex(each(1, 16))} {sharpness}")
+  expect frame == Frame { signature: :mark(mark), sharpness }
+}
+
+expect parse_frame("blank") == blank_frame
+expect parse_frame("FFFFFFFFFFFFFFFF 1")?.signature == some(:mark(u64.max_value()))
+
+test "a malformed frame is refused" {
+  line = each("", "a", "g 1", "a 65536", "a -1", "a 1 1", "blank 1", "10000000000000000 1")
+  expect parse_frame(line) is none
+}

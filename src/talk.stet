@@ -1,0 +1,69 @@
+// Handles one connection. A write gets its reply only once it's safely on disk.
+import error
+import net
+import server/listener { Connection }
+import server/rules
+import ./frames { Frame }
+import ./protocol { FrameCount, Request }
+import ./rejection { Rejection }
+import ./state { database, Run }
+
+const max_line_size = 512
+
+pub const options: listener.Options = listener.Options {
+  idle_timeout: 5m,
+  read_timeout: 1m,
+  request_read_timeout: 30m,
+  shutdown_timeout: 10s,
+  memory_per_connection: 512 << 10,
+}
+
+pub fn handle_connection(edit connection: Connection) {
+  loop {
+    connection.mark_idle()  // A shutdown doesn't wait for a connection that is between requests.
+    respond(edit connection, read_request(edit connection)) catch e {
+      match e {
+        listener.EndReason(reason) => fail reason
+        // Nothing says where a malformed request ends, so what follows it mustn't run as commands.
+        Rejection(:bad) => return connection.send("ERR bad\n")
+        Rejection(reason) => connection.send("ERR {reason.name}\n")
+        error.Error(failure) => {
+          Log.line("can't save a change: {failure}")
+          return connection.send("ERR down\n")
+        }
+      }
+    }
+  }
+}
+
+// The listener calls this whenever a connection ends, unless handle_connection returned normally.
+pub fn send_goodbye(socket: net.Conn, reason: listener.EndReason) {
+  match reason {
+    :too_long => _ = Net.write(socket, "ERR bad\n")
+    :full => _ = Net.write(socket, "ERR down\n")
+    :draining | :idle | :stopped(_) | :closed | :aborted => {}
+  }
+}
+
+fn read_request(edit connection: Connection) -> Request {
+  protocol.parse_request(connection.read_line(max_line_size)) else fail Rejection.bad
+}
+
+fn read_frames(edit connection: Connection, count: FrameCount) -> List<Frame> {
+  var frames = List<Frame>()
+  for _ in 0..count {
+    frames.push(protocol.parse_frame(connection.read_line(max_line_size)) else fail Rejection.bad)
+  }
+
+  frames
+}
+
+fn respond(edit connection: Connection, request: Request) {
+  match request {
+    :run(reel, name, frame_count) => {
+      run = Run { frames: read_frames(edit connection, frame_count) }
+      database.change(rules.no_caller(), (state, _) => state.add_run(reel, name, run))
+      connection.send("OK\n")
+    }
+  }
+}
