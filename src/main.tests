@@ -3,8 +3,23 @@ import server/scenarios { checkpoint, close, power_loss, send_sigterm, start, wr
 
 with scenarios
 
+const tokens = "TOKENS=ann:token-of-volunteer-ann,bob:token-of-volunteer-bob"
+
+// Runs `scenario` with two volunteers signed in, each on a connection that has their name.
 fn with_server(scenario: fn()) {
-  scenarios.run(main, settings: ["--listen", "127.0.0.1:8090"], scenario)
+  scenarios.run(main, settings: ["--listen", "127.0.0.1:8090", tokens], () => {
+    for volunteer in ["ann", "bob"] { sign_in(volunteer) }
+    scenario()
+  })
+}
+
+fn reconnect(volunteer: Str) {
+  close(volunteer)
+  sign_in(volunteer)
+}
+
+fn sign_in(volunteer: Str) {
+  expect send(volunteer, "HELLO token-of-volunteer-{volunteer}\n") == "OK {volunteer}"
 }
 
 // Sends text on the named connection, which stays open. Returns the reply, which is empty if there
@@ -21,18 +36,20 @@ fn list_run(connection: Str, run: Str, film: Str, sharpness: Int = 50) -> Text {
 
 test "a run can be sent again, but not changed, even after a power failure" {
   with_server(() => {
-    expect list_run("before", "one", "12_3") == "OK"
+    expect list_run("ann", "one", "12_3") == "OK"
     power_loss()
     start([])
-    expect list_run("after", "one", "12_4") == "ERR exists"
-    expect list_run("after", "one", "12_3") == "OK"
+    for volunteer in ["ann", "bob"] { reconnect(volunteer) }
+    expect list_run("ann", "one", "12_4") == "ERR exists"
+    expect list_run("bob", "one", "12_3") == "ERR exists"
+    expect list_run("ann", "one", "12_3") == "OK"
   })
 }
 
 test "a run that's cut off isn't kept" {
   with_server(() => {
     expect send("ann", "RUN r one 3\n1 50\n2 50\n") == ""
-    close("ann")
+    reconnect("ann")
     expect list_run("ann", "one", "456") == "OK"
   })
 }
@@ -40,8 +57,18 @@ test "a run that's cut off isn't kept" {
 test "a malformed request closes the connection, and what follows it isn't run" {
   with_server(() => {
     malformed = each("DANCE", "RUN r two 1\nnonsense", "x".repeat(600))
-    reply = write_bytes("stranger", "{malformed}\nRUN r one 1\n1 50\n", 1s)
+    reply = write_bytes("bob", "{malformed}\nRUN r one 1\n1 50\n", 1s)
     expect reply.bytes() == "ERR bad\n"
+    expect reply.is_closed()
+    expect list_run("ann", "one", "456") == "OK"
+  })
+}
+
+test "nothing is run for a client without a token" {
+  with_server(() => {
+    hello = each("", "HELLO\n", "HELLO token-of-volunteer-eve\n")
+    reply = write_bytes("stranger", "{hello}RUN r one 1\n1 50\n", 1s)
+    expect reply.bytes() == "ERR token\n"
     expect reply.is_closed()
     expect list_run("ann", "one", "456") == "OK"
   })

@@ -7,6 +7,12 @@ pub type FrameCount = Int where 1 <= it <= max_frames_per_run
 // A request's first line.
 pub type Request = run(reel: Name, run: Name, frame_count: FrameCount)
 
+// Returns the token from a connection's first line.
+pub fn parse_hello(line: [u8]) -> Text? {
+  ["HELLO", token] = (try line.utf8()).words().list() else return none
+  token
+}
+
 pub fn parse_request(line: [u8]) -> Request? {
   match (try line.utf8()).words().list() {
     ["RUN", reel, run, count] =>

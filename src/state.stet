@@ -16,7 +16,7 @@ const name_characters =
 pub type Name = Text where 1 <= it.size <= 64 and it.bytes.all(c => name_characters.has(c))
 
 // One sitting at the scanner, with its frames in the order that they were scanned.
-pub data Run { frames: List<Frame> }
+pub data Run { volunteer: Text, frames: List<Frame> }
 
 pub type State { runs: store.Table<(Name, Name), Run> = store.Table() }
 

@@ -1,6 +1,8 @@
 // Handles one connection. A write gets its reply only once it's safely on disk.
 import error
 import net
+import server/auth_throttle
+import server/config
 import server/listener { Connection }
 import server/rules
 import ./frames { Frame }
@@ -18,10 +20,17 @@ pub const options: listener.Options = listener.Options {
   memory_per_connection: 512 << 10,
 }
 
-pub fn handle_connection(edit connection: Connection) {
+pub fn handle_connection(edit connection: Connection, tokens: config.Tokens) {
+  volunteer = match sign_in(edit connection, tokens) {
+    :valid(name) => name
+    :invalid => return connection.send("ERR token\n")
+    :try_later => return connection.send("ERR down\n")
+  }
+
+  connection.send("OK {volunteer}\n")
   loop {
     connection.mark_idle()  // A shutdown doesn't wait for a connection that is between requests.
-    respond(edit connection, read_request(edit connection)) catch e {
+    respond(edit connection, volunteer, read_request(edit connection)) catch e {
       match e {
         listener.EndReason(reason) => fail reason
         // Nothing says where a malformed request ends, so what follows it mustn't run as commands.
@@ -45,6 +54,12 @@ pub fn send_goodbye(socket: net.Conn, reason: listener.EndReason) {
   }
 }
 
+fn sign_in(edit connection: Connection, tokens: config.Tokens) -> auth_throttle.Outcome<Text> {
+  connection.mark_idle()
+  token = protocol.parse_hello(connection.read_line(max_line_size)) else return :invalid
+  auth_throttle.verify_token_text(connection.socket, token, tokens)
+}
+
 fn read_request(edit connection: Connection) -> Request {
   protocol.parse_request(connection.read_line(max_line_size)) else fail Rejection.bad
 }
@@ -58,10 +73,10 @@ fn read_frames(edit connection: Connection, count: FrameCount) -> List<Frame> {
   frames
 }
 
-fn respond(edit connection: Connection, request: Request) {
+fn respond(edit connection: Connection, volunteer: Str, request: Request) {
   match request {
     :run(reel, name, frame_count) => {
-      run = Run { frames: read_frames(edit connection, frame_count) }
+      run = Run { volunteer, frames: read_frames(edit connection, frame_count) }
       database.change(rules.no_caller(), (state, _) => state.add_run(reel, name, run))
       connection.send("OK\n")
     }
