@@ -1,0 +1,23 @@
+// Where a list of frames lies along a longer or shorter one, and which way it runs. A frame has an
+// index in its own list, and a position along the other. Both count from 0.
+
+// `start` is the lowest position that the list covers. It's negative if the list sticks out before
+// the other one begins.
+pub data Placement { start: Int, size: Size, is_backward: Bool = false }
+
+// The position just past the last one that it covers.
+pub fn Placement.end(self) -> Int { @start + @size }
+
+pub fn Placement.covers(self, position: Int) -> Bool { @start <= position < @end() }
+
+pub fn Placement.position_of(self, index: Int) -> Int {
+  if @is_backward { @end() - 1 - index } else { @start + index }
+}
+
+// This carries on past the list's ends, for a position that it doesn't cover.
+pub fn Placement.index_at(self, position: Int) -> Int {
+  claim @position_of(result) == position
+  claim @covers(position) == (0 <= result < @size)
+
+  if @is_backward { @end() - 1 - position } else { position - @start }
+}
