@@ -2,10 +2,9 @@
 // that are already joined.
 import ./frames { Signature }
 import ./placement { Placement }
+import ./stretch { Stretch }
 
 const min_marks = 3
-
-pub type Piece = List<Signature>
 
 // ## Long enough
 
@@ -58,10 +57,11 @@ pub fn fits(first: [Signature], second: [Signature]) -> List<Placement> {
 
 // Whether `overlap` may be a single place on the reel. It isn't if a piece has it twice, or both
 // ways round, or if two pieces that have it differ on what comes before or after it.
-pub fn is_in_one_place(overlap: [Signature], pieces: [Piece]) -> Bool {
+pub fn is_in_one_place(overlap: [Signature], stretches: [Stretch]) -> Bool {
   // What has been seen around the overlap, by its distance from the overlap's first frame.
   var surroundings = Map<Int, Signature>()
-  for piece in pieces {
+  for stretch in stretches {
+    piece = stretch.signatures
     sightings = fits_between(piece, overlap, 0, piece.size - overlap.size)
     if sightings.size > 1 { return false }
     sighting = sightings.first() else continue
@@ -77,10 +77,10 @@ pub fn is_in_one_place(overlap: [Signature], pieces: [Piece]) -> Bool {
 
 // ## Joining
 
-// Returns where `second` goes along `first`, if they may be joined. `pieces` is all that has been
-// scanned of the reel, including these two.
-pub fn find_join(first: [Signature], second: [Signature], pieces: [Piece]) -> Placement? {
+// Returns where `second` goes along `first`, if they may be joined. `stretches` is all that has
+// been scanned of the reel, including these two.
+pub fn find_join(first: [Signature], second: [Signature], stretches: [Stretch]) -> Placement? {
   [place] =
     fits(first, second).filter(fit => is_long_enough(overlap_of(first, fit))) else return none
-  if is_in_one_place(overlap_of(first, place), pieces) { place } else { none }
+  if is_in_one_place(overlap_of(first, place), stretches) { place } else { none }
 }

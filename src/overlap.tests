@@ -2,7 +2,7 @@ import ./films { film }
 
 fn join(first: Str, second: Str, others: [Str] = []) -> Placement? {
   pieces = [film(first), film(second)] + others.map(other => film(other))
-  find_join(film(first), film(second), pieces)
+  find_join(film(first), film(second), pieces.map(piece => Stretch.of_run("", piece)))
 }
 
 fn forward(start: Int, size: Size) -> Placement { Placement { start, size } }

@@ -21,3 +21,14 @@ pub fn Placement.index_at(self, position: Int) -> Int {
 
   if @is_backward { @end() - 1 - position } else { position - @start }
 }
+
+// Where this list lies once the one that it's along is itself put at `outer`.
+pub fn Placement.within(self, outer: Placement) -> Placement {
+  claim result.size == @size
+  claim every index in 0..@size {
+    result.position_of(index) == outer.position_of(@position_of(index))
+  }
+
+  start = if outer.is_backward { outer.end() - @end() } else { outer.start + @start }
+  Placement { start, size: @size, is_backward: @is_backward != outer.is_backward }
+}

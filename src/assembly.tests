@@ -1,0 +1,94 @@
+import ./films { film, Sitting, text_of }
+
+fn assemble_films(runs: [Text]) -> List<Text> {
+  stretches = assemble(runs.map(text => Scan { name: text, signatures: film(text) }))
+  stretches.map(stretch => text_of(stretch.signatures))
+}
+
+test "a run that overlaps two stretches bridges them" {
+  expect assemble_films(["12345", "789ab"]) == ["12345", "789ab"]
+  expect assemble_films(["12345", "789ab", each("3456789", "9876543")]) == ["123456789ab"]
+}
+
+test "a stretch reads the way that most of its runs were wound, or else as its first was" {
+  expect assemble_films(["54321", "34567"]) == ["7654321"]
+  expect assemble_films(["54321", "34567", "5678"]) == ["12345678"]
+}
+
+test "a join is undone when its overlap turns up elsewhere, and a longer one restores it" {
+  expect assemble_films(["9a123", "123b"]) == ["9a123b"]
+  expect assemble_films(["9a123", "123b", "c123d"]) == ["9a123", "123b", "c123d"]
+  expect assemble_films(["9a123", "123b", "c123d", "a123b"]) == ["9a123b", "c123d"]
+}
+
+test "runs that would close a loop are left open" {
+  expect assemble_films(["123a456", "456b789", "789c123"]) == ["123a456b789", "789c123"]
+}
+
+expect assemble_films([]) == []
+expect assemble_films(["____", "____"]) == ["____", "____"]
+
+// With so few signatures, the runs are full of repeats and chance overlaps.
+type Digit = Int where 0 <= it <= 4
+
+test "whatever the runs, each is whole in one stretch, and no join is left to make" (
+  runs: List<List<Digit>>,
+) {
+  scans = List.filled_by(runs.size, i => {
+    Scan { name: "{i}", signatures: film(runs[i].map(n => "_1234"[n..n + 1]).join("")) }
+  })
+
+  listed = scans.filter(scan => not scan.signatures.is_empty())
+  stretches = assemble(listed)
+
+  var found = Map<Text, List<Signature>>()
+  for stretch in stretches {
+    for run in stretch.runs {
+      expect not found.has(run.name)
+      found[run.name] =
+        List.filled_by(run.place.size, i => stretch.signatures[run.place.position_of(i)])
+    }
+  }
+
+  expect found == Map.of(listed, scan => (scan.name, scan.signatures))
+  for i, later in stretches {
+    for earlier in stretches[..i] {
+      expect overlap.find_join(earlier.signatures, later.signatures, stretches) is none
+    }
+  }
+}
+
+// The reel has no repeats, so where each sitting really was says what should be joined.
+test "sittings on a real reel are joined exactly where they share three marks" (
+  sittings: List<Sitting>,
+) {
+  stretches = assemble_films(sittings.map(sitting => sitting.scan()))
+  expected = true_stretches(sittings)
+  expect stretches.map(text => either_way(text)).sorted()
+    == expected.map(text => either_way(text)).sorted()
+}
+
+fn either_way(text: Str) -> Text { min(copy text, films.backward(text)) }
+
+// A model, which knows the true positions and never compares signatures.
+fn true_stretches(sittings: [Sitting]) -> List<Text> {
+  var spans = sittings.map(sitting => (sitting.from(), sitting.to()))
+  while overlapping_spans(spans) is some((i, j)) {
+    spans[i] = (min(spans[i].0, spans[j].0), max(spans[i].1, spans[j].1))
+    _ = spans.remove(j)
+  }
+
+  spans.map(((from, to)) => copy films.reel[from..to])
+}
+
+fn overlapping_spans(spans: [(Int, Int)]) -> (Int, Int)? {
+  for j in 0..spans.size {
+    for i in 0..j {
+      from = max(spans[i].0, spans[j].0)
+      to = min(spans[i].1, spans[j].1)
+      if from < to and films.reel[from..to].bytes.count(c => c != '_') >= 3 { return (i, j) }
+    }
+  }
+
+  none
+}

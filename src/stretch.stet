@@ -1,0 +1,49 @@
+// A stretch is a continuous length of the reel, made of one or more runs.
+import ./frames { Signature }
+import ./placement { Placement }
+
+pub data PlacedRun { name: Text, place: Placement }
+
+// There's a signature for each position. The earliest run comes first in `runs`.
+pub data Stretch { signatures: List<Signature>, runs: List<PlacedRun> }
+
+pub fn Stretch.of_run(name: Str, signatures: [Signature]) -> Stretch {
+  place = Placement { start: 0, size: signatures.size }
+  Stretch { signatures: copy signatures, runs: [PlacedRun { name, place }] }
+}
+
+// The stretch's runs, as they lie once the whole stretch is put at `place`.
+fn Stretch.runs_at(self, place: Placement) -> List<PlacedRun> {
+  @runs.map(run => PlacedRun { name: run.name, place: run.place.within(place) })
+}
+
+pub fn Stretch.reversed(self) -> Stretch {
+  place = Placement { start: 0, size: @signatures.size, is_backward: true }
+  Stretch { signatures: @signatures.reversed(), runs: @runs_at(place) }
+}
+
+// Joins `other` to this stretch. `place` is where it fits, as overlap.find_join gives it.
+pub fn Stretch.joined(self, other: Stretch, place: Placement) -> Stretch {
+  lead = max(-place.start, 0)  // How many frames `other` adds at the front.
+  own_place = Placement { start: lead, size: @signatures.size }
+  other_place = Placement { ..place, start: place.start + lead }
+  signatures = List.filled_by(max(own_place.end(), other_place.end()), position => {
+    if own_place.covers(position) {
+      @signatures[own_place.index_at(position)]
+    } else {
+      other.signatures[other_place.index_at(position)]
+    }
+  })
+
+  Stretch { signatures, runs: @runs_at(own_place) + other.runs_at(other_place) }
+}
+
+// The different signatures in the stretch, apart from blanks.
+pub fn Stretch.marks(self) -> Set<Signature> {
+  Set.of(@signatures.filter(signature => signature is not :blank))
+}
+
+// A quick test that rules out most pairs of stretches, before their frames are lined up.
+pub fn Stretch.has_any(self, marks: Set<Signature>) -> Bool {
+  @signatures.any(signature => marks.has(signature))
+}
