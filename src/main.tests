@@ -1,4 +1,5 @@
 // These tests run the real main on a simulated network, disk and clock.
+import tasks
 import server/scenarios { checkpoint, close, power_loss, send_sigterm, start, write_bytes }
 
 with scenarios
@@ -32,6 +33,47 @@ fn send(connection: Str, text: Str) -> Text {
 fn list_run(connection: Str, run: Str, film: Str, sharpness: Int = 50) -> Text {
   lines = film.char_list().map(c => if c == '_' { "blank\n" } else { "{c} {sharpness}\n" })
   send(connection, "RUN r {run} {film.size}\n{lines.join("")}")
+}
+
+// The lines of the reel "r" that begin with `word`, without that word.
+fn reel_lines(word: Str) -> List<Text> {
+  send("bob", "REEL r\n").lines().filter_map(line => copy try line.strip_prefix("{word} "))
+}
+
+test "the reel lists each stretch's runs and positions" {
+  with_server(() => {
+    expect send("ann", "REEL r\n") == "ERR missing"
+    _ = list_run("ann", "one", "12_34")
+    _ = list_run("ann", "two", "f")
+    _ = list_run("bob", "three", "543_2")
+    expect send("ann", "REEL r\n") == """
+      OK 12
+      STRETCH 1 6
+      RUN one 1 5
+      RUN three 6 2
+      MISSING 1 1
+      MISSING 2 2
+      BLANK 3
+      MISSING 4 3
+      MISSING 5 4
+      MISSING 6 5
+      STRETCH 2 1
+      RUN two 1 1
+      MISSING 1 f
+      """
+  })
+}
+
+test "runs that arrive at once are all joined" {
+  with_server(() => {
+    _ = list_run("ann", "middle", "456789")
+    simulate(only: [], () => {
+      _ = tasks.all(() => list_run("ann", "head", "123456"), () => list_run("bob", "tail", "789ab"))
+    })
+
+    expect reel_lines("STRETCH") == ["1 11"]
+    expect reel_lines("RUN").sorted() == ["head 1 6", "middle 4 9", "tail 7 11"]
+  })
 }
 
 test "a run can be sent again, but not changed, even after a power failure" {

@@ -5,7 +5,7 @@ import ./state { max_frames_per_run, Name }
 pub type FrameCount = Int where 1 <= it <= max_frames_per_run
 
 // A request's first line.
-pub type Request = run(reel: Name, run: Name, frame_count: FrameCount)
+pub type Request = run(reel: Name, run: Name, frame_count: FrameCount) | reel(Name)
 
 // Returns the token from a connection's first line.
 pub fn parse_hello(line: [u8]) -> Text? {
@@ -17,6 +17,7 @@ pub fn parse_request(line: [u8]) -> Request? {
   match (try line.utf8()).words().list() {
     ["RUN", reel, run, count] =>
       :run(try Name.of(reel), try Name.of(run), try FrameCount.of(try count.parse_digits(10)))
+    ["REEL", reel] => :reel(try Name.of(reel))
     else => none
   }
 }

@@ -1,5 +1,7 @@
 // Why a request was refused. The client gets "ERR" and the case's name.
 pub type Rejection =
-  | bad     // The request is malformed, or a number in it is out of range.
-  | exists  // The reel has a different run with that name.
-  | full    // The reel has no room for the run.
+  | bad      // The request is malformed, or a number in it is out of range.
+  | missing  // There's no such reel.
+  | exists   // The reel has a different run with that name.
+  | full     // The reel has no room for the run.
+  | tangled  // The reel has so many look-alike frames that lining them up took too long.

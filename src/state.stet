@@ -1,8 +1,10 @@
 // The stored data, and the rules that every change to it has to follow.
 import server/saved_state
 import server/store
+import ./assembly { Scan }
 import ./frames { Frame }
 import ./rejection { Rejection }
+import ./stretch { Stretch }
 
 // A real reel has a few thousand frames, so these leave room to scan one many times over.
 pub const max_frames_per_run = 20_000
@@ -18,7 +20,16 @@ pub type Name = Text where 1 <= it.size <= 64 and it.bytes.all(c => name_charact
 // One sitting at the scanner, with its frames in the order that they were scanned.
 pub data Run { volunteer: Text, frames: List<Frame> }
 
-pub type State { runs: store.Table<(Name, Name), Run> = store.Table() }
+data Reel {
+  revision: Int = 0,           // This goes up whenever the reel's runs change.
+  run_names: List<Text> = [],  // These are in the order that they arrived.
+  stretches: List<Stretch> = [],
+}
+
+pub type State {
+  reels: store.Table<Text, Reel> = store.Table(),
+  runs: store.Table<(Text, Text), Run> = store.Table(),
+}
 
 pub State is store.Tables
 
@@ -27,18 +38,86 @@ pub const database = saved_state.Database<State>.new()
 pub State is saved_state.Stored {
   fn rules(before: State, after: State, edit tx: saved_state.Tx) {
     tx.guard_rule("a run is never changed", after.runs.all_old_rows(before.runs, _ => false))
+
+    runs_are_placed = after.reels.all_changes(
+      before.reels,
+      (reel, _, _) => after.places_every_run(reel),
+    ) and after.runs.all_changes(before.runs, ((reel, _), _, _) => after.places_every_run(reel))
+    tx.guard_rule("each run is whole and in order in one stretch", runs_are_placed)
   }
 }
 
-// Adding the same run again changes nothing, so a client can retry after a lost reply.
-pub fn State.add_run(edit self, reel: Name, name: Name, run: Run) {
-  if @runs.get((reel, name)) is some(existing) {
-    if existing != run { fail Rejection.exists }
-    return
+fn State.places_every_run(self, reel: Str) -> Bool {
+  var unplaced = Set.of(@runs.all().under(reel).keys().map(((_, name)) => name))
+  for stretch in @reels.get(reel)?.stretches else [] {
+    for placed in stretch.runs {
+      run = @runs.get((reel, placed.name)) else return false
+      if not unplaced.has(placed.name) or placed.place.size != run.frames.size { return false }
+      unplaced.swap_remove(placed.name)
+      for index, frame in run.frames {
+        if stretch.signatures.get(placed.place.position_of(index)) != frame.signature {
+          return false
+        }
+      }
+    }
   }
 
-  others = @runs.all().under(reel).values()
-  frame_count = others.sum(other => other.frames.size) + run.frames.size
-  if others.size >= max_runs_per_reel or frame_count > max_frames_per_reel { fail Rejection.full }
-  @runs.insert((reel, name), run)
+  unplaced.is_empty()
+}
+
+// ## Reading
+
+pub fn State.stretches(self, reel: Str) -> List<Stretch> {
+  @reels.read(reel, row => copy row.stretches) else fail Rejection.missing
+}
+
+fn State.revision(self, reel: Str) -> Int { @reels.read(reel, row => row.revision) else 0 }
+
+fn State.scans(self, reel: Str) -> List<Scan> {
+  names = @reels.read(reel, row => copy row.run_names) else []
+  names.map(name => {
+    @runs.read((reel, name), run => run.scan(name)) else panic("a reel's runs are all stored")
+  })
+}
+
+fn Run.scan(self, name: Str) -> Scan {
+  Scan { name, signatures: @frames.map(frame => frame.signature) }
+}
+
+// ## Changing a reel's runs
+
+// Assembling a reel can take a while, so it's done between planning a change and applying it, when
+// it holds up no other writer.
+pub type Plan {
+  reel: Text,
+  revision: Int,  // The reel's revision when this was planned.
+  name: Text,
+  run: Run,
+  pub readonly scans: List<Scan>,  // The runs that the reel will have.
+}
+
+// Returns none if the reel already has this very run, so a client can retry after a lost reply.
+pub fn State.plan_run(self, reel: Name, name: Name, run: Run) -> Plan? {
+  if @runs.get((reel, name)) is some(existing) {
+    if existing != run { fail Rejection.exists }
+    return none
+  }
+
+  scans = @scans(reel) + [run.scan(name)]
+  if scans.size > max_runs_per_reel
+      or scans.sum(scan => scan.signatures.size) > max_frames_per_reel {
+    fail Rejection.full
+  }
+
+  Plan { reel, revision: @revision(reel), name, run, scans }
+}
+
+// `stretches` is the assembly of the plan's scans. Returns false, and changes nothing, if the
+// reel's runs have changed since the plan was made.
+pub fn State.apply(edit self, plan: Plan, take stretches: List<Stretch>) -> Bool {
+  if @revision(plan.reel) != plan.revision { return false }
+  @runs.insert((plan.reel, plan.name), plan.run)
+  run_names = plan.scans.map(scan => copy scan.name)
+  @reels.put(plan.reel, Reel { revision: plan.revision + 1, run_names, stretches })
+  true
 }

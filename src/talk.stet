@@ -1,14 +1,14 @@
-// Handles one connection. A write gets its reply only once it's safely on disk.
+// Handles one connection: it reads each request, has it carried out, and sends the reply.
 import error
 import net
 import server/auth_throttle
 import server/config
 import server/listener { Connection }
-import server/rules
+import ./commands
 import ./frames { Frame }
 import ./protocol { FrameCount, Request }
 import ./rejection { Rejection }
-import ./state { database, Run }
+import ./state { Run }
 
 const max_line_size = 512
 
@@ -37,7 +37,7 @@ pub fn handle_connection(edit connection: Connection, tokens: config.Tokens) {
         Rejection(:bad) => return connection.send("ERR bad\n")
         Rejection(reason) => connection.send("ERR {reason.name}\n")
         error.Error(failure) => {
-          Log.line("can't save a change: {failure}")
+          Log.line("can't carry out a request: {failure}")
           return connection.send("ERR down\n")
         }
       }
@@ -77,8 +77,15 @@ fn respond(edit connection: Connection, volunteer: Str, request: Request) {
   match request {
     :run(reel, name, frame_count) => {
       run = Run { volunteer, frames: read_frames(edit connection, frame_count) }
-      database.change(rules.no_caller(), (state, _) => state.add_run(reel, name, run))
+      commands.add_run(reel, name, run)
       connection.send("OK\n")
     }
+    :reel(reel) => send_listing(edit connection, commands.list_reel(reel))
   }
+}
+
+fn send_listing(edit connection: Connection, lines: [Text]) {
+  var reply = "OK {lines.size}\n"
+  for line in lines { reply.add("{line}\n") }
+  connection.send(reply)
 }

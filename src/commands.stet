@@ -1,0 +1,39 @@
+// Carries out requests on the store. A write returns only once it's safely on disk.
+import cores
+import error
+import tasks
+import server/rules
+import ./assembly
+import ./rejection { Rejection }
+import ./reports
+import ./state { database, Name, Plan, Run }
+
+// The largest real reel takes about a second. Thousands of look-alike frames can take far longer.
+const work_limits = tasks.Limits { cpu: :total(8s) }
+
+// Runs a long computation while other connections carry on.
+fn compute<T: Copy + Owned>(work: pure fn() -> T allowing tasks.Pauses) -> T {
+  finished = tasks.isolated(limits: work_limits, () => cores.compute(work)) catch report {
+    if report.reason is :cpu { fail Rejection.tangled }
+    fail error.other("a computation was stopped")
+  }
+
+  finished else fail error.other("a computation was canceled")
+}
+
+pub fn add_run(reel: Name, name: Name, run: Run) {
+  while database.state().plan_run(reel, name, run) is some(plan) {
+    if carry_out(plan) { return }
+  }
+}
+
+// Returns false if another change to the reel's runs got in first.
+fn carry_out(plan: Plan) -> Bool {
+  stretches = compute(() => assembly.assemble(plan.scans))
+  database.change(rules.no_caller(), (state, _) => state.apply(plan, stretches))
+}
+
+pub fn list_reel(reel: Name) -> List<Text> {
+  stretches = database.state().stretches(reel)
+  compute(() => reports.reel_lines(stretches))
+}
