@@ -4,9 +4,10 @@ import error
 import tasks
 import server/rules
 import ./assembly
+import ./image_files { Checksum }
 import ./rejection { Rejection }
 import ./reports
-import ./state { database, Name, Plan, Run }
+import ./state { database, Name, Offer, Plan, Run }
 
 // The largest real reel takes about a second. Thousands of look-alike frames can take far longer.
 const work_limits = tasks.Limits { cpu: :total(8s) }
@@ -33,7 +34,21 @@ fn carry_out(plan: Plan) -> Bool {
   database.change(rules.no_caller(), (state, _) => state.apply(plan, stretches))
 }
 
+pub fn list_wanted(reel: Name, run: Name) -> List<Text> {
+  database.state().wanted_frames(reel, run).map(index => "{index + 1}")
+}
+
+// Returns false if the image isn't needed.
+pub fn add_image(folder: Path, offer: Offer, image: [u8], checksum: Checksum) -> Bool {
+  if not database.state().wants(offer) { return false }
+  file = image_files.save(folder, image, checksum)
+
+  // This asks again, since a sharper image may have come while the file was being written.
+  database.change(rules.no_caller(), (state, _) => state.add_image(offer, file))
+}
+
 pub fn list_reel(reel: Name) -> List<Text> {
-  stretches = database.state().stretches(reel)
-  compute(() => reports.reel_lines(stretches))
+  saved = database.state()
+  stretches = saved.stretches(reel)
+  compute(() => reports.reel_lines(reel, stretches, saved.images))
 }

@@ -2,6 +2,7 @@
 //
 // Assembles microfilm reels from volunteers' scanning runs. README.md describes the protocol.
 import cli
+import io
 import net
 import system
 import tasks
@@ -16,13 +17,13 @@ data Options is cli.Cli {
   data: cli.File?,      // the folder that holds the reels (data by default)
 }
 
-fn serve(address: net.Address, tokens: config.Tokens) {
+fn serve(address: net.Address, tokens: config.Tokens, image_folder: Path) {
   has_listened = listener.serve(
     address.host,
     address.port,
     talk.options,
     port => Console.line("listening on {address.line_with_port(port)}"),
-    connection => talk.handle_connection(edit connection, tokens),
+    connection => talk.handle_connection(edit connection, tokens, image_folder),
     talk.send_goodbye,
   )
   if not has_listened { tasks.quit(1) }
@@ -36,6 +37,8 @@ fn main() {
   tokens = config.tokens_from_env("TOKENS")
   data: Path = options.data?.path() else "data"
   with saved_state.Store = database.open_in(data) {
-    database.upkeep().run(() => serve(options.listen, tokens))
+    image_folder: Path = "{data}/images"
+    io.make_folders(image_folder)
+    database.upkeep().run(() => serve(options.listen, tokens, image_folder))
   }
 }

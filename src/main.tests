@@ -1,6 +1,10 @@
 // These tests run the real main on a simulated network, disk and clock.
+import codec
+import sha256
 import tasks
-import server/scenarios { checkpoint, close, power_loss, send_sigterm, start, write_bytes }
+import server/scenarios {
+  checkpoint, close, power_loss, send_sigterm, set_disk_fault, start, write_bytes,
+}
 
 with scenarios
 
@@ -33,6 +37,15 @@ fn send(connection: Str, text: Str) -> Text {
 fn list_run(connection: Str, run: Str, film: Str, sharpness: Int = 50) -> Text {
   lines = film.char_list().map(c => if c == '_' { "blank\n" } else { "{c} {sharpness}\n" })
   send(connection, "RUN r {run} {film.size}\n{lines.join("")}")
+}
+
+// `frame` is the run's name, the frame's number and its signature.
+fn image_line(frame: Str, image: Str) -> Text {
+  "IMAGE r {frame} {image.size} {codec.hex(sha256.sha256(image))}\n"
+}
+
+fn send_image(connection: Str, frame: Str, image: Str) -> Text {
+  send(connection, image_line(frame, image) + image)
 }
 
 // The lines of the reel "r" that begin with `word`, without that word.
@@ -78,13 +91,13 @@ test "runs that arrive at once are all joined" {
 
 test "a run can be sent again, but not changed, even after a power failure" {
   with_server(() => {
-    expect list_run("ann", "one", "12_3") == "OK"
+    expect list_run("ann", "one", "12_3") == "OK 3\n1\n2\n4"
     power_loss()
     start([])
     for volunteer in ["ann", "bob"] { reconnect(volunteer) }
     expect list_run("ann", "one", "12_4") == "ERR exists"
     expect list_run("bob", "one", "12_3") == "ERR exists"
-    expect list_run("ann", "one", "12_3") == "OK"
+    expect list_run("ann", "one", "12_3") == "OK 3\n1\n2\n4"
   })
 }
 
@@ -92,7 +105,7 @@ test "a run that's cut off isn't kept" {
   with_server(() => {
     expect send("ann", "RUN r one 3\n1 50\n2 50\n") == ""
     reconnect("ann")
-    expect list_run("ann", "one", "456") == "OK"
+    expect list_run("ann", "one", "456") == "OK 3\n1\n2\n3"
   })
 }
 
@@ -102,7 +115,7 @@ test "a malformed request closes the connection, and what follows it isn't run" 
     reply = write_bytes("bob", "{malformed}\nRUN r one 1\n1 50\n", 1s)
     expect reply.bytes() == "ERR bad\n"
     expect reply.is_closed()
-    expect list_run("ann", "one", "456") == "OK"
+    expect list_run("ann", "one", "456") == "OK 3\n1\n2\n3"
   })
 }
 
@@ -112,16 +125,106 @@ test "nothing is run for a client without a token" {
     reply = write_bytes("stranger", "{hello}RUN r one 1\n1 50\n", 1s)
     expect reply.bytes() == "ERR token\n"
     expect reply.is_closed()
-    expect list_run("ann", "one", "456") == "OK"
+    expect list_run("ann", "one", "456") == "OK 3\n1\n2\n3"
   })
 }
 
 test "a shutdown doesn't wait for an idle client" {
   with_server(() => {
-    expect list_run("ann", "one", "123") == "OK"
+    expect list_run("ann", "one", "123") == "OK 3\n1\n2\n3"
     since = checkpoint()
     send_sigterm()
     expect since.exit_codes() == [0]
     expect checkpoint().at - since.at < 1000
+  })
+}
+
+// ## Images
+
+// Ann scans a, b and c at sharpness 50, and sends the images.
+fn add_first_run() {
+  expect list_run("ann", "one", "ab_c") == "OK 3\n1\n2\n4"
+  for frame in ["1 a", "2 b", "4 c"] {
+    expect send_image("ann", "one {frame}", frame) == "OK saved"
+  }
+}
+
+test "only new or sharper frames are requested" {
+  with_server(() => {
+    add_first_run()
+    expect send("ann", "WANT r one\n") == "OK 0"
+    expect send("bob", "RUN r two 6\nblank\nd 1\nc 49\nblank\nb 50\na 51\n") == "OK 2\n2\n6"
+    expect send_image("bob", "two 5 b", "no sharper") == "OK unneeded"
+    expect send_image("bob", "two 6 a", "sharper") == "OK saved"
+    expect send_image("bob", "two 6 a", "sharper") == "OK unneeded"
+    expect reel_lines("IMAGE") == ["1 a two 6 51", "2 b one 2 50", "4 c one 4 50"]
+    expect reel_lines("MISSING") == ["5 d"]
+  })
+}
+
+test "a sharper frame that's only listed doesn't stop a duller one from being requested" {
+  with_server(() => {
+    _ = list_run("ann", "one", "abc", 90)
+    expect list_run("bob", "two", "abc", 10) == "OK 3\n1\n2\n3"
+  })
+}
+
+test "an image that's damaged or cut short isn't used, and is still wanted" {
+  with_server(() => {
+    add_first_run()
+    _ = list_run("bob", "two", "ab_c", 90)
+    expect send("bob", image_line("two 1 a", "sharper") + "sharpex") == "ERR checksum"
+    expect send("bob", image_line("two 1 a", "sharper") + "sharpe") == ""
+    reconnect("bob")
+    expect reel_lines("IMAGE")[0] == "1 a one 1 50"
+    expect send("bob", "WANT r two\n") == "OK 3\n1\n2\n4"
+  })
+}
+
+test "an image for the wrong frame is refused, and the connection carries on" {
+  with_server(() => {
+    _ = list_run("ann", "one", "ab_c")
+    expect send_image("bob", "one 1 a", "x") == "ERR not_yours"
+    expect send_image("ann", "one 2 a", "x") == "ERR signature"
+    expect send_image("ann", "one 3 0", "x") == "ERR signature"
+    expect send_image("ann", "one 5 a", "x") == "ERR missing"
+    expect send_image("ann", "two 1 a", "x") == "ERR missing"
+    expect send("ann", "WANT r two\n") == "ERR missing"
+    expect reel_lines("IMAGE") == []
+  })
+}
+
+test "when a join is undone, each run gets its own images back" {
+  with_server(() => {
+    add_first_run()
+    _ = list_run("bob", "two", "ab_cd", 90)
+    expect send_image("bob", "two 1 a", "sharper") == "OK saved"
+    _ = list_run("bob", "three", "ab_ce", 1)
+    expect reel_lines("IMAGE") == ["1 a one 1 50", "2 b one 2 50", "4 c one 4 50", "1 a two 1 90"]
+    expect send("bob", "WANT r two\n") == "OK 3\n2\n4\n5"
+  })
+}
+
+test "when two images of one position arrive at once, the sharper is used" {
+  with_server(() => {
+    _ = list_run("ann", "one", "abc", 10)
+    _ = list_run("bob", "two", "cba", 90)
+    simulate(only: [], () => {
+      _ = tasks.all(
+        () => send_image("ann", "one 1 a", "dull"),
+        () => send_image("bob", "two 3 a", "sharp"),
+      )
+    })
+
+    expect reel_lines("IMAGE") == ["1 a two 3 90"]
+  })
+}
+
+test "an image that can't be saved is still wanted" {
+  with_server(() => {
+    _ = list_run("ann", "one", "a")
+    set_disk_fault(each(:full, :error))
+    expect send_image("ann", "one 1 a", "x") == "ERR down"
+    expect send("bob", "WANT r one\n") == "OK 1\n1"
   })
 }

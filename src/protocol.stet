@@ -1,11 +1,25 @@
 // Parses the lines that a client sends. README.md describes the protocol.
+import codec
 import ./frames { blank_frame, Frame, Sharpness, Signature }
+import ./image_files { Checksum, max_image_size }
 import ./state { max_frames_per_run, Name }
 
 pub type FrameCount = Int where 1 <= it <= max_frames_per_run
+type ImageSize = Int where 1 <= it <= max_image_size
 
 // A request's first line.
-pub type Request = run(reel: Name, run: Name, frame_count: FrameCount) | reel(Name)
+pub type Request =
+  | run(reel: Name, run: Name, frame_count: FrameCount)
+  | want(reel: Name, run: Name)
+  | image(
+    reel: Name,
+    run: Name,
+    index: Size,
+    signature: Signature,
+    size: ImageSize,
+    checksum: Checksum,
+  )
+  | reel(Name)
 
 // Returns the token from a connection's first line.
 pub fn parse_hello(line: [u8]) -> Text? {
@@ -17,6 +31,15 @@ pub fn parse_request(line: [u8]) -> Request? {
   match (try line.utf8()).words().list() {
     ["RUN", reel, run, count] =>
       :run(try Name.of(reel), try Name.of(run), try FrameCount.of(try count.parse_digits(10)))
+    ["WANT", reel, run] => :want(try Name.of(reel), try Name.of(run))
+    ["IMAGE", reel, run, frame, mark, size, checksum] => :image(
+      try Name.of(reel),
+      try Name.of(run),
+      try parse_frame_number(frame),
+      try parse_mark(mark),
+      try ImageSize.of(try size.parse_digits(10)),
+      try parse_checksum(checksum),
+    )
     ["REEL", reel] => :reel(try Name.of(reel))
     else => none
   }
@@ -39,4 +62,15 @@ fn parse_mark(word: Str) -> Signature? {
   var mark: u64 = 0
   for digit in word.bytes { mark = (mark << 4) | u64(try digit.to_digit(16)) }
   :mark(mark)
+}
+
+// Clients count frames from 1. This returns the index, which counts from 0.
+fn parse_frame_number(word: Str) -> Size? { Size.of((try word.parse_digits(10)) - 1) }
+
+fn parse_checksum(word: Str) -> Checksum? {
+  bytes = try codec.from_hex(word)
+  var checksum: Checksum = [0; 32]
+  if bytes.size != checksum.size { return none }
+  for i, byte in bytes { checksum[i] = byte }
+  checksum
 }

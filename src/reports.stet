@@ -1,7 +1,8 @@
 // The lines of the listings that clients get. There, stretches, positions and frames count from 1.
+import ./images { Images }
 import ./stretch { Stretch }
 
-pub fn reel_lines(stretches: [Stretch]) -> List<Text> {
+pub fn reel_lines(reel: Str, stretches: [Stretch], images: Images) -> List<Text> {
   var lines = List<Text>()
   for index, stretch in stretches {
     lines.push("STRETCH {index + 1} {stretch.signatures.size}")
@@ -11,13 +12,17 @@ pub fn reel_lines(stretches: [Stretch]) -> List<Text> {
       lines.push("RUN {run.name} {first + 1} {last + 1}")
     }
 
-    for position, signature in stretch.signatures {
-      lines.push(match signature {
-        :blank => "BLANK {position + 1}"
-        :mark(mark) => "MISSING {position + 1} {mark.hex(1)}"
-      })
+    for position in 0..stretch.signatures.size {
+      lines.push(position_line(reel, stretch, position, images))
     }
   }
 
   lines
+}
+
+fn position_line(reel: Str, stretch: Stretch, position: Size, images: Images) -> Text {
+  :mark(mark) = stretch.signatures[position] else return "BLANK {position + 1}"
+  best =
+    images.sharpest(reel, stretch.runs, position) else return "MISSING {position + 1} {mark.hex(1)}"
+  "IMAGE {position + 1} {mark.hex(1)} {best.run} {best.index + 1} {best.sharpness}"
 }

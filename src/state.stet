@@ -2,9 +2,12 @@
 import server/saved_state
 import server/store
 import ./assembly { Scan }
-import ./frames { Frame }
+import ./frames { Frame, Signature }
+import ./image_files { ImageFile }
+import ./images { Image, Images }
+import ./placement { Placement }
 import ./rejection { Rejection }
-import ./stretch { Stretch }
+import ./stretch { PlacedRun, Stretch }
 
 // A real reel has a few thousand frames, so these leave room to scan one many times over.
 pub const max_frames_per_run = 20_000
@@ -29,6 +32,7 @@ data Reel {
 pub type State {
   reels: store.Table<Text, Reel> = store.Table(),
   runs: store.Table<(Text, Text), Run> = store.Table(),
+  pub readonly images: Images = Images(),
 }
 
 pub State is store.Tables
@@ -82,6 +86,64 @@ fn State.scans(self, reel: Str) -> List<Scan> {
 
 fn Run.scan(self, name: Str) -> Scan {
   Scan { name, signatures: @frames.map(frame => frame.signature) }
+}
+
+// ## Images
+
+// A run's place, and all the runs of its stretch.
+data Whereabouts { place: Placement, runs: List<PlacedRun> }
+
+fn State.whereabouts(self, reel: Str, name: Str) -> Whereabouts {
+  found = @reels.read(reel, row => {
+    for stretch in row.stretches {
+      run = stretch.runs.first_where(placed => placed.name == name) else continue
+      return Whereabouts { place: run.place, runs: stretch.runs }
+    }
+
+    fail Rejection.missing
+  })
+
+  found else fail Rejection.missing
+}
+
+// The indexes of the run's frames whose images the server still needs.
+pub fn State.wanted_frames(self, reel: Str, name: Str) -> List<Int> {
+  run = @runs.get((reel, name)) else fail Rejection.missing
+  Whereabouts { place, runs } = @whereabouts(reel, name)
+  var wanted = List<Int>()
+  for index, frame in run.frames {
+    if @images.wants(reel, runs, place.position_of(index), frame) { wanted.push(index) }
+  }
+
+  wanted
+}
+
+// Which frame an image is said to show. The signature catches a client that has lost count.
+pub data Offer { volunteer: Text, reel: Name, run: Name, index: Size, signature: Signature }
+
+fn State.offered_frame(self, offer: Offer) -> Frame {
+  found = @runs.read((offer.reel, offer.run), run => {
+    if run.volunteer != offer.volunteer { fail Rejection.not_yours }
+    frame = run.frames.get(offer.index) else fail Rejection.missing
+    if frame.signature != offer.signature { fail Rejection.signature }
+    frame
+  })
+
+  found else fail Rejection.missing
+}
+
+pub fn State.wants(self, offer: Offer) -> Bool {
+  frame = @offered_frame(offer)
+  Whereabouts { place, runs } = @whereabouts(offer.reel, offer.run)
+  @images.wants(offer.reel, runs, place.position_of(offer.index), frame)
+}
+
+// Returns false, and changes nothing, if the image isn't needed.
+pub fn State.add_image(edit self, offer: Offer, file: ImageFile) -> Bool {
+  if not @wants(offer) { return false }
+  image = Image { sharpness: @offered_frame(offer).sharpness, file }
+  @images.add(offer.reel, offer.run, offer.index, image)
+  true
 }
 
 // ## Changing a reel's runs

@@ -1,5 +1,6 @@
 // Handles one connection: it reads each request, has it carried out, and sends the reply.
 import error
+import io
 import net
 import server/auth_throttle
 import server/config
@@ -8,7 +9,7 @@ import ./commands
 import ./frames { Frame }
 import ./protocol { FrameCount, Request }
 import ./rejection { Rejection }
-import ./state { Run }
+import ./state { Offer, Run }
 
 const max_line_size = 512
 
@@ -20,7 +21,7 @@ pub const options: listener.Options = listener.Options {
   memory_per_connection: 512 << 10,
 }
 
-pub fn handle_connection(edit connection: Connection, tokens: config.Tokens) {
+pub fn handle_connection(edit connection: Connection, tokens: config.Tokens, image_folder: Path) {
   volunteer = match sign_in(edit connection, tokens) {
     :valid(name) => name
     :invalid => return connection.send("ERR token\n")
@@ -30,14 +31,14 @@ pub fn handle_connection(edit connection: Connection, tokens: config.Tokens) {
   connection.send("OK {volunteer}\n")
   loop {
     connection.mark_idle()  // A shutdown doesn't wait for a connection that is between requests.
-    respond(edit connection, volunteer, read_request(edit connection)) catch e {
+    respond(edit connection, volunteer, image_folder, read_request(edit connection)) catch e {
       match e {
         listener.EndReason(reason) => fail reason
         // Nothing says where a malformed request ends, so what follows it mustn't run as commands.
         Rejection(:bad) => return connection.send("ERR bad\n")
         Rejection(reason) => connection.send("ERR {reason.name}\n")
-        error.Error(failure) => {
-          Log.line("can't carry out a request: {failure}")
+        error.Error(_) | io.Error(_) => {
+          Log.line("can't carry out a request: {e}")
           return connection.send("ERR down\n")
         }
       }
@@ -73,12 +74,19 @@ fn read_frames(edit connection: Connection, count: FrameCount) -> List<Frame> {
   frames
 }
 
-fn respond(edit connection: Connection, volunteer: Str, request: Request) {
+fn respond(edit connection: Connection, volunteer: Str, image_folder: Path, request: Request) {
   match request {
     :run(reel, name, frame_count) => {
       run = Run { volunteer, frames: read_frames(edit connection, frame_count) }
       commands.add_run(reel, name, run)
-      connection.send("OK\n")
+      send_listing(edit connection, commands.list_wanted(reel, name))
+    }
+    :want(reel, run) => send_listing(edit connection, commands.list_wanted(reel, run))
+    :image(reel, run, index, signature, size, checksum) => {
+      image = connection.read_exact(size)
+      offer = Offer { volunteer, reel, run, index, signature }
+      was_needed = commands.add_image(image_folder, offer, image, checksum)
+      connection.send(if was_needed { "OK saved\n" } else { "OK unneeded\n" })
     }
     :reel(reel) => send_listing(edit connection, commands.list_reel(reel))
   }

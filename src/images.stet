@@ -1,0 +1,44 @@
+// The images that have been received, and the rules for which to use and which to ask for.
+import server/store
+import ./frames { Frame, Sharpness }
+import ./image_files { ImageFile }
+import ./stretch { PlacedRun }
+
+pub data Image { sharpness: Sharpness, file: ImageFile }
+
+// The image of the frame at `index` in `run`.
+pub data Choice { run: Text, index: Int, sharpness: Sharpness }
+
+// An image belongs to a run's frame, and not to a position, which moves as runs are joined. One
+// that has been outdone is kept, since it's needed again if that join is undone.
+pub type Images { by_frame: store.Table<(Text, Text, Int), Image> = store.Table() }
+
+pub Images is store.Tables
+
+pub fn Images.new() -> Images { Images {} }
+
+// The image to use at a position of the stretch that's made of `runs`.
+pub fn Images.sharpest(self, reel: Str, runs: [PlacedRun], position: Int) -> Choice? {
+  var best: Choice? = none
+  for run in runs {
+    if not run.place.covers(position) { continue }
+    index = run.place.index_at(position)
+    image = @by_frame.get((reel, run.name, index)) else continue
+    if best is some(rival) and rival.sharpness >= image.sharpness { continue }
+    best = Choice { run: run.name, index, sharpness: image.sharpness }
+  }
+
+  best
+}
+
+// Whether the server needs the image of a frame that lies at `position`. A sharper frame that has
+// only been listed doesn't count, since its image may never come.
+pub fn Images.wants(self, reel: Str, runs: [PlacedRun], position: Int, frame: Frame) -> Bool {
+  if frame.signature is :blank { return false }
+  best = @sharpest(reel, runs, position) else return true
+  frame.sharpness > best.sharpness
+}
+
+pub fn Images.add(edit self, reel: Str, run: Str, index: Int, image: Image) {
+  @by_frame.insert((reel, run, index), image)
+}
