@@ -4,7 +4,7 @@ import error
 import tasks
 import server/rules
 import ./assembly
-import ./image_files { Checksum }
+import ./image_files { Checksum, ImageFile }
 import ./rejection { Rejection }
 import ./reports
 import ./state { database, Name, Offer, Plan, Run }
@@ -45,6 +45,10 @@ pub fn add_image(folder: Path, offer: Offer, image: [u8], checksum: Checksum) ->
 
   // This asks again, since a sharper image may have come while the file was being written.
   database.change(rules.no_caller(), (state, _) => state.add_image(offer, file))
+}
+
+pub fn find_image(reel: Name, run: Name, index: Size) -> ImageFile {
+  database.state().images.file(reel, run, index) else fail Rejection.missing
 }
 
 pub fn list_reel(reel: Name) -> List<Text> {

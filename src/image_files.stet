@@ -19,9 +19,26 @@ pub ImageFile is store.Row
 
 pub fn save(folder: Path, image: [u8], checksum: Checksum) -> ImageFile {
   if checksum_of(image) != checksum { fail Rejection.checksum }
-  io.save("{folder}/{codec.hex(checksum)}", image)
+  io.save(path_of(folder, checksum), image)
   ImageFile { checksum, size: image.size }
 }
+
+pub fn load(folder: Path, file: ImageFile) -> List<u8> {
+  image = io.read(path_of(folder, file.checksum), file.size) catch e {
+    if e.reason is :missing | :too_large { report_damage(file) }
+    fail e
+  }
+
+  if checksum_of(image) != file.checksum { report_damage(file) }
+  image
+}
+
+fn report_damage(file: ImageFile) {
+  Log.line("the image file {codec.hex(file.checksum)} has changed or gone")
+  fail Rejection.damaged
+}
+
+fn path_of(folder: Path, checksum: Checksum) -> Path { "{folder}/{codec.hex(checksum)}" }
 
 fn checksum_of(image: [u8]) -> Checksum {
   cores.compute(() => sha256.sha256(image)) else fail error.other("a checksum was canceled")

@@ -39,6 +39,10 @@ pub fn Images.wants(self, reel: Str, runs: [PlacedRun], position: Int, frame: Fr
   frame.sharpness > best.sharpness
 }
 
+pub fn Images.file(self, reel: Str, run: Str, index: Int) -> ImageFile? {
+  @by_frame.get((reel, run, index))?.file
+}
+
 pub fn Images.add(edit self, reel: Str, run: Str, index: Int, image: Image) {
   @by_frame.insert((reel, run, index), image)
 }

@@ -18,6 +18,13 @@ fn with_server(scenario: fn()) {
   })
 }
 
+// Cuts the power, and starts the server again.
+fn restart() {
+  power_loss()
+  start([])
+  for volunteer in ["ann", "bob"] { reconnect(volunteer) }
+}
+
 fn reconnect(volunteer: Str) {
   close(volunteer)
   sign_in(volunteer)
@@ -41,8 +48,10 @@ fn list_run(connection: Str, run: Str, film: Str, sharpness: Int = 50) -> Text {
 
 // `frame` is the run's name, the frame's number and its signature.
 fn image_line(frame: Str, image: Str) -> Text {
-  "IMAGE r {frame} {image.size} {codec.hex(sha256.sha256(image))}\n"
+  "IMAGE r {frame} {image.size} {checksum_of(image)}\n"
 }
+
+fn checksum_of(image: Str) -> Text { codec.hex(sha256.sha256(image)) }
 
 fn send_image(connection: Str, frame: Str, image: Str) -> Text {
   send(connection, image_line(frame, image) + image)
@@ -92,9 +101,7 @@ test "runs that arrive at once are all joined" {
 test "a run can be sent again, but not changed, even after a power failure" {
   with_server(() => {
     expect list_run("ann", "one", "12_3") == "OK 3\n1\n2\n4"
-    power_loss()
-    start([])
-    for volunteer in ["ann", "bob"] { reconnect(volunteer) }
+    restart()
     expect list_run("ann", "one", "12_4") == "ERR exists"
     expect list_run("bob", "one", "12_3") == "ERR exists"
     expect list_run("ann", "one", "12_3") == "OK 3\n1\n2\n4"
@@ -226,5 +233,59 @@ test "an image that can't be saved is still wanted" {
     set_disk_fault(each(:full, :error))
     expect send_image("ann", "one 1 a", "x") == "ERR down"
     expect send("bob", "WANT r one\n") == "OK 1\n1"
+  })
+}
+
+// ## Fetching
+
+fn fetch_reply(image: Str) -> Text { "OK {image.size} {checksum_of(image)}\n{image}" }
+
+test "any volunteer can fetch an image, exactly as it was sent" {
+  with_server(() => {
+    _ = list_run("ann", "one", "ab")
+    image = "line\r\nREEL r\n\0end"
+    expect send_image("ann", "one 1 a", image) == "OK saved"
+    expect send("bob", "FETCH r one 1\n") == fetch_reply(image)
+    expect send("bob", "FETCH r one 2\n") == "ERR missing"
+  })
+}
+
+test "an image whose file has been damaged isn't sent" {
+  with_server(() => {
+    _ = list_run("ann", "one", "a")
+    expect send_image("ann", "one 1 a", "image") == "OK saved"
+    path = "data/images/{checksum_of("image")}"
+    if each(true, false) {
+      scenarios.remove_file(path)
+    } else {
+      scenarios.write_file(path, each("imagf", "imag", "images"))
+    }
+
+    expect send("bob", "FETCH r one 1\n") == "ERR damaged"
+  })
+}
+
+// These two run many times, each with a different crash, power loss or disk fault in `simulate`.
+test "whatever fails, an image is whole or still wanted, and a confirmed one is kept" {
+  with_server(() => {
+    _ = list_run("ann", "one", "a")
+    reply = simulate(() => send_image("ann", "one 1 a", "image"))
+
+    restart()
+    after = (send("bob", "FETCH r one 1\n"), send("bob", "WANT r one\n"))
+    was_saved = after == (fetch_reply("image"), "OK 0")
+    was_dropped = after == ("ERR missing", "OK 1\n1")
+    expect was_saved or (was_dropped and reply != "OK saved")
+  })
+}
+
+test "whatever fails, a run is joined or absent, and a confirmed one is kept" {
+  with_server(() => {
+    _ = list_run("ann", "one", "1234")
+    reply = simulate(() => list_run("bob", "two", "2345"))
+
+    restart()
+    runs = reel_lines("RUN")
+    expect runs == ["one 1 4", "two 2 5"] or (runs == ["one 1 4"] and not reply.starts_with("OK"))
   })
 }

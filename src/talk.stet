@@ -1,4 +1,5 @@
 // Handles one connection: it reads each request, has it carried out, and sends the reply.
+import codec
 import error
 import io
 import net
@@ -7,6 +8,7 @@ import server/config
 import server/listener { Connection }
 import ./commands
 import ./frames { Frame }
+import ./image_files
 import ./protocol { FrameCount, Request }
 import ./rejection { Rejection }
 import ./state { Offer, Run }
@@ -89,6 +91,12 @@ fn respond(edit connection: Connection, volunteer: Str, image_folder: Path, requ
       connection.send(if was_needed { "OK saved\n" } else { "OK unneeded\n" })
     }
     :reel(reel) => send_listing(edit connection, commands.list_reel(reel))
+    :fetch(reel, run, index) => {
+      file = commands.find_image(reel, run, index)
+      connection.reserve_memory(2 * file.size)
+      image = image_files.load(image_folder, file)
+      connection.send(concat(["OK {file.size} {codec.hex(file.checksum)}\n", image]))
+    }
   }
 }
 
