@@ -56,3 +56,8 @@ pub fn list_reel(reel: Name) -> List<Text> {
   stretches = saved.stretches(reel)
   compute(() => reports.reel_lines(reel, stretches, saved.images))
 }
+
+pub fn list_gaps(reel: Name) -> List<Text> {
+  stretches = database.state().stretches(reel)
+  compute(() => reports.gap_lines(stretches))
+}

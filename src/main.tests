@@ -86,6 +86,27 @@ test "the reel lists each stretch's runs and positions" {
   })
 }
 
+test "the gaps say where to scan, and a scan there joins the stretches" {
+  with_server(() => {
+    expect send("ann", "GAPS r\n") == "ERR missing"
+    for run in ["_12345", "9876_54", "f"] { _ = list_run("ann", run, run) }
+    expect send("bob", "GAPS r\n") == """
+      OK 8
+      SCAN 1 BEFORE 4 1
+      SCAN 1 AFTER 4 6
+      NEAR 1 AFTER 2 AFTER 2
+      SCAN 2 BEFORE 3 1
+      SCAN 2 AFTER 4 7
+      NEAR 2 AFTER 1 AFTER 2
+      LOOSE 3 BEFORE
+      LOOSE 3 AFTER
+      """
+
+    _ = list_run("bob", "bridge", "345_6")
+    expect reel_lines("STRETCH") == ["1 11", "2 1"]
+  })
+}
+
 test "runs that arrive at once are all joined" {
   with_server(() => {
     _ = list_run("ann", "middle", "456789")

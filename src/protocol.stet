@@ -20,6 +20,7 @@ pub type Request =
     checksum: Checksum,
   )
   | reel(Name)
+  | gaps(Name)
   | fetch(reel: Name, run: Name, index: Size)
 
 // Returns the token from a connection's first line.
@@ -42,6 +43,7 @@ pub fn parse_request(line: [u8]) -> Request? {
       try parse_checksum(checksum),
     )
     ["REEL", reel] => :reel(try Name.of(reel))
+    ["GAPS", reel] => :gaps(try Name.of(reel))
     ["FETCH", reel, run, frame] =>
       :fetch(try Name.of(reel), try Name.of(run), try parse_frame_number(frame))
     else => none

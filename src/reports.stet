@@ -1,4 +1,5 @@
 // The lines of the listings that clients get. There, stretches, positions and frames count from 1.
+import ./gaps { Side }
 import ./images { Images }
 import ./stretch { Stretch }
 
@@ -25,4 +26,25 @@ fn position_line(reel: Str, stretch: Stretch, position: Size, images: Images) ->
   best =
     images.sharpest(reel, stretch.runs, position) else return "MISSING {position + 1} {mark.hex(1)}"
   "IMAGE {position + 1} {mark.hex(1)} {best.run} {best.index + 1} {best.sharpness}"
+}
+
+pub fn gap_lines(stretches: [Stretch]) -> List<Text> {
+  var lines = List<Text>()
+  for index, stretch in stretches {
+    for side in Side.all {
+      end = "{index + 1} {side.word}"
+      lines.push(match (gaps.anchor_size(stretch, side, stretches), side) {
+        (none, _) => "LOOSE {end}"
+        (some(size), :before) => "SCAN {end} {size} 1"
+        (some(size), :after) =>
+          "SCAN {end} {stretch.signatures.size - size + 1} {stretch.signatures.size}"
+      })
+
+      if gaps.likely_neighbor(stretches, index, side) is some(neighbor) {
+        lines.push("NEAR {end} {neighbor.stretch + 1} {neighbor.side.word} {neighbor.shared}")
+      }
+    }
+  }
+
+  lines
 }

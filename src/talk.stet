@@ -91,6 +91,7 @@ fn respond(edit connection: Connection, volunteer: Str, image_folder: Path, requ
       connection.send(if was_needed { "OK saved\n" } else { "OK unneeded\n" })
     }
     :reel(reel) => send_listing(edit connection, commands.list_reel(reel))
+    :gaps(reel) => send_listing(edit connection, commands.list_gaps(reel))
     :fetch(reel, run, index) => {
       file = commands.find_image(reel, run, index)
       connection.reserve_memory(2 * file.size)
