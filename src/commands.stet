@@ -28,6 +28,12 @@ pub fn add_run(reel: Name, name: Name, run: Run) {
   }
 }
 
+pub fn withdraw_run(volunteer: Str, reel: Name, name: Name) {
+  loop {
+    if carry_out(database.state().plan_withdrawal(volunteer, reel, name)) { return }
+  }
+}
+
 // Returns false if another change to the reel's runs got in first.
 fn carry_out(plan: Plan) -> Bool {
   stretches = compute(() => assembly.assemble(plan.scans))

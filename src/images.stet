@@ -46,3 +46,15 @@ pub fn Images.file(self, reel: Str, run: Str, index: Int) -> ImageFile? {
 pub fn Images.add(edit self, reel: Str, run: Str, index: Int, image: Image) {
   @by_frame.insert((reel, run, index), image)
 }
+
+pub fn Images.remove_run(edit self, reel: Str, run: Str) {
+  for key in @by_frame.all().under((reel, run)).keys() { @by_frame.remove(key) }
+}
+
+// Whether every image of `before` is still here and unchanged, unless `has_run` is false for its
+// reel and run.
+pub fn Images.keeps(self, before: Images, has_run: fn(Str, Str) -> Bool) -> Bool {
+  @by_frame.all_changes(before.by_frame, ((reel, run, _), old_image, _) => {
+    old_image is none or not has_run(reel, run)
+  })
+}

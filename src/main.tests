@@ -257,6 +257,48 @@ test "an image that can't be saved is still wanted" {
   })
 }
 
+// ## Withdrawing
+
+test "withdrawing a misread run restores the join that it put in doubt" {
+  with_server(() => {
+    for run in ["12345", "34567"] { _ = list_run("ann", run, run) }
+    _ = list_run("bob", "misread", "2345f")
+    expect reel_lines("STRETCH") == ["1 6", "2 5"]  // 345 now has two different sequels.
+
+    expect send("ann", "WITHDRAW r misread\n") == "ERR not_yours"
+    expect send("bob", "WITHDRAW r misread\n") == "OK"
+    expect send("bob", "WITHDRAW r misread\n") == "ERR missing"
+    expect reel_lines("STRETCH") == ["1 7"]
+  })
+}
+
+test "a withdrawn run's images go with it, and aren't given to a new run of that name" {
+  with_server(() => {
+    add_first_run()
+    expect list_run("bob", "one2", "ab_cd", 10) == "OK 1\n5"
+    expect send_image("bob", "one2 5 d", "image") == "OK saved"
+    expect send("ann", "WITHDRAW r one\n") == "OK"
+    expect send("bob", "WANT r one2\n") == "OK 3\n1\n2\n4"
+    expect list_run("ann", "one", "12") == "OK 2\n1\n2"
+    expect reel_lines("IMAGE") == ["5 d one2 5 10"]
+  })
+}
+
+test "an image that arrives as its run is withdrawn doesn't outlast it" {
+  with_server(() => {
+    _ = list_run("ann", "one", "a")
+    expect send("ann again", "HELLO token-of-volunteer-ann\n") == "OK ann"
+    simulate(only: [], () => {
+      _ = tasks.all(
+        () => send_image("ann", "one 1 a", "image"),
+        () => send("ann again", "WITHDRAW r one\nRUN r one 1\nb 50\n"),
+      )
+    })
+
+    expect reel_lines("MISSING") == ["1 b"]
+  })
+}
+
 // ## Fetching
 
 fn fetch_reply(image: Str) -> Text { "OK {image.size} {checksum_of(image)}\n{image}" }

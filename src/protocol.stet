@@ -10,6 +10,7 @@ type ImageSize = Int where 1 <= it <= max_image_size
 // A request's first line.
 pub type Request =
   | run(reel: Name, run: Name, frame_count: FrameCount)
+  | withdraw(reel: Name, run: Name)
   | want(reel: Name, run: Name)
   | image(
     reel: Name,
@@ -33,6 +34,7 @@ pub fn parse_request(line: [u8]) -> Request? {
   match (try line.utf8()).words().list() {
     ["RUN", reel, run, count] =>
       :run(try Name.of(reel), try Name.of(run), try FrameCount.of(try count.parse_digits(10)))
+    ["WITHDRAW", reel, run] => :withdraw(try Name.of(reel), try Name.of(run))
     ["WANT", reel, run] => :want(try Name.of(reel), try Name.of(run))
     ["IMAGE", reel, run, frame, mark, size, checksum] => :image(
       try Name.of(reel),

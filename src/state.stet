@@ -41,7 +41,12 @@ pub const database = saved_state.Database<State>.new()
 
 pub State is saved_state.Stored {
   fn rules(before: State, after: State, edit tx: saved_state.Tx) {
-    tx.guard_rule("a run is never changed", after.runs.all_old_rows(before.runs, _ => false))
+    runs_are_fixed =
+      after.runs.all_changes(before.runs, (_, was, now) => was is none or now is none)
+    tx.guard_rule("a run is never changed", runs_are_fixed)
+
+    images_are_kept = after.images.keeps(before.images, (reel, run) => after.runs.has((reel, run)))
+    tx.guard_rule("an image is kept as long as its run is", images_are_kept)
 
     runs_are_placed = after.reels.all_changes(
       before.reels,
@@ -148,13 +153,14 @@ pub fn State.add_image(edit self, offer: Offer, file: ImageFile) -> Bool {
 
 // ## Changing a reel's runs
 
+type Change = add(name: Text, run: Run) | withdraw(name: Text)
+
 // Assembling a reel can take a while, so it's done between planning a change and applying it, when
 // it holds up no other writer.
 pub type Plan {
   reel: Text,
   revision: Int,  // The reel's revision when this was planned.
-  name: Text,
-  run: Run,
+  change: Change,
   pub readonly scans: List<Scan>,  // The runs that the reel will have.
 }
 
@@ -171,14 +177,28 @@ pub fn State.plan_run(self, reel: Name, name: Name, run: Run) -> Plan? {
     fail Rejection.full
   }
 
-  Plan { reel, revision: @revision(reel), name, run, scans }
+  Plan { reel, revision: @revision(reel), change: :add(name, run), scans }
+}
+
+pub fn State.plan_withdrawal(self, volunteer: Str, reel: Name, name: Name) -> Plan {
+  owner = @runs.read((reel, name), run => copy run.volunteer) else fail Rejection.missing
+  if owner != volunteer { fail Rejection.not_yours }
+  scans = @scans(reel).filter(scan => scan.name != name)
+  Plan { reel, revision: @revision(reel), change: :withdraw(name), scans }
 }
 
 // `stretches` is the assembly of the plan's scans. Returns false, and changes nothing, if the
 // reel's runs have changed since the plan was made.
 pub fn State.apply(edit self, plan: Plan, take stretches: List<Stretch>) -> Bool {
   if @revision(plan.reel) != plan.revision { return false }
-  @runs.insert((plan.reel, plan.name), plan.run)
+  match plan.change {
+    :add(name, run) => @runs.insert((plan.reel, name), run)
+    :withdraw(name) => {
+      @runs.remove((plan.reel, name))
+      @images.remove_run(plan.reel, name)
+    }
+  }
+
   run_names = plan.scans.map(scan => copy scan.name)
   @reels.put(plan.reel, Reel { revision: plan.revision + 1, run_names, stretches })
   true

@@ -83,6 +83,10 @@ fn respond(edit connection: Connection, volunteer: Str, image_folder: Path, requ
       commands.add_run(reel, name, run)
       send_listing(edit connection, commands.list_wanted(reel, name))
     }
+    :withdraw(reel, run) => {
+      commands.withdraw_run(volunteer, reel, run)
+      connection.send("OK\n")
+    }
     :want(reel, run) => send_listing(edit connection, commands.list_wanted(reel, run))
     :image(reel, run, index, signature, size, checksum) => {
       image = connection.read_exact(size)
