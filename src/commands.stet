@@ -9,7 +9,7 @@ import ./rejection { Rejection }
 import ./reports
 import ./state { database, Name, Offer, Plan, Run }
 
-// The largest real reel takes about a second. Thousands of look-alike frames can take far longer.
+// A reel at its limits takes a second or two, but thousands of look-alike frames take far longer.
 const work_limits = tasks.Limits { cpu: :total(8s) }
 
 // Runs a long computation while other connections carry on.

@@ -1,0 +1,186 @@
+#!/usr/bin/env python3
+"""Runs the built server on real sockets, with a real-sized reel and at its limits."""
+import hashlib
+import os
+import random
+import socket
+import subprocess
+import sys
+import time
+from concurrent.futures import ThreadPoolExecutor
+
+PORT = int(os.environ["PORT"])
+TOKEN = "token-of-volunteer-ann"
+
+
+def start_server():
+    server = subprocess.Popen(
+        [os.environ["PROGRAM"], "--listen", f"127.0.0.1:{PORT}"],
+        env={**os.environ, "TOKENS": f"ann:{TOKEN}"},
+        stdout=subprocess.PIPE,
+    )
+    assert server.stdout.readline().startswith(b"listening"), "the server didn't start"
+    return server
+
+
+class Client:
+    def __init__(self):
+        self.stream = socket.create_connection(("127.0.0.1", PORT), timeout=120).makefile("rwb")
+        assert self.ask(f"HELLO {TOKEN}") == "OK ann"
+
+    def read_line(self):
+        return self.stream.readline().decode().rstrip("\n")
+
+    def ask(self, request, body=b""):
+        self.stream.write(request.encode() + b"\n" + body)
+        self.stream.flush()
+        return self.read_line()
+
+    def listing(self, request):
+        reply = self.ask(request)
+        assert reply.startswith("OK "), reply
+        return [self.read_line().split() for _ in range(int(reply[3:]))]
+
+    def send_image(self, reel, run, number, mark, image):
+        checksum = hashlib.sha256(image).hexdigest()
+        return self.ask(f"IMAGE {reel} {run} {number} {mark:x} {len(image)} {checksum}", image)
+
+    def fetch(self, reel, run, number):
+        _, size, checksum = self.ask(f"FETCH {reel} {run} {number}").split()
+        image = self.stream.read(int(size))
+        assert hashlib.sha256(image).hexdigest() == checksum
+        return image
+
+
+def run_request(reel, run, marks, sharpness=50):
+    """A mark of None is a blank frame."""
+    lines = ["blank" if mark is None else f"{mark:x} {sharpness}" for mark in marks]
+    return "\n".join([f"RUN {reel} {run} {len(marks)}"] + lines)
+
+
+def new_film(size):
+    """Every tenth frame is blank."""
+    return [None if i % 10 == 9 else random.getrandbits(64) for i in range(size)]
+
+
+def positions(client, reel):
+    lines = client.listing(f"REEL {reel}")
+    assert sum(line[0] == "STRETCH" for line in lines) == 1
+    return [line for line in lines if line[0] not in ("STRETCH", "RUN")]
+
+
+def marks_of(lines):
+    return [None if line[0] == "BLANK" else int(line[2], 16) for line in lines]
+
+
+def scan_census(film):
+    """Twenty volunteers scan a reel at once. Returns the best sharpness of each mark."""
+    sittings = []
+    for i in range(20):
+        marks = film[max(i * 60 - random.randint(5, 40), 0):(i + 1) * 60]
+        sittings.append((f"run{i}", marks[::-1] if i % 4 == 0 else marks, random.randint(1, 99)))
+    random.shuffle(sittings)
+
+    def volunteer(run, marks, sharpness):
+        client = Client()
+        for [number] in client.listing(run_request("census", run, marks, sharpness)):
+            mark = marks[int(number) - 1]
+            reply = client.send_image("census", run, number, mark, f"{mark} {sharpness}".encode())
+            assert reply in ("OK saved", "OK unneeded"), reply
+
+    with ThreadPoolExecutor(len(sittings)) as pool:
+        list(pool.map(lambda sitting: volunteer(*sitting), sittings))
+    by_sharpness = sorted(sittings, key=lambda sitting: sitting[2])
+    return {mark: sharpness for _, marks, sharpness in by_sharpness for mark in marks}
+
+
+def check_census(film, sharpest):
+    client = Client()
+    lines = positions(client, "census")
+    assert marks_of(lines) == film
+    for mark, line in zip(film, lines):
+        if mark is not None:
+            assert client.fetch("census", line[3], line[4]) == f"{mark} {sharpest[mark]}".encode()
+
+
+def largest_image():
+    client = Client()
+    image = random.randbytes(64 << 20)
+    assert client.listing(run_request("large", "one", [1])) == [["1"]]
+    assert client.send_image("large", "one", 1, 1, image) == "OK saved"
+    assert client.fetch("large", "one", 1) == image
+
+
+def longest_runs():
+    client = Client()
+    film = new_film(96_000)
+    for i in (0, 2, 4, 1, 3):
+        wanted = client.listing(run_request("long", f"run{i}", film[i * 19_000:][:20_000]))
+        assert len(wanted) == 18_000
+    assert marks_of(positions(client, "long")) == film
+    assert client.ask(run_request("long", "more", [1])) == "ERR full"
+    assert client.ask("WITHDRAW long run2") == "OK"
+    assert len(client.listing("GAPS long")) == 4
+
+
+def many_runs(count, size=200):
+    """Every other run comes first, so there are as many stretches as possible before they join."""
+    client = Client()
+    step = size - 10
+    film = new_film(count * step + 10)
+    for parity in (0, 1):
+        for i in range(parity, count, 2):
+            client.listing(run_request("many", f"run{i}", film[i * step:][:size]))
+        assert len(client.listing("GAPS many")) == (count if parity == 0 else 2)
+    assert marks_of(positions(client, "many")) == film
+
+
+def tangled_runs():
+    """Nearly every way of lining these up fits, which is as slow as it gets."""
+    client, bystander = Client(), Client()
+    marks = [None] * 19_999 + [1]
+    with ThreadPoolExecutor(1) as pool:
+        for i in range(5):
+            pending = pool.submit(client.ask, run_request("tangled", f"run{i}", marks))
+            while not pending.done():
+                start = time.monotonic()
+                assert bystander.listing("WANT large one") == []
+                assert time.monotonic() - start < 2, "another client was held up"
+                time.sleep(0.05)
+            if pending.result() == "ERR tangled":
+                break
+            assert (pending.result(), client.read_line()) == ("OK 1", "20000")
+            kept = i + 1
+    assert sum(line[0] == "RUN" for line in client.listing("REEL tangled")) == kept
+
+
+def timed(work, *arguments):
+    start = time.monotonic()
+    result = work(*arguments)
+    print(f"{work.__name__}: {time.monotonic() - start:.1f} s", flush=True)
+    return result
+
+
+def main(run_count):
+    random.seed(1)
+    server = start_server()
+    try:
+        film = new_film(1200)
+        sharpest = timed(scan_census, film)
+        timed(largest_image)
+        timed(longest_runs)
+        timed(many_runs, run_count)
+        timed(tangled_runs)
+
+        server.kill()
+        server.wait()
+        server = start_server()
+        timed(check_census, film, sharpest)
+        server.terminate()
+        assert server.wait(20) == 0
+    finally:
+        server.kill()
+
+
+if __name__ == "__main__":
+    main(run_count=int(sys.argv[1]) if len(sys.argv) > 1 else 100)
