@@ -8,10 +8,27 @@ const min_marks = 3
 
 // ## Long enough
 
+spec fn has_three_marks(overlap: [Signature]) -> Bool {
+  any a in overlap {
+    any b in overlap {
+      any c in overlap {
+        a is not :blank and b is not :blank and c is not :blank and a != b and b != c and a != c
+      }
+    }
+  }
+}
+
 // A mark that repeats counts only once, since such frames look alike just as blanks do.
 pub fn is_long_enough(overlap: [Signature]) -> Bool {
+  claim result == has_three_marks(overlap)
+
   var marks = List<Signature>()
-  for signature in overlap {
+  for at, signature in overlap {
+    invariant marks.size < min_marks
+    invariant every mark in marks { mark is not :blank and overlap.has(mark) }
+    invariant marks.size < 2 or marks[0] != marks[1]
+    invariant every seen in overlap[..at] { seen is :blank or marks.has(seen) }
+
     if signature is not :blank and not marks.has(signature) { marks.push(signature) }
     if marks.size == min_marks { return true }
   }
@@ -23,11 +40,27 @@ pub fn is_long_enough(overlap: [Signature]) -> Bool {
 
 // The frames of `piece` that `place` covers.
 pub fn overlap_of(piece: [Signature], place: Placement) -> [Signature] {
+  spec from = max(place.start, 0)
+  claim every position in 0..piece.size {
+    place.covers(position) == (from <= position < from + result.size)
+  }
+
+  claim every i in 0..result.size { result[i] == piece[from + i] }
+
   piece[max(place.start, 0)..min(place.end(), piece.size)]
 }
 
 // Whether the two pieces have the same frame wherever both have one, with `second` at `place`.
+pub spec fn is_fit(first: [Signature], second: [Signature], place: Placement) -> Bool {
+  place.size == second.size and every position in 0..first.size {
+    if place.covers(position) { first[position] == second[place.index_at(position)] }
+  }
+}
+
 fn agrees(first: [Signature], second: [Signature], place: Placement) -> Bool {
+  require place.size == second.size
+  claim result == is_fit(first, second, place)
+
   for position in max(place.start, 0)..min(place.end(), first.size) {
     if first[position] != second[place.index_at(position)] { return false }
   }
@@ -37,8 +70,18 @@ fn agrees(first: [Signature], second: [Signature], place: Placement) -> Bool {
 
 // Every place along `first` where `second` agrees with it, and starts within the given range.
 fn fits_between(first: [Signature], second: [Signature], low: Int, high: Int) -> List<Placement> {
+  claim every place in result { low <= place.start <= high and is_fit(first, second, place) }
+  claim every place: Placement {
+    if low <= place.start <= high and is_fit(first, second, place) { result.has(place) }
+  }
+
   var found = List<Placement>()
-  for start in low..=high {
+  for start in low..high + 1 {
+    invariant every place in found { low <= place.start < start and is_fit(first, second, place) }
+    invariant every place: Placement {
+      if low <= place.start < start and is_fit(first, second, place) { found.has(place) }
+    }
+
     forward = Placement { start, size: second.size }
     if agrees(first, second, forward) { found.push(forward) }
     backward = Placement { ..forward, is_backward: true }
@@ -55,17 +98,57 @@ pub fn fits(first: [Signature], second: [Signature]) -> List<Placement> {
 
 // ## Just one place
 
+// Whether `piece` has all of `overlap` at `place`.
+spec fn is_sighting(piece: [Signature], overlap: [Signature], place: Placement) -> Bool {
+  0 <= place.start <= piece.size - overlap.size and is_fit(piece, overlap, place)
+}
+
+spec fn is_seen_once_at_most(piece: [Signature], overlap: [Signature]) -> Bool {
+  every one: Placement, other: Placement {
+    if is_sighting(piece, overlap, one) and is_sighting(piece, overlap, other) { one == other }
+  }
+}
+
+// Whether the two pieces have the same frames when they're lined up on `overlap`.
+spec fn agree_around(first: [Signature], second: [Signature], overlap: [Signature]) -> Bool {
+  every in_first: Placement, in_second: Placement {
+    if is_sighting(first, overlap, in_first) and is_sighting(second, overlap, in_second) {
+      every i in 0..first.size, j in 0..second.size {
+        if in_first.index_at(i) == in_second.index_at(j) { first[i] == second[j] }
+      }
+    }
+  }
+}
+
+spec fn has_one_place(overlap: [Signature], stretches: [Stretch]) -> Bool {
+  (every stretch in stretches { is_seen_once_at_most(stretch.signatures, overlap) })
+    and every one in stretches, other in stretches {
+      agree_around(one.signatures, other.signatures, overlap)
+    }
+}
+
 // Whether `overlap` may be a single place on the reel. It isn't if a piece has it twice, or both
 // ways round, or if two pieces that have it differ on what comes before or after it.
 pub fn is_in_one_place(overlap: [Signature], stretches: [Stretch]) -> Bool {
+  claim if result { has_one_place(overlap, stretches) }
+
   // What has been seen around the overlap, by its distance from the overlap's first frame.
   var surroundings = Map<Int, Signature>()
-  for stretch in stretches {
+  for at, stretch in stretches {
+    invariant every done in stretches[..at] {
+      is_seen_once_at_most(done.signatures, overlap)
+        and is_recorded(done.signatures, overlap, surroundings)
+    }
+
     piece = stretch.signatures
     sightings = fits_between(piece, overlap, 0, piece.size - overlap.size)
     if sightings.size > 1 { return false }
     sighting = sightings.first() else continue
+    spec before = surroundings
     for position, signature in piece {
+      invariant every distance, seen in before { surroundings.get(distance) == seen }
+      invariant every i in 0..position { surroundings.get(sighting.index_at(i)) == piece[i] }
+
       if surroundings.get_or_insert(sighting.index_at(position), signature) != signature {
         return false
       }
@@ -75,11 +158,44 @@ pub fn is_in_one_place(overlap: [Signature], stretches: [Stretch]) -> Bool {
   true
 }
 
+spec fn is_recorded(
+  piece: [Signature],
+  overlap: [Signature],
+  surroundings: Map<Int, Signature>,
+) -> Bool {
+  every place: Placement {
+    if is_sighting(piece, overlap, place) {
+      every i in 0..piece.size { surroundings.get(place.index_at(i)) == piece[i] }
+    }
+  }
+}
+
 // ## Joining
+
+// Whether `second` fits at `place`, on an overlap that's long enough.
+spec fn is_good_fit(first: [Signature], second: [Signature], place: Placement) -> Bool {
+  -second.size < place.start < first.size
+    and is_fit(first, second, place)
+    and has_three_marks(overlap_of(first, place))
+}
 
 // Returns where `second` goes along `first`, if they may be joined. `stretches` is all that has
 // been scanned of the reel, including these two.
 pub fn find_join(first: [Signature], second: [Signature], stretches: [Stretch]) -> Placement? {
+  claim if result is some(place) { is_good_fit(first, second, place) }
+  claim if result is some(place) {
+    every other: Placement {
+      if is_good_fit(first, second, other) { other == place }
+    }
+  }
+
+  claim if result is some(place) { has_one_place(overlap_of(first, place), stretches) }
+
+  // Blank frames alone never join anything.
+  claim if result is not none {
+    any mark in first { mark is not :blank and second.has(mark) }
+  }
+
   [place] =
     fits(first, second).filter(fit => is_long_enough(overlap_of(first, fit))) else return none
   if is_in_one_place(overlap_of(first, place), stretches) { place } else { none }
