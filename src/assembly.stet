@@ -1,12 +1,8 @@
 // Joins a reel's runs into stretches. It always starts from the separate runs, so a join that a
 // later run has put in doubt isn't made again.
-import ./frames { Signature }
 import ./overlap
 import ./placement { Placement }
-import ./stretch { Stretch }
-
-// A run's name and signatures.
-pub data Scan { name: Text, signatures: List<Signature> }
+import ./stretch { Scan, Stretch }
 
 // The stretch at index `later` goes at `place` along the one at `earlier`.
 data Join { earlier: Size, later: Size, place: Placement }
@@ -14,12 +10,25 @@ data Join { earlier: Size, later: Size, place: Placement }
 // `scans` is in the order that the runs arrived, and the result is in the order of each stretch's
 // earliest run.
 pub fn assemble(scans: [Scan]) -> List<Stretch> {
+  // Every run is whole and in order in a stretch, and the stretches have no other runs.
+  claim every scan in scans {
+    any stretch in result { stretch.has_scan(scan) }
+  }
+
+  claim result.sum(stretch => stretch.runs.size) == scans.size
+
   var stretches = scans.map(scan => Stretch.of_run(scan.name, scan.signatures))
 
   // The stretches before `at` can't be joined to any other. Only growing changes that for a pair,
   // since whatever shows an overlap in two places still does after it has been joined.
   var at = 0
   while at < stretches.size {
+    invariant every scan in scans {
+      any stretch in stretches { stretch.has_scan(scan) }
+    }
+
+    invariant stretches.sum(stretch => stretch.runs.size) == scans.size
+
     if next_join(stretches, at) is some(join) {
       later = stretches.remove(join.later)
       stretches[join.earlier] = stretches[join.earlier].joined(later, join.place)
@@ -34,6 +43,16 @@ pub fn assemble(scans: [Scan]) -> List<Stretch> {
 
 // Finds a stretch that may be joined with the one at index `at`.
 fn next_join(stretches: [Stretch], at: Size) -> Join? {
+  claim if result is some(join) {
+    join.earlier < join.later < stretches.size
+      and overlap.may_join(
+        stretches[join.earlier].signatures,
+        stretches[join.later].signatures,
+        join.place,
+        stretches,
+      )
+  }
+
   marks = stretches[at].marks()
   for other, stretch in stretches {
     if other == at or not stretch.has_any(marks) { continue }
@@ -49,6 +68,12 @@ fn next_join(stretches: [Stretch], at: Size) -> Join? {
 
 // Volunteers only sometimes wind backward, so most of a stretch's runs show its true direction.
 fn as_usually_wound(stretch: Stretch) -> Stretch {
+  claim every scan: Scan {
+    if stretch.has_scan(scan) { result.has_scan(scan) }
+  }
+
+  claim result.runs.size == stretch.runs.size
+
   backward_count = stretch.runs.count(run => run.place.is_backward)
   if 2 * backward_count > stretch.runs.size { stretch.reversed() } else { stretch }
 }

@@ -1,4 +1,5 @@
 import ./films { film, Sitting, text_of }
+import ./frames { Signature }
 
 fn assemble_films(runs: [Text]) -> List<Text> {
   stretches = assemble(runs.map(text => Scan { name: text, signatures: film(text) }))

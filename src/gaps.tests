@@ -1,5 +1,6 @@
-import ./assembly { assemble, Scan }
-import ./films { film, Sitting, text_of }
+import ./assembly { assemble }
+import ./films { film, Sitting }
+import ./stretch { Scan }
 
 fn stretches_of(runs: [Text]) -> List<Stretch> {
   assemble(runs.map(text => Scan { name: text, signatures: film(text) }))

@@ -18,12 +18,17 @@ pub type ImageFile { pub readonly checksum: Checksum, pub readonly size: Size }
 pub ImageFile is store.Row
 
 pub fn save(folder: Path, image: [u8], checksum: Checksum) -> ImageFile {
+  claim before io.save(_, contents) { contents == image and sha256.sha256(contents) == checksum }
+  claim if succeeds { io.save returned _ and result.checksum == checksum }
+
   if checksum_of(image) != checksum { fail Rejection.checksum }
   io.save(path_of(folder, checksum), image)
   ImageFile { checksum, size: image.size }
 }
 
 pub fn load(folder: Path, file: ImageFile) -> List<u8> {
+  claim if succeeds { sha256.sha256(result) == file.checksum }
+
   image = io.read(path_of(folder, file.checksum), file.size) catch e {
     if e.reason is :missing | :too_large { report_damage(file) }
     fail e

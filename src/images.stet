@@ -17,8 +17,30 @@ pub Images is store.Tables
 
 pub fn Images.new() -> Images { Images {} }
 
+// How sharp the image is that `run` has sent for a position, if it has sent one.
+spec fn Images.sharpness_at(self, reel: Str, run: PlacedRun, position: Int) -> Sharpness? {
+  if not run.place.covers(position) { return none }
+  @by_frame.row((reel, run.name, run.place.index_at(position)))?.sharpness
+}
+
 // The image to use at a position of the stretch that's made of `runs`.
 pub fn Images.sharpest(self, reel: Str, runs: [PlacedRun], position: Int) -> Choice? {
+  // It's an image that was received for this very position.
+  claim if result is some(choice) {
+    any run in runs {
+      run.name == choice.run
+        and run.place.position_of(choice.index) == position
+        and @sharpness_at(reel, run, position) == choice.sharpness
+    }
+  }
+
+  // If any was received, one is chosen, and none is sharper.
+  claim every run in runs {
+    if @sharpness_at(reel, run, position) is some(sharpness) {
+      result is some(choice) and sharpness <= choice.sharpness
+    }
+  }
+
   var best: Choice? = none
   for run in runs {
     if not run.place.covers(position) { continue }
@@ -34,6 +56,12 @@ pub fn Images.sharpest(self, reel: Str, runs: [PlacedRun], position: Int) -> Cho
 // Whether the server needs the image of a frame that lies at `position`. A sharper frame that has
 // only been listed doesn't count, since its image may never come.
 pub fn Images.wants(self, reel: Str, runs: [PlacedRun], position: Int, frame: Frame) -> Bool {
+  spec is_matched = any run in runs {
+    @sharpness_at(reel, run, position) is some(sharpness) and sharpness >= frame.sharpness
+  }
+
+  claim result == (frame.signature is not :blank and not is_matched)
+
   if frame.signature is :blank { return false }
   best = @sharpest(reel, runs, position) else return true
   frame.sharpness > best.sharpness

@@ -179,17 +179,25 @@ spec fn is_good_fit(first: [Signature], second: [Signature], place: Placement) -
     and has_three_marks(overlap_of(first, place))
 }
 
+// **The rule.** There's a long enough overlap, the pieces fit in no other way that is, and nothing
+// that has been scanned shows the overlap in a second place.
+pub spec fn may_join(
+  first: [Signature],
+  second: [Signature],
+  place: Placement,
+  stretches: [Stretch],
+) -> Bool {
+  is_good_fit(first, second, place)
+    and (every other: Placement {
+      if is_good_fit(first, second, other) { other == place }
+    })
+    and has_one_place(overlap_of(first, place), stretches)
+}
+
 // Returns where `second` goes along `first`, if they may be joined. `stretches` is all that has
 // been scanned of the reel, including these two.
 pub fn find_join(first: [Signature], second: [Signature], stretches: [Stretch]) -> Placement? {
-  claim if result is some(place) { is_good_fit(first, second, place) }
-  claim if result is some(place) {
-    every other: Placement {
-      if is_good_fit(first, second, other) { other == place }
-    }
-  }
-
-  claim if result is some(place) { has_one_place(overlap_of(first, place), stretches) }
+  claim if result is some(place) { may_join(first, second, place, stretches) }
 
   // Blank frames alone never join anything.
   claim if result is not none {

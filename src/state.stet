@@ -1,13 +1,12 @@
 // The stored data, and the rules that every change to it has to follow.
 import server/saved_state
 import server/store
-import ./assembly { Scan }
 import ./frames { Frame, Signature }
 import ./image_files { ImageFile }
 import ./images { Image, Images }
 import ./placement { Placement }
 import ./rejection { Rejection }
-import ./stretch { PlacedRun, Stretch }
+import ./stretch { PlacedRun, Scan, Stretch }
 
 // A real reel has a few thousand frames, so these leave room to scan one many times over.
 pub const max_frames_per_run = 20_000

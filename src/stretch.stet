@@ -1,11 +1,27 @@
 // A stretch is a continuous length of the reel, made of one or more runs.
 import ./frames { Signature }
+import ./overlap
 import ./placement { Placement }
+
+// A run's name and signatures.
+pub data Scan { name: Text, signatures: List<Signature> }
 
 pub data PlacedRun { name: Text, place: Placement }
 
 // There's a signature for each position. The earliest run comes first in `runs`.
 pub data Stretch { signatures: List<Signature>, runs: List<PlacedRun> }
+
+// Whether the stretch has the whole of `scan`, in order, where it says that run is.
+pub spec fn Stretch.has_scan(self, scan: Scan) -> Bool {
+  any run in @runs {
+    run.name == scan.name and @has_at(scan.signatures, run.place)
+  }
+}
+
+spec fn Stretch.has_at(self, signatures: [Signature], place: Placement) -> Bool {
+  0 <= place.start <= @signatures.size - place.size
+    and overlap.is_fit(@signatures, signatures, place)
+}
 
 pub fn Stretch.of_run(name: Str, signatures: [Signature]) -> Stretch {
   place = Placement { start: 0, size: signatures.size }
@@ -18,12 +34,30 @@ fn Stretch.runs_at(self, place: Placement) -> List<PlacedRun> {
 }
 
 pub fn Stretch.reversed(self) -> Stretch {
+  claim every scan: Scan {
+    if @has_scan(scan) { result.has_scan(scan) }
+  }
+
+  claim result.runs.size == @runs.size
+
   place = Placement { start: 0, size: @signatures.size, is_backward: true }
   Stretch { signatures: @signatures.reversed(), runs: @runs_at(place) }
 }
 
 // Joins `other` to this stretch. `place` is where it fits, as overlap.find_join gives it.
 pub fn Stretch.joined(self, other: Stretch, place: Placement) -> Stretch {
+  proved require -other.signatures.size < place.start < @signatures.size
+  proved require overlap.is_fit(@signatures, other.signatures, place)
+  claim every scan: Scan {
+    if @has_scan(scan) or other.has_scan(scan) { result.has_scan(scan) }
+  }
+
+  claim result.runs.size == @runs.size + other.runs.size
+
+  // A position that both have appears once.
+  spec shared = min(place.start + place.size, @signatures.size) - max(place.start, 0)
+  claim result.signatures.size == @signatures.size + other.signatures.size - shared
+
   lead = max(-place.start, 0)  // How many frames `other` adds at the front.
   own_place = Placement { start: lead, size: @signatures.size }
   other_place = Placement { ..place, start: place.start + lead }
