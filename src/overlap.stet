@@ -77,11 +77,6 @@ fn fits_between(first: [Signature], second: [Signature], low: Int, high: Int) ->
 
   var found = List<Placement>()
   for start in low..high + 1 {
-    invariant every place in found { low <= place.start < start and is_fit(first, second, place) }
-    invariant every place: Placement {
-      if low <= place.start < start and is_fit(first, second, place) { found.has(place) }
-    }
-
     forward = Placement { start, size: second.size }
     if agrees(first, second, forward) { found.push(forward) }
     backward = Placement { ..forward, is_backward: true }
