@@ -23,3 +23,18 @@ SPEC.md is a brief, so these were decided here. Each is the owner's to change.
 5. I'm asked for an image exactly when it's new, or sharper than the one that the server has.
 6. An image that was cut short or damaged is never used.
 7. Once the server has confirmed my run or my image, a crash doesn't lose it.
+
+## Other rules
+- Sending the same RUN again changes nothing, and lists what's still wanted.
+- An image is wanted until one as sharp has arrived, even if a sharper one has been listed. An
+  equally sharp image doesn't replace the one that's there.
+- An image that isn't needed is discarded without being checked.
+- When a join is undone or a run is withdrawn, frames that weren't needed may be wanted again.
+- Image files are never deleted, even when they're outdone or their run is withdrawn, and there's no
+  quota on them.
+- If an image's file is damaged on the disk, FETCH says so and the log names the file. Restore it
+  from a backup, or withdraw the run and send it again.
+- A RUN, WITHDRAW or GAPS that needs over 8 s of processor time gets `ERR tangled`, and changes
+  nothing. That takes thousands of look-alike frames in several runs.
+- Runs that would join into a loop are left as two stretches.
+- A reel whose runs have all been withdrawn is listed as empty.
