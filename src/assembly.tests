@@ -1,5 +1,7 @@
+import random
 import ./films { film, Sitting, text_of }
 import ./frames { Signature }
+import ./repeats { Span, World }
 
 fn assemble_films(runs: [Text]) -> List<Text> {
   stretches = assemble(runs.map(text => Scan { name: text, signatures: film(text) }))
@@ -92,4 +94,49 @@ fn overlapping_spans(spans: [(Int, Int)]) -> (Int, Int)? {
   }
 
   none
+}
+
+// ## Reels with repeats
+
+// Each stretch has to be a true part of the reel. Two that share a part which is long enough, and
+// is on the reel just once, may only be left apart if they also fit together in some other way.
+fn World.wrong_joins(self) -> List<Text> {
+  var found = List<Text>(), spans = List<Span>()
+  for stretch in assemble(@scans()) {
+    span = @true_span(stretch) else return ["{self} wrongly gives {stretch}"]
+    for other in spans {
+      from = max(span.from, other.from)
+      shared = @reel[from..max(from, min(span.to, other.to))]
+      if repeats.has_three_marks(shared)
+          and repeats.times_on(@reel, shared) == 1
+          and repeats.ways_to_fit(@text(span), @text(other)) == 1 {
+        found.push("{self} leaves {span} and {other} apart")
+      }
+    }
+
+    spans.push(span)
+  }
+
+  found
+}
+
+test "where the runs show a reel's repeats, every join is true, in any order of arrival" (
+  seed: u64,
+) {
+  var rng = random.new(seed)
+  var world = repeats.draw_world(edit rng)
+  for _ in 0..5 {
+    expect world.wrong_joins() == []
+    rng.shuffle(edit world.spans)
+  }
+}
+
+test "one run of the whole reel keeps every join true, whenever it arrives" (seed: u64) {
+  var rng = random.new(seed)
+  reel = repeats.draw_reel(edit rng)
+  others = repeats.draw_spans(edit rng, reel)
+  whole = Span { from: 0, to: reel.size, is_backward: rng.chance(0.5) }
+  for at in 0..=others.size {
+    expect World { reel, spans: others[..at] + [whole] + others[at..] }.wrong_joins() == []
+  }
 }

@@ -1,13 +1,15 @@
-// Lets tests write a piece of film as text. Each character is a frame's signature in hex, or _ for
-// a blank.
+// Lets tests write a piece of film as text. Each digit or small letter is a frame's signature, and
+// _ is a blank.
 import ./frames { Signature }
 
 pub fn film(text: Str) -> List<Signature> {
-  text.bytes.map(c => if c.to_digit(16) is some(mark) { :mark(u64(mark)) } else { :blank })
+  text.bytes.map(c => if c.to_digit(36) is some(mark) { :mark(u64(mark)) } else { :blank })
 }
 
 pub fn text_of(signatures: [Signature]) -> Text {
-  signatures.map(signature => if signature is :mark(mark) { mark.hex(1) } else { "_" }).join("")
+  signatures
+    .map(signature => if signature is :mark(mark) { mark.to_radix(36) } else { "_" })
+    .join("")
 }
 
 pub fn backward(text: Str) -> Text { text_of(film(text).reversed()) }
