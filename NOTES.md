@@ -11,6 +11,10 @@ SPEC.md is a brief, so these were decided here. Each is the owner's to change.
   never requested.
 - **What if a later run shows that an overlap also fits elsewhere?** The join is undone, since a
   wrong order is worse than a gap. A repeat on the film that no run has revealed can't be noticed.
+- **What if two pieces fit in two ways, and one is known to be a repeat?** They're left apart, since
+  the rule is one fit. This happens where a piece ends in a repeat, so on such a reel it can depend
+  on the order of the runs. Rarely, a new run then splits a stretch, or a scan that followed GAPS
+  leaves a gap. Joining them would close more gaps, at some risk of a wrong order.
 - **Which way does a stretch read?** The way that most of its runs were wound, or on a tie, the way
   of its earliest run. Nothing tells the order of separate stretches, so they're listed oldest first.
 - **Who may connect?** Volunteers with a token from the operator. All of them may read every reel.
@@ -36,5 +40,7 @@ SPEC.md is a brief, so these were decided here. Each is the owner's to change.
   from a backup, or withdraw the run and send it again.
 - A RUN, WITHDRAW or GAPS that needs over 8 s of processor time gets `ERR tangled`, and changes
   nothing. That takes thousands of look-alike frames in several runs.
+- A SCAN line names the fewest frames that are in one place, fit their stretch in one way, and reach
+  past every other stretch that seems to overlap that end.
 - Runs that would join into a loop are left as two stretches.
 - A reel whose runs have all been withdrawn is listed as empty.

@@ -74,7 +74,7 @@ frames between them. Only a run's own volunteer may send its images or withdraw 
 | In GAPS, where a side is `BEFORE` or `AFTER` | Meaning |
 |-|-|
 | `SCAN stretch side from to` | Scan these positions again, and carry on past that end until you've covered another stretch's SCAN positions. Either direction will do |
-| `LOOSE stretch side` | No scan can join this stretch, since it has too few different frames or all of it is repeated elsewhere. Cover its frames with a longer run, and withdraw it |
+| `LOOSE stretch side` | No part of this stretch will do for a join, since it has too few different frames, is all repeated elsewhere, or would fit in two ways. Cover its frames with a longer run, and withdraw it |
 | `NEAR stretch side other other-side shared` | A guess at which end comes next, from `shared` frames that weren't enough for a join |
 
 Stretch numbers and positions can change with any RUN or WITHDRAW, and so can what's wanted.

@@ -18,9 +18,25 @@ fn end_of(signatures: [Signature], side: Side, size: Size) -> [Signature] {
   }
 }
 
+// What to do about one end of a stretch. `anchor_size` is how many frames a new run should repeat
+// there, and is none if no part of the stretch will do.
+pub data Advice { anchor_size: Size?, neighbor: Neighbor? }
+
+pub fn advise(stretches: [Stretch], at: Size, side: Side) -> Advice {
+  neighbors = possible_neighbors(stretches, at, side)
+  longest = neighbors.max_by(neighbor => neighbor.shared)
+
+  // A run that started inside a neighbor could be joined to that first, and so add nothing.
+  anchor_size = shortest_anchor(stretches[at], side, stretches, longer_than: longest?.shared else 0)
+
+  // The guess is the longest overlap, and there's none if there's a tie.
+  is_tie = neighbors.count(neighbor => neighbor.shared == longest?.shared) > 1
+  Advice { anchor_size, neighbor: if is_tie { none } else { longest } }
+}
+
 // The fewest frames at one end of `stretch` that a new run has to repeat to be joined there.
 // Returns none if even the whole stretch is too short, or fits in more than one place.
-pub fn anchor_size(stretch: Stretch, side: Side, stretches: [Stretch]) -> Size? {
+fn shortest_anchor(stretch: Stretch, side: Side, stretches: [Stretch], longer_than: Size) -> Size? {
   if not is_anchor(stretch.signatures, stretches) { return none }
 
   // An anchor is still one if it's made longer, so this can search by halves.
@@ -34,7 +50,21 @@ pub fn anchor_size(stretch: Stretch, side: Side, stretches: [Stretch]) -> Size? 
     }
   }
 
-  enough
+  for size in max(enough, longer_than + 1)..=stretch.signatures.size {
+    if not has_rival_fit(stretch.signatures, side, size) { return size }
+  }
+
+  none
+}
+
+// Whether a run that starts with the `size` frames at one end would also fit the stretch by just
+// its first few, whatever it goes on to. Pieces that fit in two ways are never joined.
+fn has_rival_fit(signatures: [Signature], side: Side, size: Size) -> Bool {
+  outermost = if side is :before { 0 } else { size - 1 }
+  overlap.fits(signatures, end_of(signatures, side, size)).any(place => {
+    not (0 <= place.position_of(outermost) < signatures.size)
+      and overlap.is_long_enough(overlap.overlap_of(signatures, place))
+  })
 }
 
 fn is_anchor(signatures: [Signature], stretches: [Stretch]) -> Bool {
@@ -44,9 +74,9 @@ fn is_anchor(signatures: [Signature], stretches: [Stretch]) -> Bool {
 // An end of the stretch at index `stretch`, which has `shared` frames in common with another's.
 pub data Neighbor { stretch: Size, side: Side, shared: Size }
 
-// Guesses what lies on one side of the stretch at index `at`, from overlaps that weren't good
-// enough for a join. It picks the longest, and makes no guess if there's a tie.
-pub fn likely_neighbor(stretches: [Stretch], at: Size, side: Side) -> Neighbor? {
+// What may lie on one side of the stretch at index `at`, going by overlaps that weren't good enough
+// for a join.
+fn possible_neighbors(stretches: [Stretch], at: Size, side: Side) -> List<Neighbor> {
   signatures = stretches[at].signatures
   marks = stretches[at].marks()
   var candidates = List<Neighbor>()
@@ -65,9 +95,7 @@ pub fn likely_neighbor(stretches: [Stretch], at: Size, side: Side) -> Neighbor? 
     }
   }
 
-  best = try candidates.max_by(candidate => candidate.shared)
-  if candidates.count(candidate => candidate.shared == best.shared) > 1 { return none }
-  best
+  candidates
 }
 
 // Whether a piece at `place` sticks out of a stretch of `size` frames on this side, and only there.

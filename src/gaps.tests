@@ -9,13 +9,36 @@ fn stretches_of(runs: [Text]) -> List<Stretch> {
 // The anchors before and after the first stretch.
 fn anchors(runs: [Text]) -> List<Size?> {
   stretches = stretches_of(runs)
-  Side.all.map(side => anchor_size(stretches[0], side, stretches))
+  Side.all.map(side => advise(stretches, 0, side).anchor_size)
 }
 
 test "an anchor reaches past blanks and repeats" {
   expect anchors(["123456"]) == [3, 3]
   expect anchors(["_123456__"]) == [4, 5]
   expect anchors(["9a123", "c123d"]) == [3, 4]
+}
+
+// Scans the first stretch's last frames again, as advised, and carries on with `rest`.
+fn after_scanning(runs: [Text], rest: Str) -> List<Text> {
+  size = anchors(runs)[1] else panic("the stretch has an anchor")
+  stretches_of(runs + [runs[0].last_bytes(size) + rest]).map(it => films.text_of(it.signatures))
+}
+
+test "an anchor doesn't begin with the frames that its stretch ends with" {
+  // 312312 is in one place, but a run that starts with it also fits on 312.
+  expect anchors(["012312312"])[1] == 9
+  expect after_scanning(["012312312"], "3az") == ["0123123123az"]
+}
+
+test "an end has no anchor if each one that's in one place would fit in two ways" {
+  expect anchors(["123a123", "b23a123"])[1] is none
+}
+
+test "an anchor reaches past a neighbor that fits in two ways" {
+  runs: List<Text> = ["0123123", "123123321_bz"]
+  expect stretches_of(runs).size == 2
+  expect anchors(runs)[1] == 7
+  expect stretches_of([runs[1], runs[0], "0123123321_"]).size == 1
 }
 
 test "a stretch that's too short, or is all a repeat, has no anchor" {
@@ -29,7 +52,7 @@ test "a scan that repeats the anchor is joined, and one that starts a frame late
   scanned = films.reel[sitting.from()..sitting.to()]
   stretches = stretches_of([sitting.scan()])
   side: Side = if sitting.is_backward { :before } else { :after }
-  size = anchor_size(stretches[0], side, stretches) else {
+  size = advise(stretches, 0, side).anchor_size else {
     expect scanned.bytes.count(c => c != '_') < 3
     return
   }
@@ -38,7 +61,7 @@ test "a scan that repeats the anchor is joined, and one that starts a frame late
   expect stretches_of([sitting.scan(), films.reel[sitting.to() - size + 1..]]).size == 2
 }
 
-fn neighbor(runs: [Text], side: Side) -> Neighbor? { likely_neighbor(stretches_of(runs), 0, side) }
+fn neighbor(runs: [Text], side: Side) -> Neighbor? { advise(stretches_of(runs), 0, side).neighbor }
 
 test "a short overlap suggests which ends meet" {
   expect neighbor(["1234", "3456"], :after) == Neighbor { stretch: 1, side: :before, shared: 2 }

@@ -33,14 +33,15 @@ pub fn gap_lines(stretches: [Stretch]) -> List<Text> {
   for index, stretch in stretches {
     for side in Side.all {
       end = "{index + 1} {side.word}"
-      lines.push(match (gaps.anchor_size(stretch, side, stretches), side) {
+      advice = gaps.advise(stretches, index, side)
+      lines.push(match (advice.anchor_size, side) {
         (none, _) => "LOOSE {end}"
         (some(size), :before) => "SCAN {end} {size} 1"
         (some(size), :after) =>
           "SCAN {end} {stretch.signatures.size - size + 1} {stretch.signatures.size}"
       })
 
-      if gaps.likely_neighbor(stretches, index, side) is some(neighbor) {
+      if advice.neighbor is some(neighbor) {
         lines.push("NEAR {end} {neighbor.stretch + 1} {neighbor.side.word} {neighbor.shared}")
       }
     }
