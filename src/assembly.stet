@@ -17,6 +17,9 @@ pub fn assemble(scans: [Scan]) -> List<Stretch> {
 
   claim result.sum(stretch => stretch.runs.size) == scans.size
 
+  // No position is made up.
+  claim every stretch in result { stretch.is_all_scanned() }
+
   var stretches = scans.map(scan => Stretch.of_run(scan.name, scan.signatures))
 
   // The stretches before `at` can't be joined to any other. Only growing changes that for a pair,
@@ -28,6 +31,7 @@ pub fn assemble(scans: [Scan]) -> List<Stretch> {
     }
 
     invariant stretches.sum(stretch => stretch.runs.size) == scans.size
+    invariant every stretch in stretches { stretch.is_all_scanned() }
 
     if next_join(stretches, at) is some(join) {
       later = stretches.remove(join.later)
@@ -73,6 +77,7 @@ fn as_usually_wound(stretch: Stretch) -> Stretch {
   }
 
   claim result.runs.size == stretch.runs.size
+  claim if stretch.is_all_scanned() { result.is_all_scanned() }
 
   backward_count = stretch.runs.count(run => run.place.is_backward)
   if 2 * backward_count > stretch.runs.size { stretch.reversed() } else { stretch }

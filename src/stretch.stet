@@ -23,7 +23,20 @@ spec fn Stretch.has_at(self, signatures: [Signature], place: Placement) -> Bool 
     and overlap.is_fit(@signatures, signatures, place)
 }
 
+// Whether some run scanned each of the stretch's positions.
+pub spec fn Stretch.is_all_scanned(self) -> Bool {
+  every position in 0..@signatures.size { is_scanned(@runs, position) }
+}
+
+spec fn is_scanned(runs: [PlacedRun], position: Int) -> Bool {
+  any run in runs {
+    run.place.start <= position < run.place.start + run.place.size
+  }
+}
+
 pub fn Stretch.of_run(name: Str, signatures: [Signature]) -> Stretch {
+  claim result.is_all_scanned()
+
   place = Placement { start: 0, size: signatures.size }
   Stretch { signatures: copy signatures, runs: [PlacedRun { name, place }] }
 }
@@ -39,9 +52,15 @@ pub fn Stretch.reversed(self) -> Stretch {
   }
 
   claim result.runs.size == @runs.size
+  claim if @is_all_scanned() { result.is_all_scanned() }
 
   place = Placement { start: 0, size: @signatures.size, is_backward: true }
-  Stretch { signatures: @signatures.reversed(), runs: @runs_at(place) }
+  runs = @runs_at(place)
+  prove every position in 0..@signatures.size {
+    if is_scanned(@runs, @signatures.size - 1 - position) { is_scanned(runs, position) }
+  }
+
+  Stretch { signatures: @signatures.reversed(), runs }
 }
 
 // Joins `other` to this stretch. `place` is where it fits, as overlap.find_join gives it.
@@ -53,6 +72,7 @@ pub fn Stretch.joined(self, other: Stretch, place: Placement) -> Stretch {
   }
 
   claim result.runs.size == @runs.size + other.runs.size
+  claim if @is_all_scanned() and other.is_all_scanned() { result.is_all_scanned() }
 
   // A position that both have appears once.
   spec shared = min(place.start + place.size, @signatures.size) - max(place.start, 0)
