@@ -2,6 +2,7 @@
 // later run has put in doubt isn't made again.
 import ./overlap
 import ./placement { Placement }
+import ./seams
 import ./stretch { Scan, Stretch }
 
 // The stretch at index `later` goes at `place` along the one at `earlier`.
@@ -20,6 +21,16 @@ pub fn assemble(scans: [Scan]) -> List<Stretch> {
   // No position is made up.
   claim every stretch in result { stretch.is_all_scanned() }
 
+  // Nothing but a long enough overlap that's in one place holds a stretch's runs together.
+  claim every stretch in result { seams.holds_together(stretch, scans) }
+
+  // Each join followed the whole rule, as judged against stretches that had every run in them.
+  claim before Stretch.joined(first, second, place) {
+    last next_join(stretches, _) returned _
+      and overlap.may_join(first.signatures, second.signatures, place, stretches)
+      and seams.have_every_scan(stretches, scans)
+  }
+
   var stretches = scans.map(scan => Stretch.of_run(scan.name, scan.signatures))
 
   // The stretches before `at` can't be joined to any other. Only growing changes that for a pair,
@@ -32,10 +43,20 @@ pub fn assemble(scans: [Scan]) -> List<Stretch> {
 
     invariant stretches.sum(stretch => stretch.runs.size) == scans.size
     invariant every stretch in stretches { stretch.is_all_scanned() }
+    invariant every stretch in stretches { seams.holds_together(stretch, scans) }
 
     if next_join(stretches, at) is some(join) {
+      spec before = stretches
       later = stretches.remove(join.later)
       stretches[join.earlier] = stretches[join.earlier].joined(later, join.place)
+      proof seams.join_holds(
+        before[join.earlier],
+        later,
+        join.place,
+        stretches[join.earlier],
+        before,
+        scans,
+      )
       at = join.earlier
     } else {
       at += 1
@@ -78,7 +99,18 @@ fn as_usually_wound(stretch: Stretch) -> Stretch {
 
   claim result.runs.size == stretch.runs.size
   claim if stretch.is_all_scanned() { result.is_all_scanned() }
+  claim every scans: List<Scan> {
+    if seams.holds_together(stretch, scans) { seams.holds_together(result, scans) }
+  }
 
   backward_count = stretch.runs.count(run => run.place.is_backward)
-  if 2 * backward_count > stretch.runs.size { stretch.reversed() } else { stretch }
+  if 2 * backward_count <= stretch.runs.size { return stretch }
+  reversed = stretch.reversed()
+  prove every scans: List<Scan> {
+    if seams.holds_together(stretch, scans) { seams.holds_together(reversed, scans) }
+  } by {
+    seams.turn_holds(stretch, reversed, scans)
+  }
+
+  reversed
 }

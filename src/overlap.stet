@@ -8,7 +8,7 @@ const min_marks = 3
 
 // ## Long enough
 
-spec fn has_three_marks(overlap: [Signature]) -> Bool {
+pub spec fn has_three_marks(overlap: [Signature]) -> Bool {
   any a in overlap {
     any b in overlap {
       any c in overlap {
@@ -94,18 +94,18 @@ pub fn fits(first: [Signature], second: [Signature]) -> List<Placement> {
 // ## Just one place
 
 // Whether `piece` has all of `overlap` at `place`.
-spec fn is_sighting(piece: [Signature], overlap: [Signature], place: Placement) -> Bool {
+pub spec fn is_sighting(piece: [Signature], overlap: [Signature], place: Placement) -> Bool {
   0 <= place.start <= piece.size - overlap.size and is_fit(piece, overlap, place)
 }
 
-spec fn is_seen_once_at_most(piece: [Signature], overlap: [Signature]) -> Bool {
+pub spec fn is_seen_once_at_most(piece: [Signature], overlap: [Signature]) -> Bool {
   every one: Placement, other: Placement {
     if is_sighting(piece, overlap, one) and is_sighting(piece, overlap, other) { one == other }
   }
 }
 
 // Whether the two pieces have the same frames when they're lined up on `overlap`.
-spec fn agree_around(first: [Signature], second: [Signature], overlap: [Signature]) -> Bool {
+pub spec fn agree_around(first: [Signature], second: [Signature], overlap: [Signature]) -> Bool {
   every in_first: Placement, in_second: Placement {
     if is_sighting(first, overlap, in_first) and is_sighting(second, overlap, in_second) {
       every i in 0..first.size, j in 0..second.size {
@@ -115,7 +115,7 @@ spec fn agree_around(first: [Signature], second: [Signature], overlap: [Signatur
   }
 }
 
-spec fn has_one_place(overlap: [Signature], stretches: [Stretch]) -> Bool {
+pub spec fn has_one_place(overlap: [Signature], stretches: [Stretch]) -> Bool {
   (every stretch in stretches { is_seen_once_at_most(stretch.signatures, overlap) })
     and every one in stretches, other in stretches {
       agree_around(one.signatures, other.signatures, overlap)

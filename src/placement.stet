@@ -32,3 +32,11 @@ pub fn Placement.within(self, outer: Placement) -> Placement {
   start = if outer.is_backward { outer.end() - @end() } else { outer.start + @start }
   Placement { start, size: @size, is_backward: @is_backward != outer.is_backward }
 }
+
+// Whether this is `inner.within(outer)`, in a proof's exact arithmetic.
+pub spec fn Placement.is_within(self, inner: Placement, outer: Placement) -> Bool {
+  offset = if outer.is_backward { outer.size - inner.start - inner.size } else { inner.start }
+  @start == outer.start + offset
+    and @size == inner.size
+    and @is_backward == (inner.is_backward != outer.is_backward)
+}

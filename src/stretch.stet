@@ -18,9 +18,22 @@ pub spec fn Stretch.has_scan(self, scan: Scan) -> Bool {
   }
 }
 
-spec fn Stretch.has_at(self, signatures: [Signature], place: Placement) -> Bool {
+pub spec fn Stretch.has_at(self, signatures: [Signature], place: Placement) -> Bool {
   0 <= place.start <= @signatures.size - place.size
     and overlap.is_fit(@signatures, signatures, place)
+}
+
+// Whether the stretch has all of `part`'s frames and runs, with `part` at `place`.
+pub spec fn Stretch.has_part(self, part: Stretch, place: Placement) -> Bool {
+  @has_at(part.signatures, place) and every run in part.runs {
+    any moved in @runs {
+      moved.name == run.name and moved.place.is_within(run.place, place)
+    }
+  }
+}
+
+pub spec fn Stretch.has_run(self, name: Str) -> Bool {
+  any run in @runs { run.name == name }
 }
 
 // Whether some run scanned each of the stretch's positions.
@@ -28,7 +41,7 @@ pub spec fn Stretch.is_all_scanned(self) -> Bool {
   every position in 0..@signatures.size { is_scanned(@runs, position) }
 }
 
-spec fn is_scanned(runs: [PlacedRun], position: Int) -> Bool {
+pub spec fn is_scanned(runs: [PlacedRun], position: Int) -> Bool {
   any run in runs {
     run.place.start <= position < run.place.start + run.place.size
   }
@@ -53,6 +66,8 @@ pub fn Stretch.reversed(self) -> Stretch {
 
   claim result.runs.size == @runs.size
   claim if @is_all_scanned() { result.is_all_scanned() }
+  claim result.has_part(self, Placement { start: 0, size: @signatures.size, is_backward: true })
+  claim every run in result.runs { @has_run(run.name) }
 
   place = Placement { start: 0, size: @signatures.size, is_backward: true }
   runs = @runs_at(place)
@@ -73,6 +88,12 @@ pub fn Stretch.joined(self, other: Stretch, place: Placement) -> Stretch {
 
   claim result.runs.size == @runs.size + other.runs.size
   claim if @is_all_scanned() and other.is_all_scanned() { result.is_all_scanned() }
+
+  // It's made of just these two, with `other` still at `place` along this one.
+  spec shift = max(-place.start, 0)
+  claim result.has_part(self, Placement { start: shift, size: @signatures.size })
+  claim result.has_part(other, Placement { ..place, start: place.start + shift })
+  claim every run in result.runs { @has_run(run.name) or other.has_run(run.name) }
 
   // A position that both have appears once.
   spec shared = min(place.start + place.size, @signatures.size) - max(place.start, 0)
