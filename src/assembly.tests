@@ -46,6 +46,7 @@ test "whatever the runs, each is whole in one stretch, and no join is left to ma
 
   var found = Map<Text, List<Signature>>()
   for stretch in stretches {
+    expect stretch.is_unbroken()  // The store would refuse it otherwise.
     for run in stretch.runs {
       expect not found.has(run.name)
       found[run.name] =
@@ -103,6 +104,7 @@ fn overlapping_spans(spans: [(Int, Int)]) -> (Int, Int)? {
 fn World.wrong_joins(self) -> List<Text> {
   var found = List<Text>(), spans = List<Span>()
   for stretch in assemble(@scans()) {
+    expect stretch.is_unbroken()
     span = @true_span(stretch) else return ["{self} wrongly gives {stretch}"]
     for other in spans {
       from = max(span.from, other.from)

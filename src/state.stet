@@ -52,6 +52,12 @@ pub State is saved_state.Stored {
       (reel, _, _) => after.places_every_run(reel),
     ) and after.runs.all_changes(before.runs, ((reel, _), _, _) => after.places_every_run(reel))
     tx.guard_rule("each run is whole and in order in one stretch", runs_are_placed)
+
+    stretches_are_unbroken = after.reels.all_changes(before.reels, (_, _, now) => {
+      if now is some(reel) { reel.stretches.all(stretch => stretch.is_unbroken()) } else { true }
+    })
+
+    tx.guard_rule("a stretch's runs cover it, and overlap by enough", stretches_are_unbroken)
   }
 }
 

@@ -1,4 +1,5 @@
 import ./assembly
+import ./films { film }
 
 fn run_of(size: Size) -> Run {
   Run { volunteer: "ann", frames: List.filled(size, frames.blank_frame) }
@@ -39,4 +40,68 @@ test "the stored rule notices a run that's left out, doubled, cut short or alter
   stretches = choices[each(0..choices.size)]
   expect state.apply(plan, stretches)
   expect state.places_every_run("r") == (stretches == [good])
+}
+
+// ## The store's rules
+// The commands never break these, so nothing else would notice if one let a bad change through.
+
+// The name of the rule that refuses this edit, if any does.
+fn rule_broken_by(before: State, make_edit: fn(edit State) fails Rejection) -> Text? {
+  var after = copy before, tx = saved_state.fake_tx("", Moment.epoch())
+  make_edit(edit after)
+  saved_state.run_rules(before, after, edit tx)
+  tx.broken_rule.map(rule => "{rule.text()}")
+}
+
+fn run_from(text: Str) -> Run {
+  Run { volunteer: "ann", frames: film(text).map(signature => Frame { signature, sharpness: 50 }) }
+}
+
+// Adds a run that's named by its frames, and saves these stretches with it.
+fn State.add_with(edit self, text: Name, stretches: [Stretch]) {
+  plan = @plan_run("r", text, run_from(text)) else panic("the run is new")
+  expect @apply(plan, copy stretches)
+}
+
+fn state_with(text: Name) -> State {
+  var state = State {}
+  state.add(text, run_from(text))
+  state
+}
+
+// A stretch of `text`, with each run at the given start.
+fn stretch_of(text: Str, starts: [(Text, Int)]) -> Stretch {
+  runs =
+    starts.map(((name, start)) => PlacedRun { name, place: Placement { start, size: name.size } })
+  Stretch { signatures: film(text), runs }
+}
+
+const unbroken = "a stretch's runs cover it, and overlap by enough"
+
+test "the store refuses a join on a blank, on too little or on nothing" {
+  (text, second, start, is_good) = each(
+    ("123_4", "123_4", 0, true),
+    ("123_456", "_456", 3, false),
+    ("123_456", "23_456", 1, false),
+    ("123_456", "456", 4, false),
+    ("123_9456", "456", 5, false),
+  )
+
+  joined = stretch_of(text, [("123_", 0), (second, start)])
+  broken = rule_broken_by(state_with("123_"), state => state.add_with(second, [joined]))
+  expect broken == if is_good { none } else { unbroken }
+}
+
+test "the store refuses a position that no run scanned" {
+  padded = each(stretch_of("1239", [("123", 0)]), stretch_of("_123", [("123", 1)]))
+  expect rule_broken_by(State {}, state => state.add_with("123", [padded])) == unbroken
+}
+
+test "the store refuses a run that's in no stretch, or has been changed" {
+  state = state_with("123")
+  expect rule_broken_by(state, after => after.runs.put(("r", "456"), run_from("456")))
+    == "each run is whole and in order in one stretch"
+  taken = Run { ..run_from("123"), volunteer: "bob" }
+  expect rule_broken_by(state, after => after.runs.put(("r", "123"), taken))
+    == "a run is never changed"
 }

@@ -113,6 +113,29 @@ pub fn Stretch.joined(self, other: Stretch, place: Placement) -> Stretch {
   Stretch { signatures, runs: @runs_at(own_place) + other.runs_at(other_place) }
 }
 
+// Whether the runs reach from the first position to the last, each sharing a long enough overlap
+// with those that start before it. The store checks this, so it doesn't ask how they were joined.
+pub fn Stretch.is_unbroken(self) -> Bool {
+  claim if result { @is_all_scanned() }
+
+  places = @runs.map(run => run.place).sorted_by(place => place.start)
+  first = places.first() else return false
+  if first.start != 0 or places.any(place => place.end() > @signatures.size) { return false }
+  var reach = first.end()
+  for place in places[1..] {
+    invariant every position in 0..reach { is_scanned(@runs, position) }
+
+    if place.start >= reach { return false }
+    if not overlap.is_long_enough(@signatures[place.start..min(place.end(), reach)]) {
+      return false
+    }
+
+    reach = max(reach, place.end())
+  }
+
+  reach == @signatures.size
+}
+
 // The different signatures in the stretch, apart from blanks.
 pub fn Stretch.marks(self) -> Set<Signature> {
   Set.of(@signatures.filter(signature => signature is not :blank))
