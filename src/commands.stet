@@ -3,7 +3,6 @@ import cores
 import error
 import tasks
 import server/rules
-import ./assembly
 import ./image_files { Checksum, ImageFile }
 import ./rejection { Rejection }
 import ./reports
@@ -36,8 +35,8 @@ pub fn withdraw_run(volunteer: Str, reel: Name, name: Name) {
 
 // Returns false if another change to the reel's runs got in first.
 fn carry_out(plan: Plan) -> Bool {
-  stretches = compute(() => assembly.assemble(plan.scans))
-  database.change(rules.no_caller(), (state, _) => state.apply(plan, stretches))
+  assembled = compute(() => plan.assembled())
+  database.change(rules.no_caller(), (state, _) => state.apply(assembled))
 }
 
 pub fn list_wanted(reel: Name, run: Name) -> List<Text> {

@@ -1,11 +1,13 @@
 // The stored data, and the rules that every change to it has to follow.
 import server/saved_state
 import server/store
+import ./assembly
 import ./frames { Frame, Signature }
 import ./image_files { ImageFile }
 import ./images { Image, Images }
 import ./placement { Placement }
 import ./rejection { Rejection }
+import ./seams
 import ./stretch { PlacedRun, Scan, Stretch }
 
 // A real reel has a few thousand frames, so these leave room to scan one many times over.
@@ -42,10 +44,12 @@ pub State is saved_state.Stored {
   fn rules(before: State, after: State, edit tx: saved_state.Tx) {
     runs_are_fixed =
       after.runs.all_changes(before.runs, (_, was, now) => was is none or now is none)
-    tx.guard_rule("a run is never changed", runs_are_fixed)
+    kept_runs_are_fixed = tx.keeps_rule("a run is never changed", runs_are_fixed)
+    proved require kept_runs_are_fixed
 
     images_are_kept = after.images.keeps(before.images, (reel, run) => after.runs.has((reel, run)))
-    tx.guard_rule("an image is kept as long as its run is", images_are_kept)
+    kept_images_are_kept = tx.keeps_rule("an image is kept as long as its run is", images_are_kept)
+    proved require kept_images_are_kept
 
     runs_are_placed = after.reels.all_changes(
       before.reels,
@@ -166,7 +170,7 @@ pub type Plan {
   reel: Text,
   revision: Int,  // The reel's revision when this was planned.
   change: Change,
-  pub readonly scans: List<Scan>,  // The runs that the reel will have.
+  scans: List<Scan>,  // The runs that the reel will have.
 }
 
 // Returns none if the reel already has this very run, so a client can retry after a lost reply.
@@ -192,9 +196,29 @@ pub fn State.plan_withdrawal(self, volunteer: Str, reel: Name, name: Name) -> Pl
   Plan { reel, revision: @revision(reel), change: :withdraw(name), scans }
 }
 
-// `stretches` is the assembly of the plan's scans. Returns false, and changes nothing, if the
-// reel's runs have changed since the plan was made.
-pub fn State.apply(edit self, plan: Plan, take stretches: List<Stretch>) -> Bool {
+// A plan, and the stretches that it leads to. Stretches can only be saved as part of one of these.
+pub type Assembled { plan: Plan, stretches: List<Stretch> }
+  claim seams.have_every_scan(@stretches, @plan.scans)
+  claim @stretches.sum(stretch => stretch.runs.size) == @plan.scans.size
+  claim every stretch in @stretches {
+    stretch.is_all_scanned() and seams.holds_together(stretch, @plan.scans)
+  }
+
+pub fn Plan.assembled(self) -> Assembled {
+  claim result.plan == self
+
+  Assembled { plan: self, stretches: assembly.assemble(@scans) }
+}
+
+// Returns false, and changes nothing, if the reel's runs have changed since the plan was made.
+pub fn State.apply(edit self, assembled: Assembled) -> Bool {
+  claim if result {
+    @reels.row(assembled.plan.reel)?.stretches == some(assembled.stretches)
+  }
+
+  claim if not result { identical(self, old self) }
+
+  Assembled { plan, stretches } = assembled
   if @revision(plan.reel) != plan.revision { return false }
   match plan.change {
     :add(name, run) => @runs.insert((plan.reel, name), run)

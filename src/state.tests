@@ -1,4 +1,3 @@
-import ./assembly
 import ./films { film }
 
 fn run_of(size: Size) -> Run {
@@ -7,7 +6,8 @@ fn run_of(size: Size) -> Run {
 
 fn State.add(edit self, name: Name, run: Run) {
   plan = @plan_run("r", name, run) else return
-  expect @apply(plan, plan.scans.map(scan => Stretch.of_run(scan.name, scan.signatures)))
+  stretches = plan.scans.map(scan => Stretch.of_run(scan.name, scan.signatures))
+  expect @apply(Assembled { plan, stretches })
 }
 
 test "a reel has room for 100,000 frames" {
@@ -27,7 +27,7 @@ test "a plan is refused once another has been applied" {
   var state = State {}
   stale = state.plan_run("r", "one", run_of(1)) else panic("the run is new")
   state.add("two", run_of(1))
-  expect not state.apply(stale, assembly.assemble(stale.scans))
+  expect not state.apply(stale.assembled())
 }
 
 test "the stored rule notices a run that's left out, doubled, cut short or altered" {
@@ -38,7 +38,7 @@ test "the stored rule notices a run that's left out, doubled, cut short or alter
   altered = Stretch.of_run("one", [:blank, :mark(1)])
   choices: List<List<Stretch>> = [[good], [], [good, good], [short], [altered]]
   stretches = choices[each(0..choices.size)]
-  expect state.apply(plan, stretches)
+  expect state.apply(Assembled { plan, stretches })
   expect state.places_every_run("r") == (stretches == [good])
 }
 
@@ -60,7 +60,7 @@ fn run_from(text: Str) -> Run {
 // Adds a run that's named by its frames, and saves these stretches with it.
 fn State.add_with(edit self, text: Name, stretches: [Stretch]) {
   plan = @plan_run("r", text, run_from(text)) else panic("the run is new")
-  expect @apply(plan, copy stretches)
+  expect @apply(Assembled { plan, stretches })
 }
 
 fn state_with(text: Name) -> State {
