@@ -17,29 +17,55 @@ pub Images is store.Tables
 
 pub fn Images.new() -> Images { Images {} }
 
-// How sharp the image is that `run` has sent for a position, if it has sent one.
-spec fn Images.sharpness_at(self, reel: Str, run: PlacedRun, position: Int) -> Sharpness? {
-  if not run.place.covers(position) { return none }
-  @by_frame.row((reel, run.name, run.place.index_at(position)))?.sharpness
+// The image that has been received for the frame at `index` in `run`.
+pub spec fn Images.received(self, reel: Str, run: Str, index: Int) -> Image? {
+  @by_frame.row((reel, run, index))
+}
+
+// Whether any of `runs` has sent an image for `position` that's at least this sharp.
+pub spec fn Images.has_as_sharp(
+  self,
+  reel: Str,
+  runs: [PlacedRun],
+  position: Int,
+  sharpness: Int,
+) -> Bool {
+  any run in runs {
+    any index in 0..run.place.size {
+      run.place.position(index) == position
+        and @received(reel, run.name, index) is some(image)
+        and image.sharpness >= sharpness
+    }
+  }
+}
+
+// **Rule 4.** `choice` was received for this very position, and none that was is sharper.
+pub spec fn Images.is_sharpest(
+  self,
+  reel: Str,
+  runs: [PlacedRun],
+  position: Int,
+  choice: Choice,
+) -> Bool {
+  (any run in runs {
+    run.name == choice.run
+      and 0 <= choice.index < run.place.size
+      and run.place.position(choice.index) == position
+  })
+    and @received(reel, choice.run, choice.index)?.sharpness == choice.sharpness
+    and not @has_as_sharp(reel, runs, position, choice.sharpness + 1)
+}
+
+// **Rule 5.** A sharper frame that has only been listed doesn't count, since its image may never
+// come.
+pub spec fn Images.needs(self, reel: Str, runs: [PlacedRun], position: Int, frame: Frame) -> Bool {
+  frame.signature is not :blank and not @has_as_sharp(reel, runs, position, frame.sharpness)
 }
 
 // The image to use at a position of the stretch that's made of `runs`.
 pub fn Images.sharpest(self, reel: Str, runs: [PlacedRun], position: Int) -> Choice? {
-  // It's an image that was received for this very position.
-  claim if result is some(choice) {
-    any run in runs {
-      run.name == choice.run
-        and run.place.position_of(choice.index) == position
-        and @sharpness_at(reel, run, position) == choice.sharpness
-    }
-  }
-
-  // If any was received, one is chosen, and none is sharper.
-  claim every run in runs {
-    if @sharpness_at(reel, run, position) is some(sharpness) {
-      result is some(choice) and sharpness <= choice.sharpness
-    }
-  }
+  claim if result is some(choice) { @is_sharpest(reel, runs, position, choice) }
+  claim if result is none { not @has_as_sharp(reel, runs, position, 0) }
 
   var best: Choice? = none
   for run in runs {
@@ -53,14 +79,9 @@ pub fn Images.sharpest(self, reel: Str, runs: [PlacedRun], position: Int) -> Cho
   best
 }
 
-// Whether the server needs the image of a frame that lies at `position`. A sharper frame that has
-// only been listed doesn't count, since its image may never come.
+// Whether the server needs the image of a frame that lies at `position`.
 pub fn Images.wants(self, reel: Str, runs: [PlacedRun], position: Int, frame: Frame) -> Bool {
-  spec is_matched = any run in runs {
-    @sharpness_at(reel, run, position) is some(sharpness) and sharpness >= frame.sharpness
-  }
-
-  claim result == (frame.signature is not :blank and not is_matched)
+  claim result == @needs(reel, runs, position, frame)
 
   if frame.signature is :blank { return false }
   best = @sharpest(reel, runs, position) else return true
@@ -68,6 +89,8 @@ pub fn Images.wants(self, reel: Str, runs: [PlacedRun], position: Int, frame: Fr
 }
 
 pub fn Images.file(self, reel: Str, run: Str, index: Int) -> ImageFile? {
+  claim result == @received(reel, run, index)?.file
+
   @by_frame.get((reel, run, index))?.file
 }
 
@@ -77,6 +100,26 @@ pub fn Images.add(edit self, reel: Str, run: Str, index: Int, image: Image) {
 
 pub fn Images.remove_run(edit self, reel: Str, run: Str) {
   for key in @by_frame.all().under((reel, run)).keys() { @by_frame.remove(key) }
+}
+
+// Whether these are the images of `before` and one more.
+pub spec fn Images.adds(
+  self,
+  before: Images,
+  reel: Str,
+  run: Str,
+  index: Int,
+  image: Image,
+) -> Bool {
+  @received(reel, run, index) == image
+    and @by_frame.differs_only_at(before.by_frame, (reel, run, index))
+}
+
+// Whether `rule` is true of each image that has been added since `before`.
+pub fn Images.all_added(self, before: Images, rule: fn(Str, Str, Int, Image) -> Bool) -> Bool {
+  @by_frame.all_changes(before.by_frame, ((reel, run, index), _, now) => {
+    if now is some(image) { rule(reel, run, index, image) } else { true }
+  })
 }
 
 // Whether every image of `before` is still here and unchanged, unless `has_run` is false for its

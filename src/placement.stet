@@ -8,9 +8,20 @@ pub data Placement { start: Int, size: Size, is_backward: Bool = false }
 // The position just past the last one that it covers.
 pub fn Placement.end(self) -> Int { @start + @size }
 
-pub fn Placement.covers(self, position: Int) -> Bool { @start <= position < @end() }
+pub fn Placement.covers(self, position: Int) -> Bool {
+  claim result == (0 <= position - @start < @size)
+
+  @start <= position < @end()
+}
+
+// Where the frame at `index` lies. A backward list's first frame is at its highest position.
+pub spec fn Placement.position(self, index: Int) -> Int {
+  @start + if @is_backward { @size - 1 - index } else { index }
+}
 
 pub fn Placement.position_of(self, index: Int) -> Int {
+  claim result == @position(index)
+
   if @is_backward { @end() - 1 - index } else { @start + index }
 }
 

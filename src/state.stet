@@ -51,6 +51,13 @@ pub State is saved_state.Stored {
     kept_images_are_kept = tx.keeps_rule("an image is kept as long as its run is", images_are_kept)
     proved require kept_images_are_kept
 
+    images_match = after.images.all_added(before.images, (reel, run, index, image) => {
+      after.runs.read((reel, run), row => row.has_frame_for(index, image)) else false
+    })
+
+    kept_images_match = tx.keeps_rule("an image is as sharp as its frame was listed", images_match)
+    proved require kept_images_match
+
     runs_are_placed = after.reels.all_changes(
       before.reels,
       (reel, _, _) => after.places_every_run(reel),
@@ -63,6 +70,11 @@ pub State is saved_state.Stored {
 
     tx.guard_rule("a stretch's runs cover it, and overlap by enough", stretches_are_unbroken)
   }
+}
+
+fn Run.has_frame_for(self, index: Int, image: Image) -> Bool {
+  frame = @frames.get(index) else return false
+  frame.signature is not :blank and frame.sharpness == image.sharpness
 }
 
 fn State.places_every_run(self, reel: Str) -> Bool {
@@ -85,7 +97,16 @@ fn State.places_every_run(self, reel: Str) -> Bool {
 
 // ## Reading
 
+pub spec fn State.saved_stretches(self, reel: Str) -> [Stretch] {
+  if @reels.row(reel) is some(row) { row.stretches } else { [] }
+}
+
+pub spec fn State.saved_run(self, reel: Str, name: Str) -> Run? { @runs.row((reel, name)) }
+
 pub fn State.stretches(self, reel: Str) -> List<Stretch> {
+  claim fails == (@reels.row(reel) is none)
+  claim if succeeds { result == @saved_stretches(reel) }
+
   @reels.read(reel, row => copy row.stretches) else fail Rejection.missing
 }
 
@@ -107,7 +128,18 @@ fn Run.scan(self, name: Str) -> Scan {
 // A run's place, and all the runs of its stretch.
 data Whereabouts { place: Placement, runs: List<PlacedRun> }
 
+spec fn State.is_placed(self, reel: Str, name: Str) -> Bool {
+  any stretch in @saved_stretches(reel) { stretch.has_run(name) }
+}
+
 fn State.whereabouts(self, reel: Str, name: Str) -> Whereabouts {
+  claim succeeds == @is_placed(reel, name)
+  claim if succeeds {
+    any stretch in @saved_stretches(reel), placed in stretch.runs {
+      placed.name == name and result.place == placed.place and result.runs == stretch.runs
+    }
+  }
+
   found = @reels.read(reel, row => {
     for stretch in row.stretches {
       run = stretch.runs.first_where(placed => placed.name == name) else continue
@@ -120,12 +152,34 @@ fn State.whereabouts(self, reel: Str, name: Str) -> Whereabouts {
   found else fail Rejection.missing
 }
 
+// Whether `wanted` is, in order, the indexes of just those frames of the run whose images are
+// needed at the positions where they lie in the saved stretch.
+pub spec fn State.is_wanted_list(self, reel: Str, name: Str, wanted: [Int]) -> Bool {
+  @saved_run(reel, name) is some(run)
+    and (every i in 1..wanted.size { wanted[i - 1] < wanted[i] })
+    and (every index in wanted { 0 <= index < run.frames.size })
+    and any stretch in @saved_stretches(reel), placed in stretch.runs {
+      placed.name == name and every index, frame in run.frames {
+        wanted.has(index) == @images.needs(reel, stretch.runs, placed.place.position(index), frame)
+      }
+    }
+}
+
 // The indexes of the run's frames whose images the server still needs.
 pub fn State.wanted_frames(self, reel: Str, name: Str) -> List<Int> {
+  claim succeeds == (@saved_run(reel, name) is not none and @is_placed(reel, name))
+  claim if succeeds { @is_wanted_list(reel, name, result) }
+
   run = @runs.get((reel, name)) else fail Rejection.missing
   Whereabouts { place, runs } = @whereabouts(reel, name)
   var wanted = List<Int>()
   for index, frame in run.frames {
+    invariant every i in 1..wanted.size { wanted[i - 1] < wanted[i] }
+    invariant every done in wanted { 0 <= done < index }
+    invariant every done in 0..index {
+      wanted.has(done) == @images.needs(reel, runs, place.position(done), run.frames[done])
+    }
+
     if @images.wants(reel, runs, place.position_of(index), frame) { wanted.push(index) }
   }
 
@@ -135,7 +189,26 @@ pub fn State.wanted_frames(self, reel: Str, name: Str) -> List<Int> {
 // Which frame an image is said to show. The signature catches a client that has lost count.
 pub data Offer { volunteer: Text, reel: Name, run: Name, index: Size, signature: Signature }
 
+// The frame that's offered, if it's the volunteer's own and has that signature.
+spec fn State.frame_of(self, offer: Offer) -> Frame? {
+  run = try @saved_run(offer.reel, offer.run)
+  frame = try run.frames.get(offer.index)
+  if run.volunteer == offer.volunteer and frame.signature == offer.signature { frame } else { none }
+}
+
+// Whether `is_needed` is the answer for that frame, at the position where it lies.
+pub spec fn State.is_answer(self, offer: Offer, is_needed: Bool) -> Bool {
+  @frame_of(offer) is some(frame)
+    and any stretch in @saved_stretches(offer.reel), placed in stretch.runs {
+      placed.name == offer.run
+        and is_needed
+          == @images.needs(offer.reel, stretch.runs, placed.place.position(offer.index), frame)
+    }
+}
+
 fn State.offered_frame(self, offer: Offer) -> Frame {
+  claim if succeeds { @frame_of(offer) == result } else { @frame_of(offer) is none }
+
   found = @runs.read((offer.reel, offer.run), run => {
     if run.volunteer != offer.volunteer { fail Rejection.not_yours }
     frame = run.frames.get(offer.index) else fail Rejection.missing
@@ -147,6 +220,9 @@ fn State.offered_frame(self, offer: Offer) -> Frame {
 }
 
 pub fn State.wants(self, offer: Offer) -> Bool {
+  claim succeeds == (@frame_of(offer) is not none and @is_placed(offer.reel, offer.run))
+  claim if succeeds { @is_answer(offer, result) }
+
   frame = @offered_frame(offer)
   Whereabouts { place, runs } = @whereabouts(offer.reel, offer.run)
   @images.wants(offer.reel, runs, place.position_of(offer.index), frame)
@@ -154,6 +230,22 @@ pub fn State.wants(self, offer: Offer) -> Bool {
 
 // Returns false, and changes nothing, if the image isn't needed.
 pub fn State.add_image(edit self, offer: Offer, file: ImageFile) -> Bool {
+  claim succeeds
+    == ((old self).frame_of(offer) is not none and (old self).is_placed(offer.reel, offer.run))
+  claim if succeeds { (old self).is_answer(offer, result) }
+
+  // It's saved as that very frame's, and nothing else changes.
+  claim if succeeds and result {
+    (old self).frame_of(offer) is some(frame)
+      and @images.adds(old @images, offer.reel, offer.run, offer.index, Image {
+        sharpness: frame.sharpness,
+        file,
+      })
+      and identical(self, State { ..old self, images: @images })
+  } else {
+    identical(self, old self)
+  }
+
   if not @wants(offer) { return false }
   image = Image { sharpness: @offered_frame(offer).sharpness, file }
   @images.add(offer.reel, offer.run, offer.index, image)

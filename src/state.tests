@@ -1,3 +1,5 @@
+import sha256
+import system { FakeDisk }
 import ./films { film }
 
 fn run_of(size: Size) -> Run {
@@ -104,4 +106,31 @@ test "the store refuses a run that's in no stretch, or has been changed" {
   taken = Run { ..run_from("123"), volunteer: "bob" }
   expect rule_broken_by(state, after => after.runs.put(("r", "123"), taken))
     == "a run is never changed"
+}
+
+fn image_of(sharpness: frames.Sharpness) -> Image {
+  Image { sharpness, file: image_files.save(".", "scan", sha256.sha256("scan")) }
+}
+
+test "the store refuses an image that isn't of a listed frame, or has another sharpness"
+    with Fs, Disk, FileInfo, FileControl = FakeDisk.new() {
+  (run, index, sharpness, is_good) = each(
+    ("1_3", 2, 50, true),
+    ("1_3", 2, 51, false),
+    ("1_3", 1, 50, false),
+    ("1_3", 3, 50, false),
+    ("other", 2, 50, false),
+  )
+
+  image = image_of(u16(sharpness))
+  broken = rule_broken_by(state_with("1_3"), state => state.images.add("r", run, index, image))
+  expect broken == if is_good { none } else { "an image is as sharp as its frame was listed" }
+}
+
+test "the store refuses to drop an image while its run is there"
+    with Fs, Disk, FileInfo, FileControl = FakeDisk.new() {
+  var state = state_with("123")
+  state.images.add("r", "123", 0, image_of(50))
+  expect rule_broken_by(state, after => after.images.remove_run("r", "123"))
+    == "an image is kept as long as its run is"
 }
