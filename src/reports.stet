@@ -1,27 +1,93 @@
 // The lines of the listings that clients get. There, stretches, positions and frames count from 1.
 import ./gaps { Side }
-import ./images { Images }
+import ./images { Choice, Images }
 import ./stretch { Stretch }
 
+// Whether `lines` has each stretch in turn, and nothing else.
+pub spec fn lists_reel(lines: [Text], reel: Str, stretches: [Stretch], images: Images) -> Bool {
+  lines.size == line_count(stretches) and every index, stretch in stretches {
+    lists_stretch(
+      lines[line_count(stretches[..index])..line_count(stretches[..=index])],
+      reel,
+      index,
+      stretch,
+      images,
+    )
+  }
+}
+
+spec fn line_count(stretches: [Stretch]) -> Int {
+  stretches.sum(stretch => 1 + stretch.runs.size + stretch.signatures.size)
+}
+
+// A stretch has a heading, a line for each run, and then one for each position, in order.
+spec fn lists_stretch(
+  lines: [Text],
+  reel: Str,
+  index: Int,
+  stretch: Stretch,
+  images: Images,
+) -> Bool {
+  opaque
+  lines.size == 1 + stretch.runs.size + stretch.signatures.size
+    and lines[0] == "STRETCH {index + 1} {stretch.signatures.size}"
+    and (every i, run in stretch.runs {
+      lines[1 + i]
+        == "RUN {run.name} {run.place.position(0) + 1} {run.place.position(run.place.size - 1) + 1}"
+    })
+    and every position in 0..stretch.signatures.size {
+      shows(lines[1 + stretch.runs.size + position], reel, stretch, position, images)
+    }
+}
+
+// Whether `line` names the sharpest image for the position, or says why there's none.
+spec fn shows(line: Str, reel: Str, stretch: Stretch, position: Int, images: Images) -> Bool {
+  opaque
+  signature = stretch.signatures.get(position) else return false
+  :mark(mark) = signature else return line == "BLANK {position + 1}"
+  if not images.has_as_sharp(reel, stretch.runs, position, 0) {
+    return line == "MISSING {position + 1} {mark.hex(1)}"
+  }
+
+  any best: Choice {
+    images.is_sharpest(reel, stretch.runs, position, best)
+      and line == "IMAGE {position + 1} {mark.hex(1)} {best.run} {best.index + 1} {best.sharpness}"
+  }
+}
+
 pub fn reel_lines(reel: Str, stretches: [Stretch], images: Images) -> List<Text> {
+  claim lists_reel(result, reel, stretches, images)
+
   var lines = List<Text>()
   for index, stretch in stretches {
-    lines.push("STRETCH {index + 1} {stretch.signatures.size}")
-    for run in stretch.runs {
-      first = run.place.position_of(0)
-      last = run.place.position_of(run.place.size - 1)
-      lines.push("RUN {run.name} {first + 1} {last + 1}")
-    }
+    invariant lists_reel(lines, reel, stretches[..index], images)
 
-    for position in 0..stretch.signatures.size {
-      lines.push(position_line(reel, stretch, position, images))
-    }
+    lines.append(stretch_lines(reel, index, stretch, images))
+  }
+
+  lines
+}
+
+fn stretch_lines(reel: Str, index: Size, stretch: Stretch, images: Images) -> List<Text> {
+  claim lists_stretch(result, reel, index, stretch, images)
+
+  var lines: List<Text> = ["STRETCH {index + 1} {stretch.signatures.size}"]
+  for run in stretch.runs {
+    first = run.place.position_of(0)
+    last = run.place.position_of(run.place.size - 1)
+    lines.push("RUN {run.name} {first + 1} {last + 1}")
+  }
+
+  for position in 0..stretch.signatures.size {
+    lines.push(position_line(reel, stretch, position, images))
   }
 
   lines
 }
 
 fn position_line(reel: Str, stretch: Stretch, position: Size, images: Images) -> Text {
+  claim shows(result, reel, stretch, position, images)
+
   :mark(mark) = stretch.signatures[position] else return "BLANK {position + 1}"
   best =
     images.sharpest(reel, stretch.runs, position) else return "MISSING {position + 1} {mark.hex(1)}"
