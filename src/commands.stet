@@ -3,10 +3,11 @@ import cores
 import error
 import tasks
 import server/rules
+import server/saved_state
 import ./image_files { Checksum, ImageFile }
 import ./rejection { Rejection }
 import ./reports
-import ./state { database, Name, Offer, Plan, Run }
+import ./state { database, Name, Offer, Plan, Run, State }
 
 // A reel at its limits takes a second or two, but thousands of look-alike frames take far longer.
 const work_limits = tasks.Limits { cpu: :total(8s) }
@@ -21,7 +22,23 @@ fn compute<T: Copy + Owned>(work: pure fn() -> T allowing tasks.Pauses) -> T {
   finished else fail error.other("a computation was canceled")
 }
 
+// Whether `saved` is the state that was last read from the store.
+spec fn is_latest(saved: State) -> Bool {
+  last saved_state.Database<State>.state(_) returned latest and identical(latest.value, saved)
+}
+
+// Whether the last change was made, and is on disk.
+spec fn was_saved() -> Bool {
+  last saved_state.Database<State>.change<Bool>(_, _, _) returned true
+}
+
 pub fn add_run(reel: Name, name: Name, run: Run) {
+  claim before State.plan_run(saved, r, n, planned) {
+    is_latest(saved) and r == reel and n == name and planned == run
+  }
+
+  claim if succeeds { was_saved() or last State.plan_run(_, _, _, _) returned none }
+
   while database.state().plan_run(reel, name, run) is some(plan) {
     if carry_out(plan) { return }
   }
@@ -40,11 +57,28 @@ fn carry_out(plan: Plan) -> Bool {
 }
 
 pub fn list_wanted(reel: Name, run: Name) -> List<Text> {
+  claim before State.wanted_frames(saved, _, _) { is_latest(saved) }
+  claim if succeeds {
+    last State.wanted_frames(_, reel, run) returned wanted
+      and result == wanted.map(index => "{index + 1}")
+  }
+
   database.state().wanted_frames(reel, run).map(index => "{index + 1}")
 }
 
 // Returns false if the image isn't needed.
 pub fn add_image(folder: Path, offer: Offer, image: [u8], checksum: Checksum) -> Bool {
+  // What's recorded is this offer, with the file that these bytes were checked and saved to.
+  claim before State.add_image(_, recorded, file) {
+    recorded == offer and image_files.save(folder, image, checksum) returned (file)
+  }
+
+  claim before State.wants(_, asked) { asked == offer }
+  claim if succeeds and result { was_saved() }
+  claim if succeeds and not result {
+    State.wants returned false or saved_state.Database<State>.change<Bool> returned false
+  }
+
   if not database.state().wants(offer) { return false }
   file = image_files.save(folder, image, checksum)
 
@@ -57,6 +91,14 @@ pub fn find_image(reel: Name, run: Name, index: Size) -> ImageFile {
 }
 
 pub fn list_reel(reel: Name) -> List<Text> {
+  // The stretches and the images are this reel's, as they were at one moment.
+  claim before reports.reel_lines(listed, stretches, images) {
+    listed == reel
+      and last saved_state.Database<State>.state(_) returned saved
+      and stretches == saved.saved_stretches(reel)
+      and identical(images, saved.images)
+  }
+
   saved = database.state()
   stretches = saved.stretches(reel)
   compute(() => reports.reel_lines(reel, stretches, saved.images))

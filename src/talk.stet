@@ -24,6 +24,13 @@ pub const options: listener.Options = listener.Options {
 }
 
 pub fn handle_connection(edit connection: Connection, tokens: config.Tokens, image_folder: Path) {
+  // Each request is carried out as it was parsed, for the volunteer whose token was checked.
+  claim before respond(_, volunteer, _, request) {
+    auth_throttle.verify_token_text(_, _, _) returned :valid(volunteer)
+      and last protocol.parse_request(_) returned some(parsed)
+      and parsed == request
+  }
+
   volunteer = match sign_in(edit connection, tokens) {
     :valid(name) => name
     :invalid => return connection.send("ERR token\n")
@@ -77,6 +84,44 @@ fn read_frames(edit connection: Connection, count: FrameCount) -> List<Frame> {
 }
 
 fn respond(edit connection: Connection, volunteer: Str, image_folder: Path, request: Request) {
+  // Each command gets what the request named.
+  claim before commands.add_run(reel, name, run) {
+    request is :run(r, n, _)
+      and (reel, name) == (r, n)
+      and run.volunteer == volunteer
+      and last read_frames(_, _) returned frames
+      and frames == run.frames
+  }
+
+  claim before commands.list_wanted(reel, run) {
+    request is :want(r, n) | :run(r, n, _) and (reel, run) == (r, n)
+  }
+
+  claim before commands.list_reel(reel) { request == :reel(reel) }
+  claim before commands.add_image(_, offer, image, checksum) {
+    request is :image(reel, run, index, signature, size, sum)
+      and offer == Offer { volunteer, reel, run, index, signature }
+      and checksum == sum
+      and image.size == size
+  }
+
+  // What's sent is the command's own answer, and a run is only confirmed once it has been added.
+  claim before send_listing(_, lines) {
+    match request {
+      :run(_, _, _) => commands.add_run returned _ and commands.list_wanted returned (lines)
+      :want(_, _) => commands.list_wanted returned (lines)
+      :reel(_) => commands.list_reel returned (lines)
+      else => commands.list_gaps returned (lines)
+    }
+  }
+
+  claim before Connection.send(_, reply) {
+    if request is :image(_, _, _, _, _, _) {
+      last commands.add_image(_, _, _, _) returned is_saved
+        and reply == if is_saved { "OK saved\n" } else { "OK unneeded\n" }
+    }
+  }
+
   match request {
     :run(reel, name, frame_count) => {
       run = Run { volunteer, frames: read_frames(edit connection, frame_count) }
