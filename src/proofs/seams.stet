@@ -44,6 +44,7 @@ proof fn part_has_it_once(
       one == other
     }
   } by {
+    // Both are sightings in the whole, which has only one.
     sighting_moves(whole, piece, outer, seam, one)
     sighting_moves(whole, piece, outer, seam, other)
   }
@@ -89,6 +90,7 @@ proof fn parts_agree(
       }
     }
   } by {
+    // Both are sightings in the wholes, which agree around them.
     sighting_moves(first_whole, first, first_outer, seam, in_first)
     sighting_moves(second_whole, second, second_outer, seam, in_second)
     prove every i in 0..first.size, j in 0..second.size {
@@ -139,31 +141,8 @@ spec fn whereabouts(stretches: [Stretch], scan: Scan) -> (Stretch, Placement) {
 
 // ## Seams
 
-proof fn scanned_moves(
-  whole: Stretch,
-  piece: Stretch,
-  outer: Placement,
-  group: [Text],
-  is_in: Bool,
-  position: Int,
-) {
-  require whole.has_part(piece, outer), is_scanned_by(piece, group, is_in, position)
-  claim is_scanned_by(whole, group, is_in, position_in(outer, position))
-}
-
 spec fn index_in(place: Placement, position: Int) -> Int {
   if place.is_backward { place.start + place.size - 1 - position } else { position - place.start }
-}
-
-proof fn seam_found(
-  stretch: Stretch,
-  group: [Text],
-  seam: List<Signature>,
-  place: Placement,
-  scans: [Scan],
-) {
-  require is_seam(stretch, group, seam, place, scans)
-  claim has_seam(stretch, group, scans)
 }
 
 proof fn seam_moves(
@@ -185,11 +164,7 @@ proof fn seam_moves(
       is_scanned_by_both(whole, group, position)
     } by {
       prove is_scanned_by_both(piece, group, index_in(outer, position))
-      scanned_moves(whole, piece, outer, group, true, index_in(outer, position))
-      scanned_moves(whole, piece, outer, group, false, index_in(outer, position))
     }
-
-    seam_found(whole, group, seam, place, scans)
   }
 }
 
@@ -207,7 +182,6 @@ pub proof fn turn_holds(stretch: Stretch, turned: Stretch, scans: [Scan]) {
   prove every group: List<Text> {
     if is_divided(turned, group) { has_seam(turned, group, scans) }
   } by {
-    prove is_divided(stretch, group)
     seam_moves(
       turned,
       stretch,
@@ -233,8 +207,6 @@ proof fn side_scans_part(
   claim is_scanned_by(whole, group, is_in, position)
 
   prove stretch.is_scanned(piece.runs, index_in(outer, position))
-
-  scanned_moves(whole, piece, outer, group, is_in, index_in(outer, position))
 }
 
 // A division either splits one of the two parts, which has a seam already, or falls between them,
@@ -272,19 +244,15 @@ pub proof fn join_holds(
     if is_divided(first, group) {
       seam_moves(whole, first, first_place, group, scans)
     } else if is_divided(second, group) {
-      seam_moves(whole, second, second_place, group, scans)
+      seam_moves(whole, second, second_place, group, scans)  // The same, for the other part.
     } else {
       is_in = any run in first.runs { group.has(run.name) }
-      prove every run in first.runs { group.has(run.name) == is_in }
-      prove every run in second.runs { group.has(run.name) != is_in }
       prove every position in seam_place.start..seam_place.start + seam_place.size {
         is_scanned_by_both(whole, group, position)
       } by {
         side_scans_part(whole, first, first_place, group, is_in, position)
         side_scans_part(whole, second, second_place, group, not is_in, position)
       }
-
-      seam_found(whole, group, seam, seam_place, scans)
     }
   }
 }
