@@ -267,6 +267,11 @@ pub type Plan {
 
 // Returns none if the reel already has this very run, so a client can retry after a lost reply.
 pub fn State.plan_run(self, reel: Name, name: Name, run: Run) -> Plan? {
+  claim if succeeds and result is none { @saved_run(reel, name) == run }
+  claim if succeeds and result is some(plan) {
+    plan.reel == reel and plan.change == :add(name, run)
+  }
+
   if @runs.get((reel, name)) is some(existing) {
     if existing != run { fail Rejection.exists }
     return none
@@ -306,6 +311,10 @@ pub fn Plan.assembled(self) -> Assembled {
 pub fn State.apply(edit self, assembled: Assembled) -> Bool {
   claim if result {
     @reels.row(assembled.plan.reel)?.stretches == some(assembled.stretches)
+  }
+
+  claim if result and assembled.plan.change is :add(name, run) {
+    @saved_run(assembled.plan.reel, name) == run
   }
 
   claim if not result { identical(self, old self) }
