@@ -85,20 +85,54 @@ The server closes the connection after `bad`, `token` and `down`, and after five
 
 ## What's proved
 
-- The rule that allows a join needs an overlap of three different signatures that aren't blank, in
-  which every frame matches. The two pieces fit in no other such way, no piece has that overlap
-  twice, and all the pieces that have it agree on what's around it. So blanks alone never join.
-- After assembly, every run is whole and in order in a stretch, and none is listed twice. A join
-  counts each position that the two pieces share once.
-- The image that's chosen for a position was received for it, and none that was is sharper.
-- A frame's image is wanted exactly when it isn't blank, and nothing as sharp has been received for
-  its position.
+The rules are numbered as in NOTES.md. The proofs cover the calls that return, and take the store's
+word for its rows.
 
-An image's checksum is checked each time that it's saved or fetched, and it's proved that neither
-skips the check. Before any change is saved, the store checks that each run is whole in exactly one
-stretch, that no run has been altered, and that no image has been lost without its run.
+- **Joins (1 and 2).** Every join that assembly makes has an overlap of three different signatures
+  that aren't blank, in which every frame matches. At that step the two pieces fit in no other such
+  way, no piece of the reel has that overlap twice, and all that have it agree on what's around it.
+- **Saved stretches (1 to 3).** However a stretch's runs are divided in two, both sides scanned a row
+  of frames with three such signatures, which no run has twice, and whose surroundings all runs agree
+  on. So blanks alone never hold a stretch together. Every run that was assembled is whole and in
+  order in a stretch, none is listed twice, and every position was scanned by some run. A join counts
+  each position that the two pieces share once.
+- **REEL (4).** Its listing has each position of each stretch once, in order. It names an image that
+  was received for that position, with none sharper, and says MISSING only if there's none.
+- **RUN, WANT and IMAGE (5).** A frame is listed as wanted, and its image is taken, exactly when it
+  isn't blank and nothing as sharp has been received for the position where it lies in the saved
+  stretch, whichever way its run was wound. An image is only taken from the run's own volunteer, and
+  is recorded under that frame, with the sharpness that the run listed.
+- **Checksums (6).** An image's checksum is checked each time that it's saved or fetched, and it's
+  proved that neither skips the check.
+- **Saving (7).** `OK saved` is only sent after the image's file and its record have been saved, and
+  a RUN is only confirmed once it has been saved or was already there. No change alters a run, or
+  drops an image while its run is there.
+- **Requests.** Each is carried out for a volunteer whose token was accepted. RUN, WANT, IMAGE and
+  REEL are given the names and numbers that were parsed.
 
-The rest is only tested: that runs which should join do, the direction of a stretch, GAPS, parsing
-and the wording of replies, that each request reaches the right rule, who may do what, volunteers
-working at once, and that confirmed writes survive crashes and disk faults. test/run.py and
-slow/full-reel.sh run the built server at its limits, where a RUN takes up to about 1.5 s.
+No proof can show that a join is true of the film, since a repeat that no run has revealed looks just
+like an overlap. The proofs also stop at a few hand-overs, which are only tested: a long computation's
+result on its way back from another thread, the one line that makes each change to the store and
+passes on its answer, and reading and writing the connection's bytes.
+
+## What's checked as it runs
+
+That assembly was given just the reel's own runs isn't proved. So before any change is saved, the
+store checks that each stored run is whole in exactly one stretch. It also checks again that a
+stretch's runs cover it, and overlap by three different signatures.
+
+## What's only tested
+
+- That runs which should join do, and the direction of a stretch. On drawn reels that are full of
+  repeats, all of which some run reveals, joins are compared with the true positions, with the runs
+  arriving in shuffled orders.
+- GAPS. On those reels, a scan that follows a SCAN line has to meet the rule for joining its stretch.
+  That it then closes the gap is tested on a reel with no repeats, and isn't always so with them
+  (NOTES.md).
+- The whole server against a model that knows each frame's true position, as runs come and go and
+  the power fails.
+- Parsing, FETCH, WITHDRAW, the other replies' wording, volunteers working at once, and that
+  confirmed writes survive crashes and disk faults.
+
+test/run.py and slow/full-reel.sh run the built server at its limits, where a RUN takes up to about
+1.5 s.
