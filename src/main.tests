@@ -122,6 +122,27 @@ test "runs that arrive at once are all joined" {
   })
 }
 
+// Runs of one frame each, for a client to send without waiting for the replies.
+fn single_frame_runs(prefix: Str, count: Size) -> Text {
+  List.filled_by(count, i => "RUN r {prefix}{i} 1\nblank\n").join("")
+}
+
+// None of those runs joins another, so the reel lists them in the order that they were saved.
+fn saved_order() -> List<Text> { reel_lines("RUN").map(line => copy line.cut(' ').0) }
+
+test "a run isn't kept waiting by another volunteer's stream of runs" {
+  with_server(() => {
+    simulate(only: [], () => {
+      _ = tasks.all(
+        () => send("ann", single_frame_runs("ann", 8)),
+        () => send("bob", single_frame_runs("bob", 1)),
+      )
+    })
+
+    expect saved_order().first_items(3).has("bob0")
+  })
+}
+
 test "a run can be sent again, but not changed, even after a power failure" {
   with_server(() => {
     expect list_run("ann", "one", "12_3") == "OK 3\n1\n2\n4"
