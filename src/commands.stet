@@ -4,6 +4,7 @@ import error
 import tasks
 import server/rules
 import server/saved_state
+import server/slots
 import ./image_files { Checksum, ImageFile }
 import ./rejection { Rejection }
 import ./reports
@@ -38,6 +39,7 @@ pub fn add_run(reel: Name, name: Name, run: Run) {
   }
 
   claim if succeeds { was_saved() or last State.plan_run(_, _, _, _) returned none }
+  claim before slots.run_when_free(key) { key == reel }
 
   while database.state().plan_run(reel, name, run) is some(plan) {
     if carry_out(plan) { return }
@@ -45,6 +47,8 @@ pub fn add_run(reel: Name, name: Name, run: Run) {
 }
 
 pub fn withdraw_run(volunteer: Str, reel: Name, name: Name) {
+  claim before slots.run_when_free(key) { key == reel }
+
   loop {
     if carry_out(database.state().plan_withdrawal(volunteer, reel, name)) { return }
   }
