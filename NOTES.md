@@ -30,6 +30,8 @@ SPEC.md is a brief, so these were decided here. Each is the owner's to change.
 
 ## Other rules
 - Sending the same RUN again changes nothing, and lists what's still wanted.
+- A reel's RUNs and WITHDRAWs take turns, so each waits for those that came before it. Its other
+  requests, and other reels, don't wait for them.
 - An image is wanted until one as sharp has arrived, even if a sharper one has been listed. An
   equally sharp image doesn't replace the one that's there.
 - An image that isn't needed is discarded without being checked.

@@ -41,20 +41,31 @@ pub fn add_run(reel: Name, name: Name, run: Run) {
   claim if succeeds { was_saved() or last State.plan_run(_, _, _, _) returned none }
   claim before slots.run_when_free(key) { key == reel }
 
-  while database.state().plan_run(reel, name, run) is some(plan) {
-    if carry_out(plan) { return }
-  }
+  in_turn(reel, () => {
+    while database.state().plan_run(reel, name, run) is some(plan) {
+      if carry_out(plan) { return }
+    }
+  })
 }
 
 pub fn withdraw_run(volunteer: Str, reel: Name, name: Name) {
   claim before slots.run_when_free(key) { key == reel }
 
-  loop {
-    if carry_out(database.state().plan_withdrawal(volunteer, reel, name)) { return }
-  }
+  in_turn(reel, () => {
+    loop {
+      if carry_out(database.state().plan_withdrawal(volunteer, reel, name)) { return }
+    }
+  })
 }
 
-// Returns false if another change to the reel's runs got in first.
+// Changes to one reel's runs take turns, since each makes any other's assembly out of date.
+inline fn in_turn<E>(reel: Name, change: fn() fails E) {
+  slots.run_when_free(reel, () => 1, forever, change)
+    else fail error.other("a wait for the reel was canceled")
+}
+
+// Returns false if another change to the reel's runs got in first. That can still happen in turn,
+// if the request before this one was stopped while its change was being saved.
 fn carry_out(plan: Plan) -> Bool {
   assembled = compute(() => plan.assembled())
   database.change(rules.no_caller(), (state, _) => state.apply(assembled))
