@@ -135,6 +135,18 @@ def many_runs(count, size=200):
     assert marks_of(positions(client, "many")) == film
 
 
+def look_alike_frames(count, size=200):
+    """Every run has a title card, and the signatures are so short that many others match too."""
+    client = Client()
+    step = size - 10
+    film = [None if mark is None else mark & 0xFFFF for mark in new_film(count * step + 10)]
+    film[size // 2::step] = [7] * count
+    # The first run's next neighbor is always the last one that it's compared with.
+    for i in [0, *range(count - 1, 0, -1)]:
+        client.listing(run_request("alike", f"run{i}", film[i * step:][:size]))
+    assert marks_of(positions(client, "alike")) == film
+
+
 def tangled_runs():
     """Nearly every way of lining these up fits, which is as slow as it gets."""
     client, bystander = Client(), Client()
@@ -170,6 +182,7 @@ def main(run_count):
         timed(largest_image)
         timed(longest_runs)
         timed(many_runs, run_count)
+        timed(look_alike_frames, run_count)
         timed(tangled_runs)
 
         server.kill()
