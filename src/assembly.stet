@@ -78,9 +78,7 @@ fn next_join(stretches: [Stretch], at: Size) -> Join? {
       )
   }
 
-  marks = stretches[at].marks()
-  for other, stretch in stretches {
-    if other == at or not stretch.has_any(marks) { continue }
+  for other in worth_lining_up(stretches, at) {
     earlier = min(at, other)
     later = max(at, other)
     place = overlap.find_join(stretches[earlier].signatures, stretches[later].signatures, stretches)
@@ -89,6 +87,20 @@ fn next_join(stretches: [Stretch], at: Size) -> Join? {
   }
 
   none
+}
+
+// A quick test that rules out most stretches, before their frames are lined up with the one at
+// `at`.
+fn worth_lining_up(stretches: [Stretch], at: Size) -> List<Size> {
+  claim every other in result { other < stretches.size and other != at }
+
+  marks = stretches[at].marks()
+  var others = List<Size>()
+  for other, stretch in stretches {
+    if other != at and stretch.has_any(marks) { others.push(other) }
+  }
+
+  others
 }
 
 // Volunteers only sometimes wind backward, so most of a stretch's runs show its true direction.

@@ -34,12 +34,13 @@ expect assemble_films(["____", "____"]) == ["____", "____"]
 // With so few signatures, the runs are full of repeats and chance overlaps.
 type Digit = Int where 0 <= it <= 4
 
+fn spelled(digits: [Digit]) -> Text { digits.map(n => "_1234"[n..n + 1]).join("") }
+
 test "whatever the runs, each is whole in one stretch, and no join is left to make" (
   runs: List<List<Digit>>,
 ) {
-  scans = List.filled_by(runs.size, i => {
-    Scan { name: "{i}", signatures: film(runs[i].map(n => "_1234"[n..n + 1]).join("")) }
-  })
+  scans =
+    List.filled_by(runs.size, i => { Scan { name: "{i}", signatures: film(spelled(runs[i])) } })
 
   listed = scans.filter(scan => not scan.signatures.is_empty())
   stretches = assemble(listed)
@@ -59,6 +60,32 @@ test "whatever the runs, each is whole in one stretch, and no join is left to ma
     for earlier in stretches[..i] {
       expect overlap.find_join(earlier.signatures, later.signatures, stretches) is none
     }
+  }
+}
+
+// Lining a pair up takes as long as the longer one, and is done again after each join. So it has to
+// be kept for pairs that may overlap, however many other frames look alike.
+test "runs from different places aren't lined up for the look-alike frames inside them" (
+  first: List<Digit>,
+  second: List<Digit>,
+) {
+  pieces = ["abc{spelled(first)}def", "ghi{spelled(second)}jkl"]
+  stretches = pieces.map(text => Stretch.of_run(text, film(text)))
+  expect worth_lining_up(stretches, each(0, 1)) == []
+}
+
+test "runs that fit on three marks are lined up" (
+  before: List<Digit>,
+  shared: List<Digit>,
+  after: List<Digit>,
+) {
+  first = spelled(before + shared)
+  second = spelled(each(shared + after, before + shared + after, after + before + shared + after))
+  pieces = [first, if each(false, true) { films.backward(second) } else { second }]
+  stretches = pieces.map(text => Stretch.of_run(text, film(text)))
+  if repeats.ways_to_fit(pieces[0], pieces[1]) > 0 {
+    expect worth_lining_up(stretches, 0) == [1]
+    expect worth_lining_up(stretches, 1) == [0]
   }
 }
 
