@@ -41,7 +41,8 @@ SPEC.md is a brief, so these were decided here. Each is the owner's to change.
 - If an image's file is damaged on the disk, FETCH says so and the log names the file. Restore it
   from a backup, or withdraw the run and send it again.
 - A RUN, WITHDRAW or GAPS that needs over 8 s of processor time gets `ERR tangled`, and changes
-  nothing. That takes thousands of look-alike frames in several runs.
+  nothing. That takes thousands of look-alike frames in a row, or a large reel on which hundreds of
+  runs begin or end in the same repeat.
 - A SCAN line names the fewest frames that are in one place, fit their stretch in one way, and reach
   past every other stretch that seems to overlap that end.
 - Runs that would join into a loop are left as two stretches.

@@ -1,5 +1,6 @@
 // Joins a reel's runs into stretches. It always starts from the separate runs, so a join that a
 // later run has put in doubt isn't made again.
+import ./frames { Signature }
 import ./overlap
 import ./placement { Placement }
 import ./seams
@@ -90,18 +91,43 @@ fn next_join(stretches: [Stretch], at: Size) -> Join? {
 }
 
 // A quick test that rules out most stretches, before their frames are lined up with the one at
-// `at`.
+// `at`. An overlap takes in an end of one piece, and if it's long enough, the trio at that end.
 fn worth_lining_up(stretches: [Stretch], at: Size) -> List<Size> {
   claim every other in result { other < stretches.size and other != at }
 
-  marks = stretches[at].marks()
+  own = trios_of(stretches[at].signatures)
+  own_set = Set.of(own)
+  own_ends = ends_of(own)
   var others = List<Size>()
   for other, stretch in stretches {
-    if other != at and stretch.has_any(marks) { others.push(other) }
+    if other == at { continue }
+    theirs = trios_of(stretch.signatures)
+    if ends_of(theirs).any(trio => own_set.has(trio)) or own_ends.any(trio => theirs.has(trio)) {
+      others.push(other)
+    }
   }
 
   others
 }
+
+// Three different marks that follow one another, apart from blanks and doubled marks. The lower of
+// the outer two comes first, so it's the same whichever way the film was wound.
+type Trio = (u64, u64, u64)
+
+fn trios_of(signatures: [Signature]) -> List<Trio> {
+  var marks = signatures.filter_map(signature => if signature is :mark(mark) { mark } else { none })
+  marks.dedup()
+  var trios = List<Trio>()
+  for i in 2..marks.size {
+    low = min(marks[i - 2], marks[i])
+    high = max(marks[i - 2], marks[i])
+    if low != high { trios.push((low, marks[i - 1], high)) }
+  }
+
+  trios
+}
+
+fn ends_of(trios: [Trio]) -> List<Trio> { trios.first_items(1) + trios.last_items(1) }
 
 // Volunteers only sometimes wind backward, so most of a stretch's runs show its true direction.
 fn as_usually_wound(stretch: Stretch) -> Stretch {

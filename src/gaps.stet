@@ -78,10 +78,13 @@ pub data Neighbor { stretch: Size, side: Side, shared: Size }
 // for a join.
 fn possible_neighbors(stretches: [Stretch], at: Size, side: Side) -> List<Neighbor> {
   signatures = stretches[at].signatures
-  marks = stretches[at].marks()
+
+  // A neighbor that shares any mark with this end shares the one that's nearest to it.
+  marks = signatures.filter(signature => signature is not :blank)
+  outermost = (if side is :before { marks.first() } else { marks.last() }) else return []
   var candidates = List<Neighbor>()
   for index, other in stretches {
-    if index == at or not other.has_any(marks) { continue }
+    if index == at or not other.signatures.has(outermost) { continue }
     for place in overlap.fits(signatures, other.signatures) {
       shared = overlap.overlap_of(signatures, place)
       if not carries_on(place, signatures.size, side) or shared.all(frame => frame is :blank) {

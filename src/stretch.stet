@@ -135,13 +135,3 @@ pub fn Stretch.is_unbroken(self) -> Bool {
 
   reach == @signatures.size
 }
-
-// The different signatures in the stretch, apart from blanks.
-pub fn Stretch.marks(self) -> Set<Signature> {
-  Set.of(@signatures.filter(signature => signature is not :blank))
-}
-
-// A quick test that rules out most pairs of stretches, before their frames are lined up.
-pub fn Stretch.has_any(self, marks: Set<Signature>) -> Bool {
-  @signatures.any(signature => marks.has(signature))
-}

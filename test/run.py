@@ -150,7 +150,7 @@ def look_alike_frames(count, size=200):
 def tangled_runs():
     """Nearly every way of lining these up fits, which is as slow as it gets."""
     client, bystander = Client(), Client()
-    marks = [None] * 19_999 + [1]
+    marks = [None] * 19_995 + [1, 2, 3, 2, 1]
     with ThreadPoolExecutor(1) as pool:
         for i in range(5):
             pending = pool.submit(client.ask, run_request("tangled", f"run{i}", marks))
@@ -161,7 +161,8 @@ def tangled_runs():
                 time.sleep(0.05)
             if pending.result() == "ERR tangled":
                 break
-            assert (pending.result(), client.read_line()) == ("OK 1", "20000")
+            assert pending.result() == "OK 5"
+            assert [int(client.read_line()) for _ in range(5)] == list(range(19_996, 20_001))
             kept = i + 1
     assert sum(line[0] == "RUN" for line in client.listing("REEL tangled")) == kept
 
