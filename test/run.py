@@ -13,10 +13,10 @@ PORT = int(os.environ["PORT"])
 TOKEN = "token-of-volunteer-ann"
 
 
-def start_server():
+def start_server(**settings):
     server = subprocess.Popen(
         [os.environ["PROGRAM"], "--listen", f"127.0.0.1:{PORT}"],
-        env={**os.environ, "TOKENS": f"ann:{TOKEN}"},
+        env={**os.environ, "TOKENS": f"ann:{TOKEN}", **settings},
         stdout=subprocess.PIPE,
     )
     assert server.stdout.readline().startswith(b"listening"), "the server didn't start"
@@ -36,10 +36,13 @@ class Client:
         self.stream.flush()
         return self.read_line()
 
-    def listing(self, request):
+    def raw_listing(self, request):
         reply = self.ask(request)
         assert reply.startswith("OK "), reply
-        return [self.read_line().split() for _ in range(int(reply[3:]))]
+        return [self.stream.readline() for _ in range(int(reply[3:]))]
+
+    def listing(self, request):
+        return [line.decode().split() for line in self.raw_listing(request)]
 
     def send_image(self, reel, run, number, mark, image):
         checksum = hashlib.sha256(image).hexdigest()
@@ -167,6 +170,15 @@ def tangled_runs():
     assert sum(line[0] == "RUN" for line in client.listing("REEL tangled")) == kept
 
 
+def many_readers(count=100):
+    """Their listings don't all fit in the server's memory at once, so they have to wait for it."""
+    clients = [Client() for _ in range(count)]
+    for request in ("REEL long", "GAPS long"):
+        expected = clients[0].raw_listing(request)
+        with ThreadPoolExecutor(count) as pool:
+            assert all(pool.map(lambda client: client.raw_listing(request) == expected, clients))
+
+
 def timed(work, *arguments):
     start = time.monotonic()
     result = work(*arguments)
@@ -188,8 +200,9 @@ def main(run_count):
 
         server.kill()
         server.wait()
-        server = start_server()
+        server = start_server(STET_MEMORY="128M")
         timed(check_census, film, sharpest)
+        timed(many_readers)
         server.terminate()
         assert server.wait(20) == 0
     finally:
