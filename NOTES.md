@@ -43,6 +43,8 @@ SPEC.md is a brief, so these were decided here. Each is the owner's to change.
 - A RUN, WITHDRAW or GAPS that needs over 8 s of processor time gets `ERR tangled`, and changes
   nothing. That takes thousands of look-alike frames in a row, or a large reel on which hundreds of
   runs begin or end in the same repeat.
+- When memory is short, a large IMAGE, FETCH, REEL or GAPS waits for some, and gets `ERR down` if
+  none comes in 30 to 60 s.
 - A SCAN line names the fewest frames that are in one place, fit their stretch in one way, and reach
   past every other stretch that seems to overlap that end.
 - Runs that would join into a loop are left as two stretches.

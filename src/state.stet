@@ -110,6 +110,11 @@ pub fn State.stretches(self, reel: Str) -> List<Stretch> {
   @reels.read(reel, row => copy row.stretches) else fail Rejection.missing
 }
 
+pub fn State.position_count(self, reel: Str) -> Int {
+  @reels.read(reel, row => row.stretches.sum(stretch => stretch.signatures.size))
+    else fail Rejection.missing
+}
+
 fn State.revision(self, reel: Str) -> Int { @reels.read(reel, row => row.revision) else 0 }
 
 fn State.scans(self, reel: Str) -> List<Scan> {

@@ -15,6 +15,10 @@ import ./state { Offer, Run }
 
 const max_line_size = 512
 
+// About the most memory that it takes to build each listing, for each position of the reel.
+const reel_bytes_per_position = 512
+const gaps_bytes_per_position = 192
+
 pub const options: listener.Options = listener.Options {
   idle_timeout: 5m,
   read_timeout: 1m,
@@ -139,8 +143,14 @@ fn respond(edit connection: Connection, volunteer: Str, image_folder: Path, requ
       was_needed = commands.add_image(image_folder, offer, image, checksum)
       connection.send(if was_needed { "OK saved\n" } else { "OK unneeded\n" })
     }
-    :reel(reel) => send_listing(edit connection, commands.list_reel(reel))
-    :gaps(reel) => send_listing(edit connection, commands.list_gaps(reel))
+    :reel(reel) => {
+      wait_for_memory(edit connection, reel_bytes_per_position * commands.position_count(reel))
+      send_listing(edit connection, commands.list_reel(reel))
+    }
+    :gaps(reel) => {
+      wait_for_memory(edit connection, gaps_bytes_per_position * commands.position_count(reel))
+      send_listing(edit connection, commands.list_gaps(reel))
+    }
     :fetch(reel, run, index) => {
       file = commands.find_image(reel, run, index)
       connection.reserve_memory(2 * file.size)
@@ -148,6 +158,11 @@ fn respond(edit connection: Connection, volunteer: Str, image_folder: Path, requ
       connection.send(concat(["OK {file.size} {codec.hex(file.checksum)}\n", image]))
     }
   }
+}
+
+// Once the store has filled the memory, no wait would free any, so a listing is just tried.
+fn wait_for_memory(edit connection: Connection, bytes: Int) {
+  if config.has_memory_for_growth() { connection.reserve_memory(bytes) }
 }
 
 fn send_listing(edit connection: Connection, lines: [Text]) {

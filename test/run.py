@@ -179,6 +179,16 @@ def many_readers(count=100):
             assert all(pool.map(lambda client: client.raw_listing(request) == expected, clients))
 
 
+def full_memory(film):
+    """Once there's no memory for more runs, a real-sized reel can still be listed."""
+    client = Client()
+    client.listing(run_request("last", "one", film))
+    marks = [None] * 20_000
+    replies = (client.ask(run_request(f"filler{i}", "one", marks)) for i in range(5000))
+    assert next(reply for reply in replies if reply != "OK 0") == "ERR down"
+    assert marks_of(positions(Client(), "last")) == film
+
+
 def timed(work, *arguments):
     start = time.monotonic()
     result = work(*arguments)
@@ -203,6 +213,7 @@ def main(run_count):
         server = start_server(STET_MEMORY="128M")
         timed(check_census, film, sharpest)
         timed(many_readers)
+        timed(full_memory, new_film(5000))
         server.terminate()
         assert server.wait(20) == 0
     finally:
