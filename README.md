@@ -103,12 +103,16 @@ word for its rows.
   stretch, whichever way its run was wound. An image is only taken from the run's own volunteer, and
   is recorded under that frame, with the sharpness that the run listed.
 - **Checksums (6).** An image's checksum is checked each time that it's saved or fetched, and it's
-  proved that neither skips the check.
+  proved that neither skips the check. FETCH only sends bytes that match the checksum which was
+  recorded for that frame.
 - **Saving (7).** `OK saved` is only sent after the image's file and its record have been saved, and
   a RUN is only confirmed once it has been saved or was already there. No change alters a run, or
   drops an image while its run is there.
-- **Requests.** Each is carried out for a volunteer whose token was accepted. RUN, WANT, IMAGE and
-  REEL are given the names and numbers that were parsed.
+- **WITHDRAW.** It's only planned for the run's own volunteer, and saving a RUN or WITHDRAW takes out
+  no other run.
+- **Turns.** A RUN or WITHDRAW is only planned, assembled and saved while it holds a turn at its reel.
+- **Requests.** Each is carried out for a volunteer whose token was accepted. All but GAPS are given
+  the names and numbers that were parsed.
 
 No proof can show that a join is true of the film, since a repeat that no run has revealed looks just
 like an overlap. The proofs also stop at a few hand-overs, which are only tested: a long computation's
@@ -131,8 +135,9 @@ stretch's runs cover it, and overlap by three different signatures.
   (NOTES.md).
 - The whole server against a model that knows each frame's true position, as runs come and go and
   the power fails.
-- Parsing, FETCH, WITHDRAW, the other replies' wording, volunteers working at once, and that
-  confirmed writes survive crashes and disk faults.
+- Parsing, which file an image goes in, that FETCH finds it, that a withdrawn run goes, the other
+  replies' wording, and that confirmed writes survive crashes and disk faults.
+- Volunteers working at once, and that their turns come one at a time and in order.
 
 test/run.py and slow/full-reel.sh run the built server at its limits, where a RUN takes up to about
-1.5 s.
+2 s.

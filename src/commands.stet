@@ -49,6 +49,11 @@ pub fn add_run(reel: Name, name: Name, run: Run) {
 }
 
 pub fn withdraw_run(volunteer: Str, reel: Name, name: Name) {
+  claim before State.plan_withdrawal(saved, who, r, n) {
+    is_latest(saved) and who == volunteer and r == reel and n == name
+  }
+
+  claim if succeeds { was_saved() }
   claim before slots.run_when_free(key) { key == reel }
 
   in_turn(reel, () => {
@@ -102,6 +107,11 @@ pub fn add_image(folder: Path, offer: Offer, image: [u8], checksum: Checksum) ->
 }
 
 pub fn find_image(reel: Name, run: Name, index: Size) -> ImageFile {
+  claim if succeeds {
+    last saved_state.Database<State>.state(_) returned saved
+      and saved.images.received(reel, run, index)?.file == result
+  }
+
   database.state().images.file(reel, run, index) else fail Rejection.missing
 }
 

@@ -292,6 +292,9 @@ pub fn State.plan_run(self, reel: Name, name: Name, run: Run) -> Plan? {
 }
 
 pub fn State.plan_withdrawal(self, volunteer: Str, reel: Name, name: Name) -> Plan {
+  claim succeeds == (@saved_run(reel, name)?.volunteer == volunteer)
+  claim if succeeds { result.reel == reel and result.change == :withdraw(name) }
+
   owner = @runs.read((reel, name), run => copy run.volunteer) else fail Rejection.missing
   if owner != volunteer { fail Rejection.not_yours }
   scans = @scans(reel).filter(scan => scan.name != name)
@@ -320,6 +323,13 @@ pub fn State.apply(edit self, assembled: Assembled) -> Bool {
 
   claim if result and assembled.plan.change is :add(name, run) {
     @saved_run(assembled.plan.reel, name) == run
+  }
+
+  // No run is lost, unless it's the one that's withdrawn.
+  claim every reel: Text, name: Text {
+    (old self).saved_run(reel, name) is none
+      or @saved_run(reel, name) is not none
+      or (reel == assembled.plan.reel and assembled.plan.change == :withdraw(name))
   }
 
   claim if not result { identical(self, old self) }

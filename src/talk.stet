@@ -101,6 +101,10 @@ fn respond(edit connection: Connection, volunteer: Str, image_folder: Path, requ
     request is :want(r, n) | :run(r, n, _) and (reel, run) == (r, n)
   }
 
+  claim before commands.withdraw_run(who, reel, run) {
+    who == volunteer and request == :withdraw(reel, run)
+  }
+
   claim before commands.list_reel(reel) { request == :reel(reel) }
   claim before commands.add_image(_, offer, image, checksum) {
     request is :image(reel, run, index, signature, size, sum)
@@ -123,6 +127,15 @@ fn respond(edit connection: Connection, volunteer: Str, image_folder: Path, requ
     if request is :image(_, _, _, _, _, _) {
       last commands.add_image(_, _, _, _) returned is_saved
         and reply == if is_saved { "OK saved\n" } else { "OK unneeded\n" }
+    }
+  }
+
+  // FETCH only sends bytes that match the checksum which was recorded for that frame.
+  claim before Connection.send(_, reply) {
+    if request is :fetch(reel, run, index) {
+      last commands.find_image(reel, run, index) returned file
+        and last image_files.load(_, file) returned image
+        and reply == concat(["OK {file.size} {codec.hex(file.checksum)}\n", image])
     }
   }
 
