@@ -14,10 +14,19 @@ SPEC.md is a brief, so these were decided here. Each is the owner's to change.
 - **What if two pieces fit in two ways, and one is known to be a repeat?** They're left apart, since
   the rule is one fit. This happens where a piece ends in a repeat, so on such a reel it can depend
   on the order of the runs. Rarely, a new run then splits a stretch, or a scan that followed GAPS
-  leaves a gap. Joining them would close more gaps, at some risk of a wrong order.
+  leaves a gap. Joining them would close more gaps, at some risk of a wrong order: with a character
+  for each frame, 0123a123 and 123a123z may be from 0123a123z, or from 0123a123a123z.
+- **What if the runs would join into a loop?** One of their overlaps must be a repeat, and nothing
+  says which. They're left as two stretches, so the false join may be among those that are kept, and
+  no listing warns of it. From the reel 123abcdefghij123, the runs 123abcd, ghij123 and bcdefghi give
+  the stretch ghij123abcd. Undoing every join in the loop would be safe, but would take the whole
+  reel apart. GAPS could name the loop instead.
 - **Which way does a stretch read?** The way that most of its runs were wound, or on a tie, the way
   of its earliest run. Nothing tells the order of separate stretches, so they're listed oldest first.
 - **Who may connect?** Volunteers with a token from the operator. All of them may read every reel.
+- **How much may one volunteer store?** There's no quota on reels or images, and image files are never
+  deleted, even when they're outdone or their run is withdrawn. So one volunteer can fill the memory
+  or the disk, and then nobody can add anything. A quota would need a figure for the busiest one.
 
 ## Rules that must always hold
 1. Runs are joined only on a long enough overlap that fits in just one place.
@@ -36,8 +45,6 @@ SPEC.md is a brief, so these were decided here. Each is the owner's to change.
   equally sharp image doesn't replace the one that's there.
 - An image that isn't needed is discarded without being checked.
 - When a join is undone or a run is withdrawn, frames that weren't needed may be wanted again.
-- Image files are never deleted, even when they're outdone or their run is withdrawn, and there's no
-  quota on them.
 - If an image's file is damaged on the disk, FETCH says so and the log names the file. Restore it
   from a backup, or withdraw the run and send it again.
 - A RUN, WITHDRAW or GAPS that needs over 8 s of processor time gets `ERR tangled`, and changes
@@ -47,5 +54,4 @@ SPEC.md is a brief, so these were decided here. Each is the owner's to change.
   none comes in 30 to 60 s.
 - A SCAN line names the fewest frames that are in one place, fit their stretch in one way, and reach
   past every other stretch that seems to overlap that end.
-- Runs that would join into a loop are left as two stretches.
 - A reel whose runs have all been withdrawn is listed as empty.
