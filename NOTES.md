@@ -24,9 +24,9 @@ SPEC.md is a brief, so these were decided here. Each is the owner's to change.
 - **Which way does a stretch read?** The way that most of its runs were wound, or on a tie, the way
   of its earliest run. Nothing tells the order of separate stretches, so they're listed oldest first.
 - **Who may connect?** Volunteers with a token from the operator. All of them may read every reel.
-- **How much may one volunteer store?** There's no quota on reels or images, and image files are never
-  deleted, even when they're outdone or their run is withdrawn. So one volunteer can fill the memory
-  or the disk, and then nobody can add anything. A quota would need a figure for the busiest one.
+- **How much may one volunteer store?** There's no quota on reels or images, and image files are
+  never deleted, even when they're outdone or their run is withdrawn. So one volunteer can fill the
+  memory or the disk, and then nobody can add anything. A quota needs a figure for the busiest one.
 
 ## Rules that must always hold
 1. Runs are joined only on a long enough overlap that fits in just one place.

@@ -108,9 +108,9 @@ word for its rows.
 - **Saving (7).** `OK saved` is only sent after the image's file and its record have been saved, and
   a RUN is only confirmed once it has been saved or was already there. No change alters a run, or
   drops an image while its run is there.
-- **WITHDRAW.** It's only planned for the run's own volunteer, and saving a RUN or WITHDRAW takes out
-  no other run.
-- **Turns.** A RUN or WITHDRAW is only planned, assembled and saved while it holds a turn at its reel.
+- **WITHDRAW.** It's only planned for the run's own volunteer, and saving a RUN or WITHDRAW takes
+  out no other run.
+- **Turns.** A RUN or WITHDRAW is only planned, assembled and saved in a turn at its reel.
 - **Requests.** Each is carried out for a volunteer whose token was accepted. All but GAPS are given
   the names and numbers that were parsed.
 
