@@ -1,6 +1,7 @@
 // The lines of the listings that clients get. There, stretches, positions and frames count from 1.
 import ./gaps { Side }
 import ./images { Choice, Images }
+import ./loops { Loop }
 import ./stretch { Stretch }
 
 // Whether `lines` has each stretch in turn, and nothing else.
@@ -94,7 +95,21 @@ fn position_line(reel: Str, stretch: Stretch, position: Size, images: Images) ->
   "IMAGE {position + 1} {mark.hex(1)} {best.run} {best.index + 1} {best.sharpness}"
 }
 
+// Whether `lines` ends with a LOOP line for each of `pairs`, and has no other.
+spec fn warns_of(lines: [Text], pairs: [Loop]) -> Bool {
+  start = lines.size - pairs.size
+  start >= 0
+    and (every line in lines[..start] { not line.starts_with("LOOP") })
+    and every i, pair in pairs {
+      lines[start + i] == "LOOP {pair.earlier + 1} {pair.later + 1}"
+    }
+}
+
 pub fn gap_lines(stretches: [Stretch]) -> List<Text> {
+  claim any pairs: List<Loop> {
+    loops.is_loop_list(pairs, stretches) and warns_of(result, pairs)
+  }
+
   var lines = List<Text>()
   for index, stretch in stretches {
     for side in Side.all {

@@ -4,6 +4,7 @@ import ./assembly { assemble }
 import ./films { film }
 import ./overlap
 import ./repeats { Span, World }
+import ./stretch { Scan }
 
 // A SCAN line, in the reel's true positions. The scan repeats `from..to` of the stretch at index
 // `stretch`, and carries on upward or downward from there.
@@ -74,4 +75,76 @@ test "with no repeats, a scan from one SCAN line to another joins their stretche
       expect after.any(stretch => names.all(name => stretch.runs.any(run => run.name == name)))
     }
   }
+}
+
+// ## Loops
+
+fn loop_lines_of(stretches: [Stretch]) -> List<Text> {
+  gap_lines(stretches).filter(line => line.starts_with("LOOP"))
+}
+
+// Runs that cover the reel, each sharing three to five frames with the next, in a shuffled order.
+fn draw_cover(edit rng: random.Rng, reel: Str) -> List<Span> {
+  var spans = List<Span>(), to = 0
+  while to < reel.size {
+    from = max(to - rng.between(3, 5), 0)
+    to = min(from + rng.between(6, 14), reel.size)
+    spans.push(Span { from, to, is_backward: rng.chance(0.3) })
+  }
+
+  rng.shuffle(edit spans)
+  spans
+}
+
+test "target cards never put a whole reel out of order unwarned, and the remedy works" (seed: u64) {
+  var rng = random.new(seed)
+  cards = "12345".first_bytes(rng.between(3, 5))
+  pages = "abcdefghijklmnopqrstuvwxyz".first_bytes(rng.between(8, 26))
+  reel = "{cards}{pages}{cards}"
+  world = World { reel, spans: draw_cover(edit rng, reel) }
+  stretches = assemble(world.scans())
+  warnings = loop_lines_of(stretches)
+  for at, stretch in stretches {
+    is_named = warnings.any(line => line.words().has("{at + 1}"))
+    expect is_named or world.true_span(stretch) is not none
+  }
+
+  // Both ends are scanned out into the blank film.
+  ends = ["_{reel.first_bytes(cards.size + 1)}", "{reel.last_bytes(cards.size + 1)}_"]
+  mended = assemble(world.scans() + ends.map(end => Scan { name: end, signatures: film(end) }))
+  [whole] = mended.map(stretch => films.text_of(stretch.signatures)) else panic("there's a gap")
+  expect whole == "_{reel}_" or films.backward(whole) == "_{reel}_"
+}
+
+// Pieces of a reel that has the same frames three times over, so many of them form loops.
+fn draw_pieces(edit rng: random.Rng) -> List<Text> {
+  var ring = ""
+  for _ in 0..rng.between(3, 9) { ring.push("12345_"[rng.below(6)]) }
+  world = World { reel: "a{ring.repeat(3)}b", spans: [] }
+  repeats.draw_spans(edit rng, world.reel).map(span => world.text(span))
+}
+
+fn runs_on_into(first: Str, second: Str) -> Bool {
+  for size in 1..min(first.size, second.size) {
+    if first.ends_with(second[..size]) and repeats.has_three_marks(second[..size]) { return true }
+  }
+
+  false
+}
+
+test "the LOOP lines are those that a plain search of the text finds" (seed: u64) {
+  var rng = random.new(seed), expected = List<Text>()
+  pieces = draw_pieces(edit rng)
+  for i, piece in pieces {
+    for j in i + 1..pieces.size {
+      readings = [copy pieces[j], films.backward(pieces[j])]
+      if readings.any(other => runs_on_into(piece, other) and runs_on_into(other, piece)) {
+        expected.push("LOOP {i + 1} {j + 1}")
+      }
+    }
+  }
+
+  // They're the same whichever way each piece was wound.
+  wound = pieces.map(piece => if rng.chance(0.5) { films.backward(piece) } else { copy piece })
+  expect loop_lines_of(wound.map(piece => Stretch.of_run(piece, film(piece)))) == expected
 }
