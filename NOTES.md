@@ -16,11 +16,6 @@ SPEC.md is a brief, so these were decided here. Each is the owner's to change.
   on the order of the runs. Rarely, a new run then splits a stretch, or a scan that followed GAPS
   leaves a gap. Joining them would close more gaps, at some risk of a wrong order: with a character
   for each frame, 0123a123 and 123a123z may be from 0123a123z, or from 0123a123a123z.
-- **What if the runs would join into a loop?** One of their overlaps must be a repeat, and nothing
-  says which. They're left as two stretches, so the false join may be among those that are kept, and
-  no listing warns of it. From the reel 123abcdefghij123, the runs 123abcd, ghij123 and bcdefghi give
-  the stretch ghij123abcd. Undoing every join in the loop would be safe, but would take the whole
-  reel apart. GAPS could name the loop instead.
 - **Which way does a stretch read?** The way that most of its runs were wound, or on a tie, the way
   of its earliest run. Nothing tells the order of separate stretches, so they're listed oldest first.
 - **Who may connect?** Volunteers with a token from the operator. All of them may read every reel.
@@ -36,6 +31,9 @@ SPEC.md is a brief, so these were decided here. Each is the owner's to change.
 5. I'm asked for an image exactly when it's new, or sharper than the one that the server has.
 6. An image that was cut short or damaged is never used.
 7. Once the server has confirmed my run or my image, a crash doesn't lose it.
+8. GAPS tells me of every two stretches that form a loop, once, and of no others, whichever way their
+   runs were wound.
+9. The warning of a loop changes no join, no position and no request for an image.
 
 ## Other rules
 - Sending the same RUN again changes nothing, and lists what's still wanted.
@@ -54,4 +52,7 @@ SPEC.md is a brief, so these were decided here. Each is the owner's to change.
   none comes in 30 to 60 s.
 - A SCAN line names the fewest frames that are in one place, fit their stretch in one way, and reach
   past every other stretch that seems to overlap that end.
+- In each of a loop's two overlaps, every frame matches, there are three different signatures that
+  aren't blank, and neither stretch lies wholly inside the other. It doesn't matter whether an
+  overlap also occurs elsewhere, or whether the two stretches also fit in other ways.
 - A reel whose runs have all been withdrawn is listed as empty.

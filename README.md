@@ -54,7 +54,7 @@ by n lines. Frames, positions and stretches count from 1.
 | `WANT reel run` | The same listing, as it is now |
 | `IMAGE reel run frame signature size sha256`, then `size` bytes | `OK saved` or `OK unneeded` |
 | `REEL reel` | A listing of the stretches |
-| `GAPS reel` | A listing of where to scan |
+| `GAPS reel` | A listing of where to scan, and of any loops |
 | `FETCH reel run frame` | `OK size sha256`, then the image's bytes |
 | `WITHDRAW reel run` | `OK`, once the run and its images are out of the reel |
 
@@ -76,12 +76,31 @@ frames between them. Only a run's own volunteer may send its images or withdraw 
 | `SCAN stretch side from to` | Scan these positions again, and carry on past that end until you've covered another stretch's SCAN positions. Either direction will do |
 | `LOOSE stretch side` | No part of this stretch will do for a join, since it has too few different frames, is all repeated elsewhere, or would fit in two ways. Cover its frames with a longer run, and withdraw it |
 | `NEAR stretch side other other-side shared` | A guess at which end comes next, from `shared` frames that weren't enough for a join |
+| `LOOP stretch other` | These two form a loop, so their order isn't to be trusted (see Loops, below). Each pair has one line, with the lower number first. These lines come last, in order of their numbers |
 
 Stretch numbers and positions can change with any RUN or WITHDRAW, and so can what's wanted.
 
 src/rejection.stet explains each `ERR` word but two. `token` means that HELLO was missing or wrong.
 After `down`, or no reply, a write may or may not have been saved, and it's safe to send it again.
 The server closes the connection after `bad`, `token` and `down`, and after five idle minutes.
+
+## Loops
+
+Two stretches form a loop when one of them, read in one direction, both carries on from the other's
+last frames and leads into its first. That means that one overlap, between those stretches or inside
+either, is really a repeat. So their order isn't to be trusted, even within a stretch, and following
+their SCAN lines may not help. The runs can't settle which overlap it is, so the joins are kept.
+
+It often happens on a reel that begins and ends with the same target cards. With a character for each
+frame, the film 123abcd56789123 may be sent as 123abcd, 6789123 and bcd5678. REEL then lists bcd5678
+and 6789123abcd, which has the reel's end before its start, and GAPS says `LOOP 1 2`.
+
+**The remedy** is to scan each copy of the repeated frames with the film on both sides of it. For
+target cards, that's both ends of the reel, out into the blank film. The LOOP line goes once a RUN or
+WITHDRAW ends the loop.
+
+**The limit** is that a repeat goes unnoticed until a run reveals it or the loop closes. Before
+bcd5678 arrives, 6789123abcd is listed with no warning.
 
 ## What's proved
 
@@ -98,6 +117,8 @@ word for its rows.
   each position that the two pieces share once.
 - **REEL (4).** Its listing has each position of each stretch once, in order. It names an image that
   was received for that position, with none sharper, and says MISSING only if there's none.
+- **LOOP lines (8).** GAPS ends with one for every two stretches that form a loop, once and in order,
+  and has no other.
 - **RUN, WANT and IMAGE (5).** A frame is listed as wanted, and its image is taken, exactly when it
   isn't blank and nothing as sharp has been received for the position where it lies in the saved
   stretch, whichever way its run was wound. An image is only taken from the run's own volunteer, and
@@ -130,9 +151,11 @@ stretch's runs cover it, and overlap by three different signatures.
 - That runs which should join do, and the direction of a stretch. On drawn reels that are full of
   repeats, all of which some run reveals, joins are compared with the true positions, with the runs
   arriving in shuffled orders.
-- GAPS. On those reels, a scan that follows a SCAN line has to meet the rule for joining its stretch.
-  That it then closes the gap is tested on a reel with no repeats, and isn't always so with them
-  (NOTES.md).
+- GAPS's SCAN, LOOSE and NEAR lines. On those reels, a scan that follows a SCAN line has to meet the
+  rule for joining its stretch. That it then closes the gap is tested on a reel with no repeats, and
+  isn't always so with them (NOTES.md).
+- On drawn reels with target cards at both ends, scanned all through, that a stretch in the wrong
+  order is named in a LOOP line, and that the remedy puts it right.
 - The whole server against a model that knows each frame's true position, as runs come and go and
   the power fails.
 - Parsing, which file an image goes in, that FETCH finds it, that a withdrawn run goes, the other

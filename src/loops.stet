@@ -37,6 +37,56 @@ spec fn Loop.is_before(self, earlier: Int, later: Int) -> Bool {
 
 // Whether `loops` has every two stretches that form a loop, once and in order, and no others.
 pub spec fn is_loop_list(loops: [Loop], stretches: [Stretch]) -> Bool {
-  (every pair: Loop { loops.has(pair) == pair.is_in(stretches) })
-    and every i in 1..loops.size { loops[i - 1].is_before(loops[i].earlier, loops[i].later) }
+  is_in_order(loops) and every pair: Loop { loops.has(pair) == pair.is_in(stretches) }
+}
+
+spec fn is_in_order(loops: [Loop]) -> Bool {
+  every i in 1..loops.size { loops[i - 1].is_before(loops[i].earlier, loops[i].later) }
+}
+
+pub fn find_loops(stretches: [Stretch]) -> List<Loop> {
+  claim is_loop_list(result, stretches)
+
+  turned = stretches.map(stretch => stretch.signatures.reversed())
+  var loops = List<Loop>()
+  for earlier, stretch in stretches {
+    invariant is_in_order(loops)
+    invariant every pair: Loop {
+      loops.has(pair) == (pair.is_in(stretches) and pair.earlier < earlier)
+    }
+
+    for later in earlier + 1..stretches.size {
+      invariant is_in_order(loops)
+      invariant every pair: Loop {
+        loops.has(pair) == (pair.is_in(stretches) and pair.is_before(earlier, later))
+      }
+
+      if meet_at_both_ends(stretch.signatures, stretches[later].signatures)
+          or meet_at_both_ends(stretch.signatures, turned[later]) {
+        loops.push(Loop { earlier, later })
+      }
+    }
+  }
+
+  loops
+}
+
+fn meet_at_both_ends(first: [Signature], second: [Signature]) -> Bool {
+  leads_into(first, second) and leads_into(second, first)
+}
+
+fn leads_into(first: [Signature], second: [Signature]) -> Bool {
+  claim result == leads_to(first, second)
+
+  last_mark = first.find_last_where(signature => signature is not :blank) else return false
+  for start in max(first.size - second.size, 0) + 1..last_mark {
+    // Trying a mark first saves comparing long rows of blanks at every start.
+    if second[last_mark - start] != first[last_mark] { continue }
+
+    // This is the longest overlap, so if it isn't long enough, none is.
+    shared = first[start..]
+    if shared == second[..shared.size] { return overlap.is_long_enough(shared) }
+  }
+
+  false
 }

@@ -110,6 +110,13 @@ pub fn gap_lines(stretches: [Stretch]) -> List<Text> {
     loops.is_loop_list(pairs, stretches) and warns_of(result, pairs)
   }
 
+  found = loops.find_loops(stretches)
+  advice_lines(stretches) + found.map(pair => "LOOP {pair.earlier + 1} {pair.later + 1}")
+}
+
+fn advice_lines(stretches: [Stretch]) -> List<Text> {
+  claim every line in result { not line.starts_with("LOOP") }
+
   var lines = List<Text>()
   for index, stretch in stretches {
     for side in Side.all {

@@ -112,8 +112,13 @@ test "target cards never put a whole reel out of order unwarned, and the remedy 
   // Both ends are scanned out into the blank film.
   ends = ["_{reel.first_bytes(cards.size + 1)}", "{reel.last_bytes(cards.size + 1)}_"]
   mended = assemble(world.scans() + ends.map(end => Scan { name: end, signatures: film(end) }))
-  [whole] = mended.map(stretch => films.text_of(stretch.signatures)) else panic("there's a gap")
-  expect whole == "_{reel}_" or films.backward(whole) == "_{reel}_"
+  expect loop_lines_of(mended) == []
+
+  // A run of nothing but cards could be from either end, so it stays apart.
+  joined = mended
+    .map(stretch => films.text_of(stretch.signatures))
+    .filter(text => repeats.times_on(cards, text) == 0)
+  expect joined == ["_{reel}_"] or joined == [films.backward("_{reel}_")]
 }
 
 // Pieces of a reel that has the same frames three times over, so many of them form loops.
