@@ -117,8 +117,8 @@ word for its rows.
   each position that the two pieces share once.
 - **REEL (4).** Its listing has each position of each stretch once, in order. It names an image that
   was received for that position, with none sharper, and says MISSING only if there's none.
-- **LOOP lines (8).** GAPS ends with one for every two stretches that form a loop, once and in order,
-  and has no other.
+- **LOOP lines (8 and 9).** GAPS ends with one for every two of the reel's saved stretches that form
+  a loop, once and in order, and has no other. Making the listing only reads the store.
 - **RUN, WANT and IMAGE (5).** A frame is listed as wanted, and its image is taken, exactly when it
   isn't blank and nothing as sharp has been received for the position where it lies in the saved
   stretch, whichever way its run was wound. An image is only taken from the run's own volunteer, and
@@ -132,8 +132,8 @@ word for its rows.
 - **WITHDRAW.** It's only planned for the run's own volunteer, and saving a RUN or WITHDRAW takes
   out no other run.
 - **Turns.** A RUN or WITHDRAW is only planned, assembled and saved in a turn at its reel.
-- **Requests.** Each is carried out for a volunteer whose token was accepted. All but GAPS are given
-  the names and numbers that were parsed.
+- **Requests.** Each is carried out for a volunteer whose token was accepted. It's given the names and
+  numbers that were parsed.
 
 No proof can show that a join is true of the film, since a repeat that no run has revealed looks just
 like an overlap. The proofs also stop at a few hand-overs, which are only tested: a long computation's

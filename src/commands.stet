@@ -132,6 +132,14 @@ pub fn list_reel(reel: Name) -> List<Text> {
 }
 
 pub fn list_gaps(reel: Name) -> List<Text> {
+  claim before reports.gap_lines(stretches) {
+    last saved_state.Database<State>.state(_) returned saved
+      and stretches == saved.saved_stretches(reel)
+  }
+
+  // It only reads the store, so a warning changes nothing.
+  claim never uses saved_state.Store except [saved_state.Database.state]
+
   stretches = database.state().stretches(reel)
   compute(() => reports.gap_lines(stretches))
 }

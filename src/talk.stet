@@ -106,6 +106,7 @@ fn respond(edit connection: Connection, volunteer: Str, image_folder: Path, requ
   }
 
   claim before commands.list_reel(reel) { request == :reel(reel) }
+  claim before commands.list_gaps(reel) { request == :gaps(reel) }
   claim before commands.add_image(_, offer, image, checksum) {
     request is :image(reel, run, index, signature, size, sum)
       and offer == Offer { volunteer, reel, run, index, signature }
