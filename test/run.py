@@ -1,6 +1,7 @@
 #!/usr/bin/env python3
 """Runs the built server on real sockets, with a real-sized reel and at its limits."""
 import hashlib
+import itertools
 import os
 import random
 import socket
@@ -150,6 +151,17 @@ def look_alike_frames(count, size=200):
     assert marks_of(positions(client, "alike")) == film
 
 
+def many_loops(count, size=200):
+    """Every run begins and ends with the same cards, so every two of them form a loop."""
+    client = Client()
+    cards = [1, 2, 3]
+    for i in range(count):
+        client.listing(run_request("loops", f"run{i}", cards + new_film(size - 6) + cards))
+    pairs = itertools.combinations(range(1, count + 1), 2)
+    expected = [["LOOP", str(stretch), str(other)] for stretch, other in pairs]
+    assert client.listing("GAPS loops")[2 * count:] == expected
+
+
 def tangled_runs():
     """Nearly every way of lining these up fits, which is as slow as it gets."""
     client, bystander = Client(), Client()
@@ -170,10 +182,18 @@ def tangled_runs():
     assert sum(line[0] == "RUN" for line in client.listing("REEL tangled")) == kept
 
 
-def many_readers(count=100):
+def long_blanks():
+    """Comparing all these blanks in every way, to look for loops, would take too long."""
+    client = Client()
+    for i in range(5):
+        client.listing(run_request("blanks", f"run{i}", [None] * 19_998 + [i, None]))
+    assert [line[0] for line in client.listing("GAPS blanks")] == ["LOOSE"] * 10
+
+
+def many_readers(requests, count=100):
     """Their listings don't all fit in the server's memory at once, so they have to wait for it."""
     clients = [Client() for _ in range(count)]
-    for request in ("REEL long", "GAPS long"):
+    for request in requests:
         expected = clients[0].raw_listing(request)
         with ThreadPoolExecutor(count) as pool:
             assert all(pool.map(lambda client: client.raw_listing(request) == expected, clients))
@@ -206,13 +226,15 @@ def main(run_count):
         timed(longest_runs)
         timed(many_runs, run_count)
         timed(look_alike_frames, run_count)
+        timed(many_loops, run_count)
         timed(tangled_runs)
+        timed(long_blanks)
 
         server.kill()
         server.wait()
         server = start_server(STET_MEMORY="128M")
         timed(check_census, film, sharpest)
-        timed(many_readers)
+        timed(many_readers, ["REEL long", "GAPS long"])
         timed(full_memory, new_film(5000))
         server.terminate()
         assert server.wait(20) == 0
