@@ -162,5 +162,5 @@ stretch's runs cover it, and overlap by three different signatures.
   replies' wording, and that confirmed writes survive crashes and disk faults.
 - Volunteers working at once, and that their turns come one at a time and in order.
 
-test/run.py and slow/full-reel.sh run the built server at its limits, where a RUN takes up to about
-2 s.
+The scripts in test/ and slow/ run the built server at its limits, where a RUN takes up to about 2 s,
+and GAPS about 3 s.

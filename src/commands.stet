@@ -117,6 +117,8 @@ pub fn find_image(reel: Name, run: Name, index: Size) -> ImageFile {
 
 pub fn position_count(reel: Name) -> Int { database.state().position_count(reel) }
 
+pub fn stretch_count(reel: Name) -> Int { database.state().stretch_count(reel) }
+
 pub fn list_reel(reel: Name) -> List<Text> {
   // The stretches and the images are this reel's, as they were at one moment.
   claim before reports.reel_lines(listed, stretches, images) {

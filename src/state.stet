@@ -115,6 +115,10 @@ pub fn State.position_count(self, reel: Str) -> Int {
     else fail Rejection.missing
 }
 
+pub fn State.stretch_count(self, reel: Str) -> Int {
+  @reels.read(reel, row => row.stretches.size) else fail Rejection.missing
+}
+
 fn State.revision(self, reel: Str) -> Int { @reels.read(reel, row => row.revision) else 0 }
 
 fn State.scans(self, reel: Str) -> List<Scan> {

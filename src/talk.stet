@@ -11,13 +11,16 @@ import ./frames { Frame }
 import ./image_files
 import ./protocol { FrameCount, Request }
 import ./rejection { Rejection }
-import ./state { Offer, Run }
+import ./state { Name, Offer, Run }
 
 const max_line_size = 512
 
 // About the most memory that it takes to build each listing, for each position of the reel.
 const reel_bytes_per_position = 512
 const gaps_bytes_per_position = 192
+
+// GAPS may also have a LOOP line for every two stretches, however few positions they have.
+const gaps_bytes_per_pair = 144
 
 pub const options: listener.Options = listener.Options {
   idle_timeout: 5m,
@@ -162,7 +165,7 @@ fn respond(edit connection: Connection, volunteer: Str, image_folder: Path, requ
       send_listing(edit connection, commands.list_reel(reel))
     }
     :gaps(reel) => {
-      wait_for_memory(edit connection, gaps_bytes_per_position * commands.position_count(reel))
+      wait_for_memory(edit connection, gaps_bytes(reel))
       send_listing(edit connection, commands.list_gaps(reel))
     }
     :fetch(reel, run, index) => {
@@ -172,6 +175,13 @@ fn respond(edit connection: Connection, volunteer: Str, image_folder: Path, requ
       connection.send(concat(["OK {file.size} {codec.hex(file.checksum)}\n", image]))
     }
   }
+}
+
+// The search for anchors has freed its memory by the time that the LOOP lines are made.
+fn gaps_bytes(reel: Name) -> Int {
+  stretch_count = commands.stretch_count(reel)
+  pair_count = stretch_count * (stretch_count - 1) / 2
+  max(gaps_bytes_per_position * commands.position_count(reel), gaps_bytes_per_pair * pair_count)
 }
 
 // Once the store has filled the memory, no wait would free any, so a listing is just tried.
