@@ -1,27 +1,7 @@
 # Notes
 
 ## Open questions
-SPEC.md is a brief, so these were decided here. Each is the owner's to change.
-- **How long is long enough?** An overlap needs three different signatures that aren't blank.
-- **Can two scans of a frame have different signatures?** No: they're compared exactly. A run with a
-  misread, skipped or doubled frame won't join over that frame, and its volunteer can withdraw it.
-- **Who says that a frame is blank, and how sharp it is?** The scanner. The server doesn't look
-  inside an image.
-- **Is a blank frame kept?** It keeps its position, and only matches another blank. Its image is
-  never requested.
-- **What if a later run shows that an overlap also fits elsewhere?** The join is undone, since a
-  wrong order is worse than a gap. A repeat on the film that no run has revealed can't be noticed.
-- **What if two pieces fit in two ways, and one is known to be a repeat?** They're left apart, since
-  the rule is one fit. This happens where a piece ends in a repeat, so on such a reel it can depend
-  on the order of the runs. Rarely, a new run then splits a stretch, or a scan that followed GAPS
-  leaves a gap. Joining them would close more gaps, at some risk of a wrong order: with a character
-  for each frame, 0123a123 and 123a123z may be from 0123a123z, or from 0123a123a123z.
-- **Which way does a stretch read?** The way that most of its runs were wound, or on a tie, the way
-  of its earliest run. Nothing tells the order of separate stretches, so they're listed oldest first.
-- **Who may connect?** Volunteers with a token from the operator. All of them may read every reel.
-- **How much may one volunteer store?** There's no quota on reels or images, and image files are
-  never deleted, even when they're outdone or their run is withdrawn. So one volunteer can fill the
-  memory or the disk, and then nobody can add anything. A quota needs a figure for the busiest one.
+None.
 
 ## Rules that must always hold
 1. Runs are joined only on a long enough overlap that fits in just one place.
@@ -36,6 +16,22 @@ SPEC.md is a brief, so these were decided here. Each is the owner's to change.
 9. The warning of a loop changes no join, no position and no request for an image.
 
 ## Other rules
+- An overlap is long enough if it has three different signatures that aren't blank.
+- Signatures are compared exactly. A run with a misread, skipped or doubled frame won't join over that
+  frame, and its volunteer can withdraw it.
+- The scanner says whether a frame is blank, and how sharp it is. The server doesn't look inside an
+  image.
+- A blank frame keeps its position, and only matches another blank. Its image is never requested.
+- If a later run shows that an overlap also fits elsewhere, the join is undone. A wrong order is
+  worse than a gap.
+- Pieces that fit in two ways stay apart, even if one way is a known repeat. With a character for each
+  frame, 0123a123 and 123a123z may be from 0123a123z, or from 0123a123a123z. So where a piece ends in
+  a repeat, the joins can depend on the order of the runs. Rarely, a new run then splits a stretch, or
+  a scan that followed GAPS leaves a gap.
+- A stretch reads the way that most of its runs were wound, or on a tie, the way of its earliest run.
+  Nothing tells the order of separate stretches, so they're listed oldest first.
+- Only volunteers with a token from the operator may connect. All of them may read every reel.
+- There's no quota, since the operator chooses the volunteers. Image files are never deleted.
 - Sending the same RUN again changes nothing, and lists what's still wanted.
 - A reel's RUNs and WITHDRAWs take turns, so each waits for those that came before it. Its other
   requests, and other reels, don't wait for them.
@@ -47,7 +43,7 @@ SPEC.md is a brief, so these were decided here. Each is the owner's to change.
   from a backup, or withdraw the run and send it again.
 - A RUN, WITHDRAW or GAPS that needs over 8 s of processor time gets `ERR tangled`, and changes
   nothing. That takes thousands of look-alike frames in a row, or a large reel on which hundreds of
-  runs begin or end in the same repeat.
+  runs begin or end in the same repeat, or many stretches end in hundreds of blanks.
 - When memory is short, a large IMAGE, FETCH, REEL or GAPS waits for some, and gets `ERR down` if
   none comes in 30 to 60 s.
 - A SCAN line names the fewest frames that are in one place, fit their stretch in one way, and reach

@@ -42,6 +42,21 @@ replies end with:
     SCAN 1 BEFORE 4 1
     SCAN 1 AFTER 4 6
 
+## Memory and disk
+
+There's no quota, since you choose the volunteers, so any one of them can fill the memory or the disk.
+
+- **Memory.** Every reel stays in memory, though its images don't. Allow about 25 bytes for each frame
+  of each run, and 60 for each image that's received. So a reel of 3,000 frames that was scanned once
+  takes about 250 KB, and one at the limits up to about 9 MB. The reels may use three quarters of the
+  server's memory, which you can limit with a setting such as `STET_MEMORY=2G`.
+- **Disk.** Image files are never deleted, even when a sharper image arrives or their run is
+  withdrawn.
+
+Once either is full, a RUN or an IMAGE that would add anything gets `ERR down`, and its connection is
+closed. The log says why. What was saved can still be read, but if it's the memory that's full, a
+large FETCH, REEL or GAPS may get `ERR down` too.
+
 ## The protocol
 
 A request is a line of words. The reply is `OK …` or `ERR word`, and a *listing* is `OK n` followed

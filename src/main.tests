@@ -281,6 +281,17 @@ test "an image that can't be saved is still wanted" {
   })
 }
 
+test "once the disk is full, a new run is refused, and the reel can still be read" {
+  with_server(() => {
+    add_first_run()
+    reads = "REEL r\nGAPS r\nWANT r one\nFETCH r one 1\n"
+    before = send("bob", reads)
+    set_disk_fault(:full)
+    expect list_run("ann", "two", "123") == "ERR down"
+    expect send("bob", reads) == before
+  })
+}
+
 // ## Withdrawing
 
 test "withdrawing a misread run restores the join that it put in doubt" {
