@@ -51,12 +51,8 @@ pub fn find_loops(stretches: [Stretch]) -> List<Loop> {
   var loops = List<Loop>()
   for earlier, stretch in stretches {
     invariant is_in_order(loops)
-    invariant every pair: Loop {
-      loops.has(pair) == (pair.is_in(stretches) and pair.earlier < earlier)
-    }
 
     for later in earlier + 1..stretches.size {
-      invariant is_in_order(loops)
       invariant every pair: Loop {
         loops.has(pair) == (pair.is_in(stretches) and pair.is_before(earlier, later))
       }
