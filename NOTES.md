@@ -10,15 +10,24 @@ None.
 4. Each position shows the sharpest image that was completely received for it.
 5. I'm asked for an image exactly when it's new, or sharper than the one that the server has.
 6. An image that was cut short or damaged is never used.
-7. Once the server has confirmed my run or my image, a crash doesn't lose it.
+7. Once the server has confirmed my run, my amendment or my image, a crash doesn't lose it.
 8. GAPS tells me of every two stretches that form a loop, once, and of no others, whichever way their
    runs were wound.
 9. The warning of a loop changes no join, no position and no request for an image.
+10. Amending my run never loses the image of a frame that stays, or shows an image for any frame but
+    the one it was sent for.
+11. An amended reel has just the stretches that it would have had if I'd sent the run that way at
+    first.
 
 ## Other rules
 - An overlap is long enough if it has three different signatures that aren't blank.
 - Signatures are compared exactly. A run with a misread, skipped or doubled frame won't join over that
-  frame, and its volunteer can withdraw it.
+  frame until its volunteer amends it. The server never corrects a run itself.
+- A frame keeps its number for good, and a run never uses a number twice. But a run that's withdrawn
+  and sent again is a new run, so it's the youngest, and its frames count from 1.
+- An AMEND that changes anything replaces every frame between left and right, even those that were
+  sent just as they stood. They get new numbers, and their images are wanted again.
+- For SLIPS, as for joins, a row that reads the same both ways is in two places, so it doesn't count.
 - The scanner says whether a frame is blank, and how sharp it is. The server doesn't look inside an
   image.
 - A blank frame keeps its position, and only matches another blank. Its image is never requested.
@@ -32,20 +41,21 @@ None.
   Nothing tells the order of separate stretches, so they're listed oldest first.
 - Only volunteers with a token from the operator may connect. All of them may read every reel.
 - There's no quota, since the operator chooses the volunteers. Image files are never deleted.
-- Sending the same RUN again changes nothing, and lists what's still wanted.
-- A reel's RUNs and WITHDRAWs take turns, so each waits for those that came before it. Its other
-  requests, and other reels, don't wait for them.
+- Sending a RUN again, as the run now stands, changes nothing, and lists what's still wanted.
+- A reel's RUNs, AMENDs and WITHDRAWs take turns, so each waits for those that came before it. Its
+  other requests, and other reels, don't wait for them.
 - An image is wanted until one as sharp has arrived, even if a sharper one has been listed. An
   equally sharp image doesn't replace the one that's there.
 - An image that isn't needed is discarded without being checked.
-- When a join is undone or a run is withdrawn, frames that weren't needed may be wanted again.
+- When a join is undone, or a run is amended or withdrawn, frames that weren't needed may be wanted
+  again.
 - If an image's file is damaged on the disk, FETCH says so and the log names the file. Restore it
   from a backup, or withdraw the run and send it again.
-- A RUN, WITHDRAW or GAPS that needs over 8 s of processor time gets `ERR tangled`, and changes
-  nothing. That takes thousands of look-alike frames in a row, or a large reel on which hundreds of
-  runs begin or end in the same repeat, or many stretches end in hundreds of blanks.
-- When memory is short, a large IMAGE, FETCH, REEL or GAPS waits for some, and gets `ERR down` if
-  none comes in 30 to 60 s.
+- A RUN, AMEND, WITHDRAW, GAPS or SLIPS that needs over 8 s of processor time gets `ERR tangled`, and
+  changes nothing. That takes thousands of look-alike frames in a row, or a large reel on which
+  hundreds of runs begin or end in the same repeat, or many stretches end in hundreds of blanks.
+- When memory is short, a large IMAGE, FETCH, REEL, GAPS, SLIPS or FRAMES waits for some, and gets
+  `ERR down` if none comes in 30 to 60 s.
 - A SCAN line names the fewest frames that are in one place, fit their stretch in one way, and reach
   past every other stretch that seems to overlap that end.
 - In each of a loop's two overlaps, every frame matches, there are three different signatures that
