@@ -8,7 +8,8 @@ import server/slots
 import ./image_files { Checksum, ImageFile }
 import ./rejection { Rejection }
 import ./reports
-import ./state { database, Name, Offer, Plan, Run, State }
+import ./runs { Run }
+import ./state { database, Name, Offer, Plan, State }
 
 // A reel at its limits takes a second or two, but thousands of look-alike frames take far longer.
 const work_limits = tasks.Limits { cpu: :total(8s) }

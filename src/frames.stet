@@ -8,4 +8,7 @@ pub type Sharpness = u16
 
 pub data Frame { signature: Signature, sharpness: Sharpness }
 
+// What a frame is called in requests and replies. Unlike its index in its run, this never changes.
+pub type FrameNumber = Size where it >= 1
+
 pub const blank_frame = Frame { signature: :blank, sharpness: 0 }

@@ -6,6 +6,8 @@ pub type Rejection =
   | full       // The reel has no room for the run.
   | tangled    // The reel has so many look-alike frames that lining them up took too long.
   | not_yours  // Another volunteer scanned that run.
+  | order      // An amendment's left frame doesn't lie before its right one.
+  | empty      // An amendment would leave the run with no frames.
   | signature  // The run lists another signature for that frame.
   | checksum   // The image doesn't match its checksum.
   | damaged    // The image's file has changed or gone since it was saved.

@@ -7,6 +7,7 @@ import ./image_files { ImageFile }
 import ./images { Image, Images }
 import ./placement { Placement }
 import ./rejection { Rejection }
+import ./runs { Run }
 import ./seams
 import ./stretch { PlacedRun, Scan, Stretch }
 
@@ -20,9 +21,6 @@ const name_characters =
 
 // The name of a reel, or of a run within its reel.
 pub type Name = Text where 1 <= it.size <= 64 and it.bytes.all(c => name_characters.has(c))
-
-// One sitting at the scanner, with its frames in the order that they were scanned.
-pub data Run { volunteer: Text, frames: List<Frame> }
 
 data Reel {
   revision: Int = 0,           // This goes up whenever the reel's runs change.
@@ -52,7 +50,7 @@ pub State is saved_state.Stored {
     proved require kept_images_are_kept
 
     images_match = after.images.all_added(before.images, (reel, run, index, image) => {
-      after.runs.read((reel, run), row => row.has_frame_for(index, image)) else false
+      after.runs.read((reel, run), row => has_frame_for(row, index, image)) else false
     })
 
     kept_images_match = tx.keeps_rule("an image is as sharp as its frame was listed", images_match)
@@ -72,8 +70,8 @@ pub State is saved_state.Stored {
   }
 }
 
-fn Run.has_frame_for(self, index: Int, image: Image) -> Bool {
-  frame = @frames.get(index) else return false
+fn has_frame_for(run: Run, index: Int, image: Image) -> Bool {
+  frame = run.frames.get(index) else return false
   frame.signature is not :blank and frame.sharpness == image.sharpness
 }
 
@@ -126,10 +124,6 @@ fn State.scans(self, reel: Str) -> List<Scan> {
   names.map(name => {
     @runs.read((reel, name), run => run.scan(name)) else panic("a reel's runs are all stored")
   })
-}
-
-fn Run.scan(self, name: Str) -> Scan {
-  Scan { name, signatures: @frames.map(frame => frame.signature) }
 }
 
 // ## Images

@@ -11,7 +11,8 @@ import ./frames { Frame }
 import ./image_files
 import ./protocol { FrameCount, Request }
 import ./rejection { Rejection }
-import ./state { Name, Offer, Run }
+import ./runs { Run }
+import ./state { Name, Offer }
 
 const max_line_size = 512
 

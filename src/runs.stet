@@ -1,0 +1,74 @@
+// A run's frames, the numbers that they go by, and how a volunteer amends them.
+import server/store
+import ./frames { Frame, FrameNumber }
+import ./rejection { Rejection }
+import ./stretch { Scan }
+
+// `numbers` is in the run's order, and `highest` is the highest number that the run has ever had.
+pub type Numbering { numbers: List<FrameNumber>, highest: Size }
+  where Set.of(numbers).size == numbers.size and numbers.all(number => number <= highest)
+
+pub Numbering is store.Row
+
+// One sitting at the scanner, with its frames in order. Until it's amended, they count from 1.
+pub data Run { volunteer: Text, frames: List<Frame>, numbering: Numbering? = none }
+  where numbering is none or numbering?.numbers.size == frames.size
+
+pub fn Run.scan(self, name: Str) -> Scan {
+  Scan { name, signatures: @frames.map(frame => frame.signature) }
+}
+
+// ## Numbers
+
+pub fn Run.number_at(self, index: Int) -> FrameNumber {
+  require 0 <= index < @frames.size
+
+  if @numbering is some(numbering) { numbering.numbers[index] } else { index + 1 }
+}
+
+pub fn Run.index_of(self, number: Int) -> Size? {
+  claim if result is some(index) { index < @frames.size and @number_at(index) == number }
+  claim every index in 0..@frames.size { (@number_at(index) == number) == (result == index) }
+
+  if @numbering is some(numbering) { return numbering.numbers.find_where(own => own == number) }
+  if 1 <= number <= @frames.size { number - 1 } else { none }
+}
+
+fn Run.highest_number(self) -> Size { @numbering?.highest else @frames.size }
+
+// ## Amending
+
+// `frames` is to replace whatever lies between two frames. Without one, that's from the run's start
+// or to its end.
+pub data Amendment { left: FrameNumber?, right: FrameNumber?, frames: List<Frame> }
+
+// `frames` replaces those at the indexes `from..to`.
+pub data Splice { from: Size, to: Size, frames: List<Frame> }
+
+pub fn Run.splice_for(self, amendment: Amendment) -> Splice {
+  var from: Size = 0, to = @frames.size
+  if amendment.left is some(left) { from = (@index_of(left) else fail Rejection.missing) + 1 }
+  if amendment.right is some(right) { to = @index_of(right) else fail Rejection.missing }
+  if from > to { fail Rejection.order }
+  if to - from == @frames.size and amendment.frames.is_empty() { fail Rejection.empty }
+  Splice { from, to, frames: amendment.frames }
+}
+
+pub fn Run.spliced(self, splice: Splice) -> Run {
+  require splice.from <= splice.to <= @frames.size
+
+  frames = @frames[..splice.from] + splice.frames + @frames[splice.to..]
+  new_end = splice.from + splice.frames.size
+  numbers: List<FrameNumber> = List.filled_by(frames.size, index => {
+    if index < splice.from {
+      @number_at(index)
+    } else if index < new_end {
+      @highest_number() + 1 + (index - splice.from)
+    } else {
+      @number_at(splice.to + (index - new_end))
+    }
+  })
+
+  numbering = Numbering { numbers, highest: @highest_number() + splice.frames.size }
+  Run { ..self, frames, numbering }
+}
