@@ -5,6 +5,7 @@ import tasks
 import server/rules
 import server/saved_state
 import server/slots
+import ./frames { FrameNumber }
 import ./image_files { Checksum, ImageFile }
 import ./rejection { Rejection }
 import ./reports
@@ -81,10 +82,10 @@ pub fn list_wanted(reel: Name, run: Name) -> List<Text> {
   claim before State.wanted_frames(saved, _, _) { is_latest(saved) }
   claim if succeeds {
     last State.wanted_frames(_, reel, run) returned wanted
-      and result == wanted.map(index => "{index + 1}")
+      and result == wanted.map(number => "{number}")
   }
 
-  database.state().wanted_frames(reel, run).map(index => "{index + 1}")
+  database.state().wanted_frames(reel, run).map(number => "{number}")
 }
 
 // Returns false if the image isn't needed.
@@ -107,13 +108,13 @@ pub fn add_image(folder: Path, offer: Offer, image: [u8], checksum: Checksum) ->
   database.change(rules.no_caller(), (state, _) => state.add_image(offer, file))
 }
 
-pub fn find_image(reel: Name, run: Name, index: Size) -> ImageFile {
+pub fn find_image(reel: Name, run: Name, number: FrameNumber) -> ImageFile {
   claim if succeeds {
     last saved_state.Database<State>.state(_) returned saved
-      and saved.images.received(reel, run, index)?.file == result
+      and saved.images.received(reel, run, number)?.file == result
   }
 
-  database.state().images.file(reel, run, index) else fail Rejection.missing
+  database.state().images.file(reel, run, number) else fail Rejection.missing
 }
 
 pub fn position_count(reel: Name) -> Int { database.state().position_count(reel) }
@@ -121,17 +122,18 @@ pub fn position_count(reel: Name) -> Int { database.state().position_count(reel)
 pub fn stretch_count(reel: Name) -> Int { database.state().stretch_count(reel) }
 
 pub fn list_reel(reel: Name) -> List<Text> {
-  // The stretches and the images are this reel's, as they were at one moment.
-  claim before reports.reel_lines(listed, stretches, images) {
+  // The stretches, the runs and the images are this reel's, as they were at one moment.
+  claim before reports.reel_lines(listed, stretches, runs, images) {
     listed == reel
       and last saved_state.Database<State>.state(_) returned saved
       and stretches == saved.saved_stretches(reel)
+      and identical(runs, saved.runs)
       and identical(images, saved.images)
   }
 
   saved = database.state()
   stretches = saved.stretches(reel)
-  compute(() => reports.reel_lines(reel, stretches, saved.images))
+  compute(() => reports.reel_lines(reel, stretches, saved.runs, saved.images))
 }
 
 pub fn list_gaps(reel: Name) -> List<Text> {

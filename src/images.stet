@@ -1,39 +1,49 @@
 // The images that have been received, and the rules for which to use and which to ask for.
 import server/store
-import ./frames { Frame, Sharpness }
+import ./frames { Frame, FrameNumber, Sharpness }
 import ./image_files { ImageFile }
+import ./runs { Runs }
 import ./stretch { PlacedRun }
 
 pub data Image { sharpness: Sharpness, file: ImageFile }
 
-// The image of the frame at `index` in `run`.
-pub data Choice { run: Text, index: Int, sharpness: Sharpness }
+// The image of the frame that goes by `number` in `run`.
+pub data Choice { run: Text, number: FrameNumber, sharpness: Sharpness }
 
 // An image belongs to a run's frame, and not to a position, which moves as runs are joined. One
-// that has been outdone is kept, since it's needed again if that join is undone.
+// that has been outdone is kept, since it's needed again if that join is undone. The keys end with
+// the frame's number less one, which is its index only until the run is amended.
 pub type Images { by_frame: store.Table<(Text, Text, Int), Image> = store.Table() }
 
 pub Images is store.Tables
 
 pub fn Images.new() -> Images { Images {} }
 
-// The image that has been received for the frame at `index` in `run`.
-pub spec fn Images.received(self, reel: Str, run: Str, index: Int) -> Image? {
-  @by_frame.row((reel, run, index))
+// The image that has been received for the frame that goes by `number` in `run`.
+pub spec fn Images.received(self, reel: Str, run: Str, number: FrameNumber) -> Image? {
+  @by_frame.row((reel, run, number - 1))
+}
+
+// Whether `run` has a frame that goes by `number`, and it lies at `position`.
+spec fn lies_at(saved: Runs, reel: Str, run: PlacedRun, number: Int, position: Int) -> Bool {
+  saved.row((reel, run.name)) is some(row) and any index in 0..run.place.size {
+    run.place.position(index) == position and row.has_number_at(index, number)
+  }
 }
 
 // Whether any of `runs` has sent an image for `position` that's at least this sharp.
 pub spec fn Images.has_as_sharp(
   self,
+  saved: Runs,
   reel: Str,
   runs: [PlacedRun],
   position: Int,
   sharpness: Int,
 ) -> Bool {
   any run in runs {
-    any index in 0..run.place.size {
-      run.place.position(index) == position
-        and @received(reel, run.name, index) is some(image)
+    any number: FrameNumber {
+      lies_at(saved, reel, run, number, position)
+        and @received(reel, run.name, number) is some(image)
         and image.sharpness >= sharpness
     }
   }
@@ -42,60 +52,74 @@ pub spec fn Images.has_as_sharp(
 // **Rule 4.** `choice` was received for this very position, and none that was is sharper.
 pub spec fn Images.is_sharpest(
   self,
+  saved: Runs,
   reel: Str,
   runs: [PlacedRun],
   position: Int,
   choice: Choice,
 ) -> Bool {
   (any run in runs {
-    run.name == choice.run
-      and 0 <= choice.index < run.place.size
-      and run.place.position(choice.index) == position
+    run.name == choice.run and lies_at(saved, reel, run, choice.number, position)
   })
-    and @received(reel, choice.run, choice.index)?.sharpness == choice.sharpness
-    and not @has_as_sharp(reel, runs, position, choice.sharpness + 1)
+    and @received(reel, choice.run, choice.number)?.sharpness == choice.sharpness
+    and not @has_as_sharp(saved, reel, runs, position, choice.sharpness + 1)
 }
 
 // **Rule 5.** A sharper frame that has only been listed doesn't count, since its image may never
 // come.
-pub spec fn Images.needs(self, reel: Str, runs: [PlacedRun], position: Int, frame: Frame) -> Bool {
-  frame.signature is not :blank and not @has_as_sharp(reel, runs, position, frame.sharpness)
+pub spec fn Images.needs(
+  self,
+  saved: Runs,
+  reel: Str,
+  runs: [PlacedRun],
+  position: Int,
+  frame: Frame,
+) -> Bool {
+  frame.signature is not :blank and not @has_as_sharp(saved, reel, runs, position, frame.sharpness)
 }
 
-// The image to use at a position of the stretch that's made of `runs`.
-pub fn Images.sharpest(self, reel: Str, runs: [PlacedRun], position: Int) -> Choice? {
-  claim if result is some(choice) { @is_sharpest(reel, runs, position, choice) }
-  claim if result is none { not @has_as_sharp(reel, runs, position, 0) }
+// The image to use at a position of the stretch that's made of `runs`. `saved` has their numbers.
+pub fn Images.sharpest(self, saved: Runs, reel: Str, runs: [PlacedRun], position: Int) -> Choice? {
+  claim if result is some(choice) { @is_sharpest(saved, reel, runs, position, choice) }
+  claim if result is none { not @has_as_sharp(saved, reel, runs, position, 0) }
 
   var best: Choice? = none
   for run in runs {
     if not run.place.covers(position) { continue }
-    index = run.place.index_at(position)
-    image = @by_frame.get((reel, run.name, index)) else continue
+    number = saved.read((reel, run.name), row => row.number_at(run.place.index_at(position)))
+      else panic("a stretch's runs are all stored")
+    image = @by_frame.get((reel, run.name, number - 1)) else continue
     if best is some(rival) and rival.sharpness >= image.sharpness { continue }
-    best = Choice { run: run.name, index, sharpness: image.sharpness }
+    best = Choice { run: run.name, number, sharpness: image.sharpness }
   }
 
   best
 }
 
 // Whether the server needs the image of a frame that lies at `position`.
-pub fn Images.wants(self, reel: Str, runs: [PlacedRun], position: Int, frame: Frame) -> Bool {
-  claim result == @needs(reel, runs, position, frame)
+pub fn Images.wants(
+  self,
+  saved: Runs,
+  reel: Str,
+  runs: [PlacedRun],
+  position: Int,
+  frame: Frame,
+) -> Bool {
+  claim result == @needs(saved, reel, runs, position, frame)
 
   if frame.signature is :blank { return false }
-  best = @sharpest(reel, runs, position) else return true
+  best = @sharpest(saved, reel, runs, position) else return true
   frame.sharpness > best.sharpness
 }
 
-pub fn Images.file(self, reel: Str, run: Str, index: Int) -> ImageFile? {
-  claim result == @received(reel, run, index)?.file
+pub fn Images.file(self, reel: Str, run: Str, number: FrameNumber) -> ImageFile? {
+  claim result == @received(reel, run, number)?.file
 
-  @by_frame.get((reel, run, index))?.file
+  @by_frame.get((reel, run, number - 1))?.file
 }
 
-pub fn Images.add(edit self, reel: Str, run: Str, index: Int, image: Image) {
-  @by_frame.insert((reel, run, index), image)
+pub fn Images.add(edit self, reel: Str, run: Str, number: FrameNumber, image: Image) {
+  @by_frame.insert((reel, run, number - 1), image)
 }
 
 pub fn Images.remove_run(edit self, reel: Str, run: Str) {
@@ -108,17 +132,17 @@ pub spec fn Images.adds(
   before: Images,
   reel: Str,
   run: Str,
-  index: Int,
+  number: FrameNumber,
   image: Image,
 ) -> Bool {
-  @received(reel, run, index) == image
-    and @by_frame.differs_only_at(before.by_frame, (reel, run, index))
+  @received(reel, run, number) == image
+    and @by_frame.differs_only_at(before.by_frame, (reel, run, number - 1))
 }
 
 // Whether `rule` is true of each image that has been added since `before`.
 pub fn Images.all_added(self, before: Images, rule: fn(Str, Str, Int, Image) -> Bool) -> Bool {
-  @by_frame.all_changes(before.by_frame, ((reel, run, index), _, now) => {
-    if now is some(image) { rule(reel, run, index, image) } else { true }
+  @by_frame.all_changes(before.by_frame, ((reel, run, key), _, now) => {
+    if now is some(image) { rule(reel, run, key + 1, image) } else { true }
   })
 }
 

@@ -1,6 +1,6 @@
 // Parses the lines that a client sends. README.md describes the protocol.
 import codec
-import ./frames { blank_frame, Frame, Sharpness, Signature }
+import ./frames { blank_frame, Frame, FrameNumber, Sharpness, Signature }
 import ./image_files { Checksum, max_image_size }
 import ./state { max_frames_per_run, Name }
 
@@ -15,14 +15,14 @@ pub type Request =
   | image(
     reel: Name,
     run: Name,
-    index: Size,
+    number: FrameNumber,
     signature: Signature,
     size: ImageSize,
     checksum: Checksum,
   )
   | reel(Name)
   | gaps(Name)
-  | fetch(reel: Name, run: Name, index: Size)
+  | fetch(reel: Name, run: Name, number: FrameNumber)
 
 // Returns the token from a connection's first line.
 pub fn parse_hello(line: [u8]) -> Text? {
@@ -71,8 +71,7 @@ fn parse_mark(word: Str) -> Signature? {
   :mark(mark)
 }
 
-// Clients count frames from 1. This returns the index, which counts from 0.
-fn parse_frame_number(word: Str) -> Size? { Size.of((try word.parse_digits(10)) - 1) }
+fn parse_frame_number(word: Str) -> FrameNumber? { FrameNumber.of(try word.parse_digits(10)) }
 
 fn parse_checksum(word: Str) -> Checksum? {
   bytes = try codec.from_hex(word)

@@ -2,16 +2,24 @@
 import ./gaps { Side }
 import ./images { Choice, Images }
 import ./loops { Loop }
+import ./runs { Runs }
 import ./stretch { Stretch }
 
 // Whether `lines` has each stretch in turn, and nothing else.
-pub spec fn lists_reel(lines: [Text], reel: Str, stretches: [Stretch], images: Images) -> Bool {
+pub spec fn lists_reel(
+  lines: [Text],
+  reel: Str,
+  stretches: [Stretch],
+  saved: Runs,
+  images: Images,
+) -> Bool {
   lines.size == line_count(stretches) and every index, stretch in stretches {
     lists_stretch(
       lines[line_count(stretches[..index])..line_count(stretches[..=index])],
       reel,
       index,
       stretch,
+      saved,
       images,
     )
   }
@@ -27,6 +35,7 @@ spec fn lists_stretch(
   reel: Str,
   index: Int,
   stretch: Stretch,
+  saved: Runs,
   images: Images,
 ) -> Bool {
   opaque
@@ -37,40 +46,53 @@ spec fn lists_stretch(
         == "RUN {run.name} {run.place.position(0) + 1} {run.place.position(run.place.size - 1) + 1}"
     })
     and every position in 0..stretch.signatures.size {
-      shows(lines[1 + stretch.runs.size + position], reel, stretch, position, images)
+      shows(lines[1 + stretch.runs.size + position], reel, stretch, position, saved, images)
     }
 }
 
 // Whether `line` names the sharpest image for the position, or says why there's none.
-spec fn shows(line: Str, reel: Str, stretch: Stretch, position: Int, images: Images) -> Bool {
+spec fn shows(
+  line: Str,
+  reel: Str,
+  stretch: Stretch,
+  position: Int,
+  saved: Runs,
+  images: Images,
+) -> Bool {
   opaque
   signature = stretch.signatures.get(position) else return false
   :mark(mark) = signature else return line == "BLANK {position + 1}"
-  if not images.has_as_sharp(reel, stretch.runs, position, 0) {
+  if not images.has_as_sharp(saved, reel, stretch.runs, position, 0) {
     return line == "MISSING {position + 1} {mark.hex(1)}"
   }
 
   any best: Choice {
-    images.is_sharpest(reel, stretch.runs, position, best)
-      and line == "IMAGE {position + 1} {mark.hex(1)} {best.run} {best.index + 1} {best.sharpness}"
+    images.is_sharpest(saved, reel, stretch.runs, position, best)
+      and line == "IMAGE {position + 1} {mark.hex(1)} {best.run} {best.number} {best.sharpness}"
   }
 }
 
-pub fn reel_lines(reel: Str, stretches: [Stretch], images: Images) -> List<Text> {
-  claim lists_reel(result, reel, stretches, images)
+pub fn reel_lines(reel: Str, stretches: [Stretch], saved: Runs, images: Images) -> List<Text> {
+  claim lists_reel(result, reel, stretches, saved, images)
 
   var lines = List<Text>()
   for index, stretch in stretches {
-    invariant lists_reel(lines, reel, stretches[..index], images)
+    invariant lists_reel(lines, reel, stretches[..index], saved, images)
 
-    lines.append(stretch_lines(reel, index, stretch, images))
+    lines.append(stretch_lines(reel, index, stretch, saved, images))
   }
 
   lines
 }
 
-fn stretch_lines(reel: Str, index: Size, stretch: Stretch, images: Images) -> List<Text> {
-  claim lists_stretch(result, reel, index, stretch, images)
+fn stretch_lines(
+  reel: Str,
+  index: Size,
+  stretch: Stretch,
+  saved: Runs,
+  images: Images,
+) -> List<Text> {
+  claim lists_stretch(result, reel, index, stretch, saved, images)
 
   var lines: List<Text> = ["STRETCH {index + 1} {stretch.signatures.size}"]
   for run in stretch.runs {
@@ -80,19 +102,19 @@ fn stretch_lines(reel: Str, index: Size, stretch: Stretch, images: Images) -> Li
   }
 
   for position in 0..stretch.signatures.size {
-    lines.push(position_line(reel, stretch, position, images))
+    lines.push(position_line(reel, stretch, position, saved, images))
   }
 
   lines
 }
 
-fn position_line(reel: Str, stretch: Stretch, position: Size, images: Images) -> Text {
-  claim shows(result, reel, stretch, position, images)
+fn position_line(reel: Str, stretch: Stretch, position: Size, saved: Runs, images: Images) -> Text {
+  claim shows(result, reel, stretch, position, saved, images)
 
   :mark(mark) = stretch.signatures[position] else return "BLANK {position + 1}"
-  best =
-    images.sharpest(reel, stretch.runs, position) else return "MISSING {position + 1} {mark.hex(1)}"
-  "IMAGE {position + 1} {mark.hex(1)} {best.run} {best.index + 1} {best.sharpness}"
+  best = images.sharpest(saved, reel, stretch.runs, position)
+    else return "MISSING {position + 1} {mark.hex(1)}"
+  "IMAGE {position + 1} {mark.hex(1)} {best.run} {best.number} {best.sharpness}"
 }
 
 // Whether `lines` ends with a LOOP line for each of `pairs`, and has no other.

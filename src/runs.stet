@@ -14,25 +14,37 @@ pub Numbering is store.Row
 pub data Run { volunteer: Text, frames: List<Frame>, numbering: Numbering? = none }
   where numbering is none or numbering?.numbers.size == frames.size
 
+// These are keyed by the names of the reel and the run.
+pub type Runs = store.Table<(Text, Text), Run>
+
 pub fn Run.scan(self, name: Str) -> Scan {
   Scan { name, signatures: @frames.map(frame => frame.signature) }
 }
 
 // ## Numbers
 
+// Whether there's a frame at `index`, and it goes by `number`.
+pub spec fn Run.has_number_at(self, index: Int, number: Int) -> Bool {
+  0 <= index < @frames.size
+    and number == if @numbering is some(numbering) { numbering.numbers[index] } else { index + 1 }
+}
+
 pub fn Run.number_at(self, index: Int) -> FrameNumber {
   require 0 <= index < @frames.size
+  claim @has_number_at(index, result)
 
   if @numbering is some(numbering) { numbering.numbers[index] } else { index + 1 }
 }
 
 pub fn Run.index_of(self, number: Int) -> Size? {
-  claim if result is some(index) { index < @frames.size and @number_at(index) == number }
-  claim every index in 0..@frames.size { (@number_at(index) == number) == (result == index) }
+  claim if result is some(index) { @has_number_at(index, number) }
+  claim every index in 0..@frames.size { @has_number_at(index, number) == (result == index) }
 
   if @numbering is some(numbering) { return numbering.numbers.find_where(own => own == number) }
   if 1 <= number <= @frames.size { number - 1 } else { none }
 }
+
+pub fn Run.frame(self, number: Int) -> Frame? { @frames[try @index_of(number)] }
 
 fn Run.highest_number(self) -> Size { @numbering?.highest else @frames.size }
 

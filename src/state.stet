@@ -2,12 +2,12 @@
 import server/saved_state
 import server/store
 import ./assembly
-import ./frames { Frame, Signature }
+import ./frames { Frame, FrameNumber, Signature }
 import ./image_files { ImageFile }
 import ./images { Image, Images }
 import ./placement { Placement }
 import ./rejection { Rejection }
-import ./runs { Run }
+import ./runs { Run, Runs }
 import ./seams
 import ./stretch { PlacedRun, Scan, Stretch }
 
@@ -30,7 +30,7 @@ data Reel {
 
 pub type State {
   reels: store.Table<Text, Reel> = store.Table(),
-  runs: store.Table<(Text, Text), Run> = store.Table(),
+  pub readonly runs: Runs = store.Table(),
   pub readonly images: Images = Images(),
 }
 
@@ -49,8 +49,8 @@ pub State is saved_state.Stored {
     kept_images_are_kept = tx.keeps_rule("an image is kept as long as its run is", images_are_kept)
     proved require kept_images_are_kept
 
-    images_match = after.images.all_added(before.images, (reel, run, index, image) => {
-      after.runs.read((reel, run), row => has_frame_for(row, index, image)) else false
+    images_match = after.images.all_added(before.images, (reel, run, number, image) => {
+      after.runs.read((reel, run), row => has_frame_for(row, number, image)) else false
     })
 
     kept_images_match = tx.keeps_rule("an image is as sharp as its frame was listed", images_match)
@@ -70,8 +70,8 @@ pub State is saved_state.Stored {
   }
 }
 
-fn has_frame_for(run: Run, index: Int, image: Image) -> Bool {
-  frame = run.frames.get(index) else return false
+fn has_frame_for(run: Run, number: Int, image: Image) -> Bool {
+  frame = run.frame(number) else return false
   frame.signature is not :blank and frame.sharpness == image.sharpness
 }
 
@@ -157,19 +157,20 @@ fn State.whereabouts(self, reel: Str, name: Str) -> Whereabouts {
 
 // Whether `wanted` is, in order, the indexes of just those frames of the run whose images are
 // needed at the positions where they lie in the saved stretch.
-pub spec fn State.is_wanted_list(self, reel: Str, name: Str, wanted: [Int]) -> Bool {
+spec fn State.is_wanted_list(self, reel: Str, name: Str, wanted: [Int]) -> Bool {
   @saved_run(reel, name) is some(run)
     and (every i in 1..wanted.size { wanted[i - 1] < wanted[i] })
     and (every index in wanted { 0 <= index < run.frames.size })
     and any stretch in @saved_stretches(reel), placed in stretch.runs {
       placed.name == name and every index, frame in run.frames {
-        wanted.has(index) == @images.needs(reel, stretch.runs, placed.place.position(index), frame)
+        wanted.has(index)
+          == @images.needs(@runs, reel, stretch.runs, placed.place.position(index), frame)
       }
     }
 }
 
 // The indexes of the run's frames whose images the server still needs.
-pub fn State.wanted_frames(self, reel: Str, name: Str) -> List<Int> {
+fn State.wanted_indexes(self, reel: Str, name: Str) -> List<Int> {
   claim succeeds == (@saved_run(reel, name) is not none and @is_placed(reel, name))
   claim if succeeds { @is_wanted_list(reel, name, result) }
 
@@ -180,78 +181,106 @@ pub fn State.wanted_frames(self, reel: Str, name: Str) -> List<Int> {
     invariant every i in 1..wanted.size { wanted[i - 1] < wanted[i] }
     invariant every done in wanted { 0 <= done < index }
     invariant every done in 0..index {
-      wanted.has(done) == @images.needs(reel, runs, place.position(done), run.frames[done])
+      wanted.has(done) == @images.needs(@runs, reel, runs, place.position(done), run.frames[done])
     }
 
-    if @images.wants(reel, runs, place.position_of(index), frame) { wanted.push(index) }
+    if @images.wants(@runs, reel, runs, place.position_of(index), frame) { wanted.push(index) }
   }
 
   wanted
 }
 
-// Which frame an image is said to show. The signature catches a client that has lost count.
-pub data Offer { volunteer: Text, reel: Name, run: Name, index: Size, signature: Signature }
+// Whether `numbers` is what those frames go by, in the run's order.
+pub spec fn State.are_wanted(self, reel: Str, name: Str, numbers: [FrameNumber]) -> Bool {
+  @saved_run(reel, name) is some(run) and any indexes: List<Int> {
+    @is_wanted_list(reel, name, indexes)
+      and numbers.size == indexes.size
+      and every i, number in numbers { run.has_number_at(indexes[i], number) }
+  }
+}
 
-// The frame that's offered, if it's the volunteer's own and has that signature.
-spec fn State.frame_of(self, offer: Offer) -> Frame? {
-  run = try @saved_run(offer.reel, offer.run)
-  frame = try run.frames.get(offer.index)
-  if run.volunteer == offer.volunteer and frame.signature == offer.signature { frame } else { none }
+pub fn State.wanted_frames(self, reel: Str, name: Str) -> List<FrameNumber> {
+  claim succeeds == (@saved_run(reel, name) is not none and @is_placed(reel, name))
+  claim if succeeds { @are_wanted(reel, name, result) }
+
+  indexes = @wanted_indexes(reel, name)
+  @runs.read((reel, name), run => indexes.map(index => run.number_at(index)))
+    else fail Rejection.missing
+}
+
+// Which frame an image is said to show. The signature catches a client that has lost count.
+pub data Offer { volunteer: Text, reel: Name, run: Name, number: FrameNumber, signature: Signature }
+
+// A frame, and where it is in its run.
+data Offered { index: Size, frame: Frame }
+
+// Whether this is the frame that's offered, and it's the volunteer's own and has that signature.
+spec fn State.is_offered(self, offer: Offer, offered: Offered) -> Bool {
+  @saved_run(offer.reel, offer.run) is some(run)
+    and run.has_number_at(offered.index, offer.number)
+    and run.frames[offered.index] == offered.frame
+    and run.volunteer == offer.volunteer
+    and offered.frame.signature == offer.signature
+}
+
+spec fn State.is_good(self, offer: Offer) -> Bool {
+  any offered: Offered { @is_offered(offer, offered) }
 }
 
 // Whether `is_needed` is the answer for that frame, at the position where it lies.
 pub spec fn State.is_answer(self, offer: Offer, is_needed: Bool) -> Bool {
-  @frame_of(offer) is some(frame)
-    and any stretch in @saved_stretches(offer.reel), placed in stretch.runs {
-      placed.name == offer.run
-        and is_needed
-          == @images.needs(offer.reel, stretch.runs, placed.place.position(offer.index), frame)
-    }
+  any offered: Offered {
+    @is_offered(offer, offered)
+      and any stretch in @saved_stretches(offer.reel), placed in stretch.runs {
+        position = placed.place.position(offered.index)
+        placed.name == offer.run
+          and is_needed == @images.needs(@runs, offer.reel, stretch.runs, position, offered.frame)
+      }
+  }
 }
 
-fn State.offered_frame(self, offer: Offer) -> Frame {
-  claim if succeeds { @frame_of(offer) == result } else { @frame_of(offer) is none }
+fn State.offered(self, offer: Offer) -> Offered {
+  claim if succeeds { @is_offered(offer, result) } else { not @is_good(offer) }
 
   found = @runs.read((offer.reel, offer.run), run => {
     if run.volunteer != offer.volunteer { fail Rejection.not_yours }
-    frame = run.frames.get(offer.index) else fail Rejection.missing
+    index = run.index_of(offer.number) else fail Rejection.missing
+    frame = run.frames[index]
     if frame.signature != offer.signature { fail Rejection.signature }
-    frame
+    Offered { index, frame }
   })
 
   found else fail Rejection.missing
 }
 
 pub fn State.wants(self, offer: Offer) -> Bool {
-  claim succeeds == (@frame_of(offer) is not none and @is_placed(offer.reel, offer.run))
+  claim succeeds == (@is_good(offer) and @is_placed(offer.reel, offer.run))
   claim if succeeds { @is_answer(offer, result) }
 
-  frame = @offered_frame(offer)
+  Offered { index, frame } = @offered(offer)
   Whereabouts { place, runs } = @whereabouts(offer.reel, offer.run)
-  @images.wants(offer.reel, runs, place.position_of(offer.index), frame)
+  @images.wants(@runs, offer.reel, runs, place.position_of(index), frame)
 }
 
 // Returns false, and changes nothing, if the image isn't needed.
 pub fn State.add_image(edit self, offer: Offer, file: ImageFile) -> Bool {
-  claim succeeds
-    == ((old self).frame_of(offer) is not none and (old self).is_placed(offer.reel, offer.run))
+  claim succeeds == ((old self).is_good(offer) and (old self).is_placed(offer.reel, offer.run))
   claim if succeeds { (old self).is_answer(offer, result) }
 
   // It's saved as that very frame's, and nothing else changes.
   claim if succeeds and result {
-    (old self).frame_of(offer) is some(frame)
-      and @images.adds(old @images, offer.reel, offer.run, offer.index, Image {
-        sharpness: frame.sharpness,
-        file,
-      })
-      and identical(self, State { ..old self, images: @images })
+    (any offered: Offered {
+      image = Image { sharpness: offered.frame.sharpness, file }
+      (old self).is_offered(offer, offered)
+        and @images.adds(old @images, offer.reel, offer.run, offer.number, image)
+    }) and identical(self, State { ..old self, images: @images })
   } else {
     identical(self, old self)
   }
 
   if not @wants(offer) { return false }
-  image = Image { sharpness: @offered_frame(offer).sharpness, file }
-  @images.add(offer.reel, offer.run, offer.index, image)
+  image = Image { sharpness: @offered(offer).frame.sharpness, file }
+  @images.add(offer.reel, offer.run, offer.number, image)
   true
 }
 

@@ -1,6 +1,7 @@
 import sha256
 import system { FakeDisk }
 import ./films { film }
+import ./reports
 
 fn run_of(size: Size) -> Run {
   Run { volunteer: "ann", frames: List.filled(size, frames.blank_frame) }
@@ -114,23 +115,39 @@ fn image_of(sharpness: frames.Sharpness) -> Image {
 
 test "the store refuses an image that isn't of a listed frame, or has another sharpness"
     with Fs, Disk, FileInfo, FileControl = FakeDisk.new() {
-  (run, index, sharpness, is_good) = each(
-    ("1_3", 2, 50, true),
-    ("1_3", 2, 51, false),
-    ("1_3", 1, 50, false),
-    ("1_3", 3, 50, false),
-    ("other", 2, 50, false),
+  (run, number, sharpness, is_good) = each(
+    ("1_3", 3, 50, true),
+    ("1_3", 3, 51, false),
+    ("1_3", 2, 50, false),
+    ("1_3", 4, 50, false),
+    ("other", 3, 50, false),
   )
 
   image = image_of(u16(sharpness))
-  broken = rule_broken_by(state_with("1_3"), state => state.images.add("r", run, index, image))
+  broken = rule_broken_by(state_with("1_3"), state => state.images.add("r", run, number, image))
   expect broken == if is_good { none } else { "an image is as sharp as its frame was listed" }
 }
 
 test "the store refuses to drop an image while its run is there"
     with Fs, Disk, FileInfo, FileControl = FakeDisk.new() {
   var state = state_with("123")
-  state.images.add("r", "123", 0, image_of(50))
+  state.images.add("r", "123", 1, image_of(50))
   expect rule_broken_by(state, after => after.images.remove_run("r", "123"))
     == "an image is kept as long as its run is"
+}
+
+// ## Numbers
+
+test "frames are wanted, and their images taken and listed, by number and not by index"
+    with Fs, Disk, FileInfo, FileControl = FakeDisk.new() {
+  var state = State {}
+  state.add("one", run_from("bc")
+    .spliced(runs.Splice { from: 0, to: 0, frames: run_from("a").frames }))
+  expect state.wanted_frames("r", "one") == [3, 1, 2]
+
+  offer = Offer { volunteer: "ann", reel: "r", run: "one", number: 3, signature: :mark(0xa) }
+  expect state.add_image(offer, image_of(50).file)
+  expect state.wanted_frames("r", "one") == [1, 2]
+  lines = reports.reel_lines("r", state.stretches("r"), state.runs, state.images)
+  expect lines[2..] == ["IMAGE 1 a one 3 50", "MISSING 2 b", "MISSING 3 c"]
 }

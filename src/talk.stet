@@ -112,8 +112,8 @@ fn respond(edit connection: Connection, volunteer: Str, image_folder: Path, requ
   claim before commands.list_reel(reel) { request == :reel(reel) }
   claim before commands.list_gaps(reel) { request == :gaps(reel) }
   claim before commands.add_image(_, offer, image, checksum) {
-    request is :image(reel, run, index, signature, size, sum)
-      and offer == Offer { volunteer, reel, run, index, signature }
+    request is :image(reel, run, number, signature, size, sum)
+      and offer == Offer { volunteer, reel, run, number, signature }
       and checksum == sum
       and image.size == size
   }
@@ -137,8 +137,8 @@ fn respond(edit connection: Connection, volunteer: Str, image_folder: Path, requ
 
   // FETCH only sends bytes that match the checksum which was recorded for that frame.
   claim before Connection.send(_, reply) {
-    if request is :fetch(reel, run, index) {
-      last commands.find_image(reel, run, index) returned file
+    if request is :fetch(reel, run, number) {
+      last commands.find_image(reel, run, number) returned file
         and last image_files.load(_, file) returned image
         and reply == concat(["OK {file.size} {codec.hex(file.checksum)}\n", image])
     }
@@ -155,9 +155,9 @@ fn respond(edit connection: Connection, volunteer: Str, image_folder: Path, requ
       connection.send("OK\n")
     }
     :want(reel, run) => send_listing(edit connection, commands.list_wanted(reel, run))
-    :image(reel, run, index, signature, size, checksum) => {
+    :image(reel, run, number, signature, size, checksum) => {
       image = connection.read_exact(size)
-      offer = Offer { volunteer, reel, run, index, signature }
+      offer = Offer { volunteer, reel, run, number, signature }
       was_needed = commands.add_image(image_folder, offer, image, checksum)
       connection.send(if was_needed { "OK saved\n" } else { "OK unneeded\n" })
     }
@@ -169,8 +169,8 @@ fn respond(edit connection: Connection, volunteer: Str, image_folder: Path, requ
       wait_for_memory(edit connection, gaps_bytes(reel))
       send_listing(edit connection, commands.list_gaps(reel))
     }
-    :fetch(reel, run, index) => {
-      file = commands.find_image(reel, run, index)
+    :fetch(reel, run, number) => {
+      file = commands.find_image(reel, run, number)
       connection.reserve_memory(2 * file.size)
       image = image_files.load(image_folder, file)
       connection.send(concat(["OK {file.size} {codec.hex(file.checksum)}\n", image]))
