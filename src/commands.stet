@@ -121,6 +121,17 @@ pub fn position_count(reel: Name) -> Int { database.state().position_count(reel)
 
 pub fn stretch_count(reel: Name) -> Int { database.state().stretch_count(reel) }
 
+pub fn run_size(reel: Name, run: Name) -> Int { database.state().run_size(reel, run) }
+
+pub fn list_frames(reel: Name, run: Name) -> List<Text> {
+  claim before reports.frame_lines(listed) {
+    last saved_state.Database<State>.state(_) returned saved
+      and saved.saved_run(reel, run) == listed
+  }
+
+  reports.frame_lines(database.state().run(reel, run))
+}
+
 pub fn list_reel(reel: Name) -> List<Text> {
   // The stretches, the runs and the images are this reel's, as they were at one moment.
   claim before reports.reel_lines(listed, stretches, runs, images) {

@@ -110,6 +110,15 @@ test "the gaps say where to scan, and a scan there joins the stretches" {
   })
 }
 
+test "any volunteer can list a run's frames" {
+  with_server(() => {
+    expect send("bob", "FRAMES r one\n") == "ERR missing"
+    _ = send("ann", "RUN r one 3\n0A1 7\nblank\n0 65535\n")
+    expect send("bob", "FRAMES r one\n") == "OK 3\n1 a1 7\n2 blank\n3 0 65535"
+    expect send("bob", "FRAMES r two\n") == "ERR missing"
+  })
+}
+
 test "runs that arrive at once are all joined" {
   with_server(() => {
     _ = list_run("ann", "middle", "456789")

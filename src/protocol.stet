@@ -22,6 +22,7 @@ pub type Request =
   )
   | reel(Name)
   | gaps(Name)
+  | frames(reel: Name, run: Name)
   | fetch(reel: Name, run: Name, number: FrameNumber)
 
 // Returns the token from a connection's first line.
@@ -46,6 +47,7 @@ pub fn parse_request(line: [u8]) -> Request? {
     )
     ["REEL", reel] => :reel(try Name.of(reel))
     ["GAPS", reel] => :gaps(try Name.of(reel))
+    ["FRAMES", reel, run] => :frames(try Name.of(reel), try Name.of(run))
     ["FETCH", reel, run, frame] =>
       :fetch(try Name.of(reel), try Name.of(run), try parse_frame_number(frame))
     else => none

@@ -1,8 +1,8 @@
-// The lines of the listings that clients get. There, stretches, positions and frames count from 1.
+// The lines of the listings that clients get. There, stretches and positions count from 1.
 import ./gaps { Side }
 import ./images { Choice, Images }
 import ./loops { Loop }
-import ./runs { Runs }
+import ./runs { Run, Runs }
 import ./stretch { Stretch }
 
 // Whether `lines` has each stretch in turn, and nothing else.
@@ -158,4 +158,11 @@ fn advice_lines(stretches: [Stretch]) -> List<Text> {
   }
 
   lines
+}
+
+pub fn frame_lines(run: Run) -> List<Text> {
+  List.filled_by(run.frames.size, index => match run.frames[index].signature {
+    :blank => "{run.number_at(index)} blank"
+    :mark(mark) => "{run.number_at(index)} {mark.hex(1)} {run.frames[index].sharpness}"
+  })
 }

@@ -108,6 +108,17 @@ pub fn State.stretches(self, reel: Str) -> List<Stretch> {
   @reels.read(reel, row => copy row.stretches) else fail Rejection.missing
 }
 
+pub fn State.run(self, reel: Str, name: Str) -> Run {
+  claim fails == (@saved_run(reel, name) is none)
+  claim if succeeds { @saved_run(reel, name) == result }
+
+  @runs.get((reel, name)) else fail Rejection.missing
+}
+
+pub fn State.run_size(self, reel: Str, name: Str) -> Int {
+  @runs.read((reel, name), run => run.frames.size) else fail Rejection.missing
+}
+
 pub fn State.position_count(self, reel: Str) -> Int {
   @reels.read(reel, row => row.stretches.sum(stretch => stretch.signatures.size))
     else fail Rejection.missing

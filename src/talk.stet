@@ -23,6 +23,9 @@ const gaps_bytes_per_position = 192
 // GAPS may also have a LOOP line for every two stretches, however few positions they have.
 const gaps_bytes_per_pair = 144
 
+// The same, for each frame of the run that's listed.
+const frames_bytes_per_frame = 192
+
 pub const options: listener.Options = listener.Options {
   idle_timeout: 5m,
   read_timeout: 1m,
@@ -111,6 +114,7 @@ fn respond(edit connection: Connection, volunteer: Str, image_folder: Path, requ
 
   claim before commands.list_reel(reel) { request == :reel(reel) }
   claim before commands.list_gaps(reel) { request == :gaps(reel) }
+  claim before commands.list_frames(reel, run) { request == :frames(reel, run) }
   claim before commands.add_image(_, offer, image, checksum) {
     request is :image(reel, run, number, signature, size, sum)
       and offer == Offer { volunteer, reel, run, number, signature }
@@ -124,6 +128,7 @@ fn respond(edit connection: Connection, volunteer: Str, image_folder: Path, requ
       :run(_, _, _) => commands.add_run returned _ and commands.list_wanted returned (lines)
       :want(_, _) => commands.list_wanted returned (lines)
       :reel(_) => commands.list_reel returned (lines)
+      :frames(_, _) => commands.list_frames returned (lines)
       else => commands.list_gaps returned (lines)
     }
   }
@@ -168,6 +173,10 @@ fn respond(edit connection: Connection, volunteer: Str, image_folder: Path, requ
     :gaps(reel) => {
       wait_for_memory(edit connection, gaps_bytes(reel))
       send_listing(edit connection, commands.list_gaps(reel))
+    }
+    :frames(reel, run) => {
+      wait_for_memory(edit connection, frames_bytes_per_frame * commands.run_size(reel, run))
+      send_listing(edit connection, commands.list_frames(reel, run))
     }
     :fetch(reel, run, number) => {
       file = commands.find_image(reel, run, number)
