@@ -122,6 +122,10 @@ pub fn Images.add(edit self, reel: Str, run: Str, number: FrameNumber, image: Im
   @by_frame.insert((reel, run, number - 1), image)
 }
 
+pub fn Images.remove(edit self, reel: Str, run: Str, number: FrameNumber) {
+  @by_frame.remove((reel, run, number - 1))
+}
+
 pub fn Images.remove_run(edit self, reel: Str, run: Str) {
   for key in @by_frame.all().under((reel, run)).keys() { @by_frame.remove(key) }
 }
@@ -146,10 +150,10 @@ pub fn Images.all_added(self, before: Images, rule: fn(Str, Str, Int, Image) -> 
   })
 }
 
-// Whether every image of `before` is still here and unchanged, unless `has_run` is false for its
-// reel and run.
-pub fn Images.keeps(self, before: Images, has_run: fn(Str, Str) -> Bool) -> Bool {
-  @by_frame.all_changes(before.by_frame, ((reel, run, _), old_image, _) => {
-    old_image is none or not has_run(reel, run)
+// Whether every image of `before` is still here and unchanged, unless `has_frame` is false for its
+// reel, run and number.
+pub fn Images.keeps(self, before: Images, has_frame: fn(Str, Str, Int) -> Bool) -> Bool {
+  @by_frame.all_changes(before.by_frame, ((reel, run, key), old_image, _) => {
+    old_image is none or not has_frame(reel, run, key + 1)
   })
 }

@@ -84,3 +84,20 @@ pub fn Run.spliced(self, splice: Splice) -> Run {
   numbering = Numbering { numbers, highest: @highest_number() + splice.frames.size }
   Run { ..self, frames, numbering }
 }
+
+// Whether the run may have become this since it was `earlier`. Each frame is one that it had then,
+// under the same number, or has a number that it had never used.
+pub fn Run.follows(self, earlier: Run) -> Bool {
+  if @volunteer != earlier.volunteer or @highest_number() < earlier.highest_number() {
+    return false
+  }
+
+  var by_number = Map<Int, Frame>()
+  for index, frame in earlier.frames { by_number[earlier.number_at(index)] = frame }
+  for index, frame in @frames {
+    number = @number_at(index)
+    if number <= earlier.highest_number() and by_number.get(number) != frame { return false }
+  }
+
+  true
+}

@@ -7,7 +7,7 @@ import ./image_files { ImageFile }
 import ./images { Image, Images }
 import ./placement { Placement }
 import ./rejection { Rejection }
-import ./runs { Run, Runs }
+import ./runs { Amendment, Run, Runs, Splice }
 import ./seams
 import ./stretch { PlacedRun, Scan, Stretch }
 
@@ -40,13 +40,20 @@ pub const database = saved_state.Database<State>.new()
 
 pub State is saved_state.Stored {
   fn rules(before: State, after: State, edit tx: saved_state.Tx) {
-    runs_are_fixed =
-      after.runs.all_changes(before.runs, (_, was, now) => was is none or now is none)
-    kept_runs_are_fixed = tx.keeps_rule("a run is never changed", runs_are_fixed)
-    proved require kept_runs_are_fixed
+    frames_are_fixed = after.runs.all_changes(before.runs, (_, was, now) => {
+      if was is some(earlier) and now is some(run) { run.follows(earlier) } else { true }
+    })
 
-    images_are_kept = after.images.keeps(before.images, (reel, run) => after.runs.has((reel, run)))
-    kept_images_are_kept = tx.keeps_rule("an image is kept as long as its run is", images_are_kept)
+    kept_frames_are_fixed =
+      tx.keeps_rule("a run keeps its volunteer, and a number its frame", frames_are_fixed)
+    proved require kept_frames_are_fixed
+
+    images_are_kept = after.images.keeps(before.images, (reel, run, number) => {
+      after.runs.read((reel, run), row => row.index_of(number) is not none) else false
+    })
+
+    kept_images_are_kept =
+      tx.keeps_rule("an image is kept as long as its frame is", images_are_kept)
     proved require kept_images_are_kept
 
     images_match = after.images.all_added(before.images, (reel, run, number, image) => {
@@ -297,7 +304,7 @@ pub fn State.add_image(edit self, offer: Offer, file: ImageFile) -> Bool {
 
 // ## Changing a reel's runs
 
-type Change = add(name: Text, run: Run) | withdraw(name: Text)
+type Change = add(name: Text, run: Run) | amend(name: Text, splice: Splice) | withdraw(name: Text)
 
 // Assembling a reel can take a while, so it's done between planning a change and applying it, when
 // it holds up no other writer.
@@ -310,23 +317,53 @@ pub type Plan {
 
 // Returns none if the reel already has this very run, so a client can retry after a lost reply.
 pub fn State.plan_run(self, reel: Name, name: Name, run: Run) -> Plan? {
-  claim if succeeds and result is none { @saved_run(reel, name) == run }
+  claim if succeeds and result is none {
+    @saved_run(reel, name) is some(saved)
+      and saved.volunteer == run.volunteer
+      and saved.frames == run.frames
+  }
+
   claim if succeeds and result is some(plan) {
     plan.reel == reel and plan.change == :add(name, run)
   }
 
   if @runs.get((reel, name)) is some(existing) {
-    if existing != run { fail Rejection.exists }
+    if existing.volunteer != run.volunteer or existing.frames != run.frames {
+      fail Rejection.exists
+    }
+
     return none
   }
 
   scans = @scans(reel) + [run.scan(name)]
-  if scans.size > max_runs_per_reel
-      or scans.sum(scan => scan.signatures.size) > max_frames_per_reel {
-    fail Rejection.full
-  }
-
+  if not is_within_limits(scans) { fail Rejection.full }
   Plan { reel, revision: @revision(reel), change: :add(name, run), scans }
+}
+
+// Returns none if the run already has those frames there, so a client can retry this too.
+pub fn State.plan_amendment(
+  self,
+  volunteer: Str,
+  reel: Name,
+  name: Name,
+  amendment: Amendment,
+) -> Plan? {
+  run = @run(reel, name)
+  if run.volunteer != volunteer { fail Rejection.not_yours }
+  splice = run.splice_for(amendment)
+  if run.frames[splice.from..splice.to] == splice.frames { return none }
+
+  // The run keeps its place among the others, and so its age.
+  amended = run.spliced(splice).scan(name)
+  scans = @scans(reel).map(scan => if scan.name == name { amended } else { scan })
+  if not is_within_limits(scans) { fail Rejection.full }
+  Plan { reel, revision: @revision(reel), change: :amend(name, splice), scans }
+}
+
+fn is_within_limits(scans: [Scan]) -> Bool {
+  scans.size <= max_runs_per_reel
+    and scans.all(scan => scan.signatures.size <= max_frames_per_run)
+    and scans.sum(scan => scan.signatures.size) <= max_frames_per_reel
 }
 
 pub fn State.plan_withdrawal(self, volunteer: Str, reel: Name, name: Name) -> Plan {
@@ -376,6 +413,7 @@ pub fn State.apply(edit self, assembled: Assembled) -> Bool {
   if @revision(plan.reel) != plan.revision { return false }
   match plan.change {
     :add(name, run) => @runs.insert((plan.reel, name), run)
+    :amend(name, splice) => @amend(plan.reel, name, splice)
     :withdraw(name) => {
       @runs.remove((plan.reel, name))
       @images.remove_run(plan.reel, name)
@@ -385,4 +423,11 @@ pub fn State.apply(edit self, assembled: Assembled) -> Bool {
   run_names = plan.scans.map(scan => copy scan.name)
   @reels.put(plan.reel, Reel { revision: plan.revision + 1, run_names, stretches })
   true
+}
+
+// The images to remove are found here, and not in the plan, since more may have arrived since.
+fn State.amend(edit self, reel: Str, name: Str, splice: Splice) {
+  run = @runs.get((reel, name)) else panic("the run was there at this revision")
+  for index in splice.from..splice.to { @images.remove(reel, name, run.number_at(index)) }
+  @runs.put((reel, name), run.spliced(splice))
 }

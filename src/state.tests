@@ -100,13 +100,25 @@ test "the store refuses a position that no run scanned" {
   expect rule_broken_by(State {}, state => state.add_with("123", [padded])) == unbroken
 }
 
+const fixed = "a run keeps its volunteer, and a number its frame"
+
 test "the store refuses a run that's in no stretch, or has been changed" {
   state = state_with("123")
   expect rule_broken_by(state, after => after.runs.put(("r", "456"), run_from("456")))
     == "each run is whole and in order in one stretch"
   taken = Run { ..run_from("123"), volunteer: "bob" }
-  expect rule_broken_by(state, after => after.runs.put(("r", "123"), taken))
-    == "a run is never changed"
+  expect rule_broken_by(state, after => after.runs.put(("r", "123"), taken)) == fixed
+}
+
+test "the store refuses a number that's given to another frame, or that could be again" {
+  state = state_with("123")
+  duller = Run {
+    volunteer: "ann",
+    frames: run_from("123").frames.map(frame => Frame { ..frame, sharpness: 1 }),
+  }
+
+  changed = each(run_from("124"), run_from("12"), run_from("0123"), duller)
+  expect rule_broken_by(state, after => after.runs.put(("r", "123"), changed)) == fixed
 }
 
 fn image_of(sharpness: frames.Sharpness) -> Image {
@@ -128,12 +140,12 @@ test "the store refuses an image that isn't of a listed frame, or has another sh
   expect broken == if is_good { none } else { "an image is as sharp as its frame was listed" }
 }
 
-test "the store refuses to drop an image while its run is there"
+test "the store refuses to drop an image while its frame is there"
     with Fs, Disk, FileInfo, FileControl = FakeDisk.new() {
   var state = state_with("123")
   state.images.add("r", "123", 1, image_of(50))
   expect rule_broken_by(state, after => after.images.remove_run("r", "123"))
-    == "an image is kept as long as its run is"
+    == "an image is kept as long as its frame is"
 }
 
 // ## Numbers
@@ -150,4 +162,37 @@ test "frames are wanted, and their images taken and listed, by number and not by
   expect state.wanted_frames("r", "one") == [1, 2]
   lines = reports.reel_lines("r", state.stretches("r"), state.runs, state.images)
   expect lines[2..] == ["IMAGE 1 a one 3 50", "MISSING 2 b", "MISSING 3 c"]
+}
+
+// ## Amending
+
+fn State.plan_between(self, name: Name, left: Int, right: Int, run: Run) -> Plan {
+  amendment = Amendment {
+    left: FrameNumber.of(left),
+    right: FrameNumber.of(right),
+    frames: run.frames,
+  }
+
+  @plan_amendment("ann", "r", name, amendment) else panic("the frames are different")
+}
+
+test "an amendment has to leave both its run and its reel within their limits" {
+  var state = State {}
+  for i in 0..4 { state.add("run{i}", run_of(20_000)) }
+  state.add("short", run_of(19_998))
+  expect state.plan_between("run0", 1, 2, run_of(1)) fails Rejection.full
+  state.add("single", run_of(1))
+  _ = state.plan_between("single", 1, 0, run_of(1))
+  expect state.plan_between("single", 1, 0, run_of(2)) fails Rejection.full
+}
+
+test "images that arrive while an amendment is assembled stay or go with their frames"
+    with Fs, Disk, FileInfo, FileControl = FakeDisk.new() {
+  var state = state_with("123")
+  assembled = state.plan_between("123", 1, 3, run_from("f")).assembled()
+  for number in 1..=3 { state.images.add("r", "123", number, image_of(50)) }
+  expect rule_broken_by(state, after => { expect after.apply(assembled) }) is none
+  expect state.apply(assembled)
+  expect [1, 2, 3, 4].filter(number => state.images.file("r", "123", number) is not none) == [1, 3]
+  expect not state.apply(assembled)
 }
