@@ -9,7 +9,7 @@ import ./frames { FrameNumber }
 import ./image_files { Checksum, ImageFile }
 import ./rejection { Rejection }
 import ./reports
-import ./runs { Run }
+import ./runs { Amendment, Run }
 import ./state { database, Name, Offer, Plan, State }
 
 // A reel at its limits takes a second or two, but thousands of look-alike frames take far longer.
@@ -45,6 +45,24 @@ pub fn add_run(reel: Name, name: Name, run: Run) {
 
   in_turn(reel, () => {
     while database.state().plan_run(reel, name, run) is some(plan) {
+      if carry_out(plan) { return }
+    }
+  })
+}
+
+pub fn amend_run(volunteer: Str, reel: Name, name: Name, amendment: Amendment) {
+  claim before State.plan_amendment(saved, who, r, n, planned) {
+    is_latest(saved) and who == volunteer and r == reel and n == name and planned == amendment
+  }
+
+  claim if succeeds {
+    was_saved() or last State.plan_amendment(_, _, _, _, _) returned none
+  }
+
+  claim before slots.run_when_free(key) { key == reel }
+
+  in_turn(reel, () => {
+    while database.state().plan_amendment(volunteer, reel, name, amendment) is some(plan) {
       if carry_out(plan) { return }
     }
   })

@@ -15,6 +15,7 @@ import ./talk
 
 // A change to a reel's runs is only planned, assembled and saved once it has waited for its turn.
 claim before state.State.plan_run inside slots.run_when_free { true }
+claim before state.State.plan_amendment inside slots.run_when_free { true }
 claim before state.State.plan_withdrawal inside slots.run_when_free { true }
 claim before state.Plan.assembled inside slots.run_when_free { true }
 claim before state.State.apply inside slots.run_when_free { true }

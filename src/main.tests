@@ -43,10 +43,14 @@ fn send(connection: Str, text: Str) -> Text {
   write_bytes(connection, text, 10s).bytes().utf8_lossy().trim_end()
 }
 
-// Lists a run of the reel "r". Each character of `film` is a frame's signature, or _ for a blank.
+// Each character of `film` is a frame's signature, or _ for a blank.
+fn frame_lines(film: Str, sharpness: Int = 50) -> Text {
+  film.char_list().map(c => if c == '_' { "blank\n" } else { "{c} {sharpness}\n" }).join("")
+}
+
+// Lists a run of the reel "r".
 fn list_run(connection: Str, run: Str, film: Str, sharpness: Int = 50) -> Text {
-  lines = film.char_list().map(c => if c == '_' { "blank\n" } else { "{c} {sharpness}\n" })
-  send(connection, "RUN r {run} {film.size}\n{lines.join("")}")
+  send(connection, "RUN r {run} {film.size}\n{frame_lines(film, sharpness)}")
 }
 
 // `frame` is the run's name, the frame's number and its signature.
@@ -499,6 +503,137 @@ test "whatever fails, a run is joined or absent, and a confirmed one is kept" {
     restart()
     runs = reel_lines("RUN")
     expect runs == ["one 1 4", "two 2 5"] or (runs == ["one 1 4"] and not reply.starts_with("OK"))
+  })
+}
+
+// ## Amending
+
+// Ann sends these runs, which are named x, y and z.
+fn list_xyz(runs: [Str]) {
+  for i, run in runs {
+    expect list_run("ann", "xyz"[i..i + 1], run).starts_with("OK")
+  }
+}
+
+// Ann sends an image for each frame of a run that hasn't been amended.
+fn send_all_images(run: Str, film: Str) {
+  for i, c in film.char_list() {
+    expect send_image("ann", "{run} {i + 1} {c}", "scan of {run} {i + 1}") == "OK saved"
+  }
+}
+
+// `between` is the run's name, and the left and right frames.
+fn amend(between: Str, film: Str, sharpness: Int = 50) -> Text {
+  send("ann", "AMEND r {between} {film.size}\n{frame_lines(film, sharpness)}")
+}
+
+fn listing<T: Shown>(lines: [T]) -> Text {
+  "OK {lines.size}{lines.map(line => "\n{line}").join("")}"
+}
+
+fn mend_misread_frame() {
+  list_xyz(["123456789", "345f789ab"])
+  send_all_images("x", "123456789")
+  send_all_images("y", "345f789ab")
+  expect stretch_films().size == 2
+
+  expect amend("y 3 5", "6", 60) == listing([10])
+  expect stretch_films() == ["123456789ab"]
+  expect reel_lines("IMAGE").size == 11
+  expect reel_lines("IMAGE")[5] == "6 6 x 6 50"
+  expect reel_lines("IMAGE")[10] == "11 b y 9 50"
+  expect send("bob", "FETCH r y 4\n") == "ERR missing"
+  expect send("bob", "FETCH r y 9\n") == fetch_reply("scan of y 9")
+  expect send_image("ann", "y 4 f", "scan of y 4") == "ERR missing"
+  expect send_image("ann", "y 10 6", "sharper") == "OK saved"
+  expect reel_lines("IMAGE")[5] == "6 6 y 10 60"
+}
+
+test "amending a misread frame joins the runs, and keeps the other frames' images" {
+  with_server(() => mend_misread_frame())
+}
+
+test "an amendment can be sent again, and so can the run as it now stands, after a power failure" {
+  with_server(() => {
+    mend_misread_frame()
+    restart()
+    expect amend("y 3 5", "6", 60) == "OK 0"
+    frames = listing([
+      "1 3 50", "2 4 50", "3 5 50", "10 6 60", "5 7 50", "6 8 50", "7 9 50", "8 a 50", "9 b 50",
+    ])
+    expect send("bob", "FRAMES r y\n") == frames
+    expect list_run("ann", "y", "345f789ab") == "ERR exists"
+    as_it_stands = "RUN r y 9\n{frame_lines("345")}6 60\n{frame_lines("789ab")}"
+    expect send("ann", as_it_stands) == "OK 0"
+    expect send("bob", as_it_stands) == "ERR exists"
+    expect send("bob", "FRAMES r y\n") == frames
+
+    // Another sharpness makes it another frame.
+    expect amend("y 3 5", "6", 61) == listing([11])
+  })
+}
+
+test "a skipped frame is put in, and joins a run that was wound backward" {
+  with_server(() => {
+    list_xyz(["12346789", "ba98765432"])
+    expect amend("x 4 5", "5") == listing([1, 2, 3, 4, 9, 5, 6, 7, 8])
+    expect stretch_films() == ["123456789ab"]
+    expect reel_lines("RUN") == ["x 1 9", "y 11 2"]
+  })
+}
+
+test "taking out a doubled frame restores the join that it undid" {
+  with_server(() => {
+    list_xyz(["abcdef", "def123", "def1223"])
+    expect stretch_films().size == 3
+    expect amend("z 5 7", "") == listing([1, 2, 3, 4, 5, 7])
+    expect stretch_films() == ["abcdef123"]
+  })
+}
+
+test "an amendment can undo a join, and a frame that's put back starts with no image" {
+  with_server(() => {
+    list_xyz(["123456", "456789"])
+    send_all_images("x", "123456")
+    expect send("bob", "WANT r y\n") == listing([4, 5, 6])
+
+    expect amend("x 5 0", "") == "OK 0"
+    expect stretch_films() == ["12345", "456789"]
+    expect send("bob", "WANT r y\n") == listing([1, 2, 3, 4, 5, 6])
+
+    expect amend("x 5 0", "6") == listing([7])
+    expect stretch_films() == ["123456789"]
+    expect reel_lines("MISSING")[0] == "6 6"
+    expect send("bob", "WANT r y\n") == listing([3, 4, 5, 6])
+  })
+}
+
+test "a refused amendment changes nothing, and the connection carries on" {
+  with_server(() => {
+    expect amend("x 0 0", "1") == "ERR missing"
+    list_xyz(["12345"])
+    expect amend("y 0 0", "1") == "ERR missing"
+    expect send("bob", "AMEND r x 1 6 0\n") == "ERR not_yours"
+    expect send("bob", "AMEND r x 1 2 0\n") == "ERR not_yours"  // It would have changed nothing.
+    expect amend("x 1 6", "") == "ERR missing"
+    expect amend("x 3 3", "") == "ERR order"
+    expect amend("x 4 2", "") == "ERR order"
+    expect amend("x 0 0", "") == "ERR empty"
+    expect amend("x 0 1", "_") == listing([1, 2, 3, 4, 5])
+    expect send("bob", "FRAMES r x\n").starts_with("OK 6\n6 blank\n1 1 50\n")
+  })
+}
+
+test "a run of 20,000 frames can't grow, but its numbers go past 20,000" {
+  with_server(() => {
+    lines = List.filled_by(20_000, i => "{(i + 1).hex(1)} 50\n")
+    expect send("ann", "RUN r x 20000\n{lines.join("")}").starts_with("OK 20000\n")
+    expect send("ann", "AMEND r x 1 2 1\nffff 50\n") == "ERR full"
+
+    wanted = send("ann", "AMEND r x 1 3 1\nffff 50\n").lines()
+    expect wanted.size == 20_001 and wanted[..4] == ["OK 20000", "1", "20001", "3"]
+    expect send_image("ann", "x 20001 ffff", "image") == "OK saved"
+    expect send("bob", "FETCH r x 20001\n") == fetch_reply("image")
   })
 }
 

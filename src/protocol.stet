@@ -4,12 +4,14 @@ import ./frames { blank_frame, Frame, FrameNumber, Sharpness, Signature }
 import ./image_files { Checksum, max_image_size }
 import ./state { max_frames_per_run, Name }
 
-pub type FrameCount = Int where 1 <= it <= max_frames_per_run
+pub type FrameCount = Int where 0 <= it <= max_frames_per_run
+type RunSize = FrameCount where it >= 1
 type ImageSize = Int where 1 <= it <= max_image_size
 
 // A request's first line.
 pub type Request =
-  | run(reel: Name, run: Name, frame_count: FrameCount)
+  | run(reel: Name, run: Name, frame_count: RunSize)
+  | amend(reel: Name, run: Name, left: Size, right: Size, frame_count: FrameCount)
   | withdraw(reel: Name, run: Name)
   | want(reel: Name, run: Name)
   | image(
@@ -34,7 +36,14 @@ pub fn parse_hello(line: [u8]) -> Text? {
 pub fn parse_request(line: [u8]) -> Request? {
   match (try line.utf8()).words().list() {
     ["RUN", reel, run, count] =>
-      :run(try Name.of(reel), try Name.of(run), try FrameCount.of(try count.parse_digits(10)))
+      :run(try Name.of(reel), try Name.of(run), try RunSize.of(try count.parse_digits(10)))
+    ["AMEND", reel, run, left, right, count] => :amend(
+      try Name.of(reel),
+      try Name.of(run),
+      try Size.of(try left.parse_digits(10)),
+      try Size.of(try right.parse_digits(10)),
+      try FrameCount.of(try count.parse_digits(10)),
+    )
     ["WITHDRAW", reel, run] => :withdraw(try Name.of(reel), try Name.of(run))
     ["WANT", reel, run] => :want(try Name.of(reel), try Name.of(run))
     ["IMAGE", reel, run, frame, mark, size, checksum] => :image(
@@ -54,7 +63,7 @@ pub fn parse_request(line: [u8]) -> Request? {
   }
 }
 
-// Parses one of the lines that follow RUN.
+// Parses one of the lines that follow RUN or AMEND.
 pub fn parse_frame(line: [u8]) -> Frame? {
   match (try line.utf8()).words().list() {
     ["blank"] => blank_frame

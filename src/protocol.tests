@@ -5,6 +5,14 @@ test "a malformed request is refused" {
   expect parse_request(line) is none
 }
 
+test "an amendment has two frame numbers or zeros, and up to 20,000 lines" {
+  expect parse_request("AMEND r a 0 0 0") == some(:amend("r", "a", 0, 0, 0))
+  expect parse_request("AMEND r a 20001 3 20000") == some(:amend("r", "a", 20_001, 3, 20_000))
+
+  rest = each("1 2", "1 2 20001", "-1 2 0", "1 -2 0", "1 2 -1", "1 a 0", "1 2 0 0")
+  expect parse_request("AMEND r a {rest}") is none
+}
+
 test "an image needs a frame from 1 up, a size within the limit, and a whole checksum" {
   checksum = "ab".repeat(32)
   expect parse_request("IMAGE r a 1 f 67108864 {checksum}")

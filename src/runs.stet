@@ -50,17 +50,20 @@ fn Run.highest_number(self) -> Size { @numbering?.highest else @frames.size }
 
 // ## Amending
 
-// `frames` is to replace whatever lies between two frames. Without one, that's from the run's start
-// or to its end.
-pub data Amendment { left: FrameNumber?, right: FrameNumber?, frames: List<Frame> }
+// `frames` is to replace whatever lies between the frames numbered `left` and `right`. A left of 0
+// is the run's start, and a right of 0 is its end.
+pub data Amendment { left: Size, right: Size, frames: List<Frame> }
 
 // `frames` replaces those at the indexes `from..to`.
 pub data Splice { from: Size, to: Size, frames: List<Frame> }
 
 pub fn Run.splice_for(self, amendment: Amendment) -> Splice {
   var from: Size = 0, to = @frames.size
-  if amendment.left is some(left) { from = (@index_of(left) else fail Rejection.missing) + 1 }
-  if amendment.right is some(right) { to = @index_of(right) else fail Rejection.missing }
+  if amendment.left != 0 {
+    from = (@index_of(amendment.left) else fail Rejection.missing) + 1
+  }
+
+  if amendment.right != 0 { to = @index_of(amendment.right) else fail Rejection.missing }
   if from > to { fail Rejection.order }
   if to - from == @frames.size and amendment.frames.is_empty() { fail Rejection.empty }
   Splice { from, to, frames: amendment.frames }

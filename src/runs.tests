@@ -6,13 +6,8 @@ fn frames_of(text: Str) -> List<Frame> {
 
 fn run_of(text: Str) -> Run { Run { volunteer: "ann", frames: frames_of(text) } }
 
-fn Run.amend(self, left: Int, right: Int, text: Str) -> Run {
-  frames = frames_of(text)
-  @spliced(@splice_for(Amendment {
-    left: FrameNumber.of(left),
-    right: FrameNumber.of(right),
-    frames,
-  }))
+fn Run.amend(self, left: Size, right: Size, text: Str) -> Run {
+  @spliced(@splice_for(Amendment { left, right, frames: frames_of(text) }))
 }
 
 // Each frame's number and signature.

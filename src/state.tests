@@ -166,13 +166,8 @@ test "frames are wanted, and their images taken and listed, by number and not by
 
 // ## Amending
 
-fn State.plan_between(self, name: Name, left: Int, right: Int, run: Run) -> Plan {
-  amendment = Amendment {
-    left: FrameNumber.of(left),
-    right: FrameNumber.of(right),
-    frames: run.frames,
-  }
-
+fn State.plan_between(self, name: Name, left: Size, right: Size, run: Run) -> Plan {
+  amendment = Amendment { left, right, frames: run.frames }
   @plan_amendment("ann", "r", name, amendment) else panic("the frames are different")
 }
 

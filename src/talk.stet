@@ -11,7 +11,7 @@ import ./frames { Frame }
 import ./image_files
 import ./protocol { FrameCount, Request }
 import ./rejection { Rejection }
-import ./runs { Run }
+import ./runs { Amendment, Run }
 import ./state { Name, Offer }
 
 const max_line_size = 512
@@ -104,8 +104,16 @@ fn respond(edit connection: Connection, volunteer: Str, image_folder: Path, requ
       and frames == run.frames
   }
 
+  claim before commands.amend_run(who, reel, run, amendment) {
+    request is :amend(r, n, left, right, _)
+      and who == volunteer
+      and (reel, run) == (r, n)
+      and last read_frames(_, _) returned frames
+      and amendment == Amendment { left, right, frames }
+  }
+
   claim before commands.list_wanted(reel, run) {
-    request is :want(r, n) | :run(r, n, _) and (reel, run) == (r, n)
+    request is :want(r, n) | :run(r, n, _) | :amend(r, n, _, _, _) and (reel, run) == (r, n)
   }
 
   claim before commands.withdraw_run(who, reel, run) {
@@ -122,10 +130,12 @@ fn respond(edit connection: Connection, volunteer: Str, image_folder: Path, requ
       and image.size == size
   }
 
-  // What's sent is the command's own answer, and a run is only confirmed once it has been added.
+  // What's sent is the command's own answer, and a change is only confirmed once it has been made.
   claim before send_listing(_, lines) {
     match request {
       :run(_, _, _) => commands.add_run returned _ and commands.list_wanted returned (lines)
+      :amend(_, _, _, _, _) =>
+        commands.amend_run returned _ and commands.list_wanted returned (lines)
       :want(_, _) => commands.list_wanted returned (lines)
       :reel(_) => commands.list_reel returned (lines)
       :frames(_, _) => commands.list_frames returned (lines)
@@ -154,6 +164,11 @@ fn respond(edit connection: Connection, volunteer: Str, image_folder: Path, requ
       run = Run { volunteer, frames: read_frames(edit connection, frame_count) }
       commands.add_run(reel, name, run)
       send_listing(edit connection, commands.list_wanted(reel, name))
+    }
+    :amend(reel, run, left, right, frame_count) => {
+      amendment = Amendment { left, right, frames: read_frames(edit connection, frame_count) }
+      commands.amend_run(volunteer, reel, run, amendment)
+      send_listing(edit connection, commands.list_wanted(reel, run))
     }
     :withdraw(reel, run) => {
       commands.withdraw_run(volunteer, reel, run)
