@@ -637,6 +637,92 @@ test "a run of 20,000 frames can't grow, but its numbers go past 20,000" {
   })
 }
 
+test "an amendment that's cut off or malformed changes nothing" {
+  with_server(() => {
+    list_xyz(["123"])
+    (rest, reply) = each(("", ""), ("nonsense\nWITHDRAW r x\n", "ERR bad"))
+    expect send("ann", "AMEND r x 1 3 2\nf 50\n{rest}") == reply
+    reconnect("ann")
+    expect send("ann", "FRAMES r x\n") == listing(["1 1 50", "2 2 50", "3 3 50"])
+  })
+}
+
+test "an image that's still arriving goes by its frame's number, and not by where that was" {
+  with_server(() => {
+    list_xyz(["aaa"])
+    for connection in ["removed", "moved"] {
+      expect send(connection, "HELLO token-of-volunteer-ann\n") == "OK ann"
+    }
+
+    expect send("removed", image_line("x 2 a", "second") + "sec") == ""
+    expect send("moved", image_line("x 3 a", "third") + "th") == ""
+    expect amend("x 1 3", "aa") == listing([1, 4, 5, 3])
+    expect send("removed", "ond") == "ERR missing"
+    expect send("moved", "ird") == "OK saved"
+    expect reel_lines("IMAGE") == ["4 a x 3 50"]
+  })
+}
+
+test "images that are saved as their run is amended stay or go with their frames" {
+  with_server(() => {
+    list_xyz(["aaa"])
+    for connection in ["removed", "moved"] {
+      expect send(connection, "HELLO token-of-volunteer-ann\n") == "OK ann"
+    }
+
+    (removed, moved, _) = simulate(
+      only: [],
+      () => tasks.all(
+        () => send_image("removed", "x 2 a", "second"),
+        () => send_image("moved", "x 3 a", "third"),
+        () => amend("x 1 3", "aa"),
+      ),
+    )
+
+    expect removed is "OK saved" | "ERR missing" and moved == "OK saved"
+    expect send("bob", "FETCH r x 2\n") == "ERR missing"
+    expect send("bob", "FETCH r x 3\n") == fetch_reply("third")
+    expect reel_lines("IMAGE") == ["4 a x 3 50"]
+  })
+}
+
+test "amendments, a run and a withdrawal that arrive at once all take effect" {
+  with_server(() => {
+    list_xyz(["1f345e7", "567f", "0"])
+    for connection in ["second", "third"] {
+      expect send(connection, "HELLO token-of-volunteer-ann\n") == "OK ann"
+    }
+
+    simulate(only: [], () => {
+      _ = tasks.all(
+        () => amend("x 1 3", "2"),
+        () => send("second", "AMEND r x 5 7 1\n6 50\n"),
+        () => send("third", "WITHDRAW r y\n"),
+        () => list_run("bob", "w", "56789"),
+      )
+    })
+
+    expect stretch_films() == ["123456789", "0"]
+    expect send("bob", "WANT r x\n").lines().sorted() == ["1", "3", "4", "5", "7", "8", "9", "OK 7"]
+  })
+}
+
+test "whatever fails, an amendment is saved whole or not at all, and a confirmed one is kept" {
+  with_server(() => {
+    list_xyz(["1f3", "1234"])
+    send_all_images("x", "1f3")
+    reads = "REEL r\nFRAMES r x\nFETCH r x 2\nFETCH r x 3\n"
+    before = send("bob", reads)
+    reply = simulate(() => amend("x 1 3", "2"))
+
+    restart()
+    after = send("bob", reads)
+    expect amend("x 1 3", "2") == listing([4])
+    expect reel_lines("IMAGE") == ["1 1 x 1 50", "3 3 x 3 50"]
+    expect after == send("bob", reads) or (after == before and not reply.starts_with("OK"))
+  })
+}
+
 // ## Against a model
 // The model knows where each run really is on a reel with no repeats, and never lines frames up.
 
@@ -766,5 +852,153 @@ test "WANT, IMAGE, REEL and FETCH go by true positions, as runs come and go" (se
     }
 
     for run in runs { expect listed_frames(run.name) == expected_frames(runs, run) }
+  })
+}
+
+// ## Amending, against a model
+// The model keeps each frame's number and image with the frame. To learn where its frames lie, it
+// sends its runs as they stand to a new reel.
+
+data KeptFrame { number: Int, mark: Char, sharpness: Int, image: Text? = none }
+data KeptRun { name: Text, frames: List<KeptFrame> = [], highest: Int = 0 }
+
+fn lines_of(frames: [KeptFrame]) -> Text {
+  frames.map(frame => frame_lines("{frame.mark}", frame.sharpness)).join("")
+}
+
+// The frames of `film`, numbered as the run's next ones.
+fn KeptRun.draw_frames(self, film: Str, edit rng: random.Rng) -> List<KeptFrame> {
+  var frames = List<KeptFrame>()
+  for i, mark in film.char_list() {
+    frames.push(KeptFrame { number: @highest + 1 + i, mark, sharpness: rng.below(2) })
+  }
+
+  frames
+}
+
+// It has repeats, so an amendment can put other runs' joins in doubt.
+const repeating_film = "12345_6123789a987"
+
+fn draw_film(edit rng: random.Rng, low: Int, high: Int) -> Text {
+  film = repeating_film[rng.below(repeating_film.size)..].first_bytes(rng.between(low, high))
+  if rng.chance(0.3) { films.backward(film) } else { film }
+}
+
+fn KeptRun.amend_somehow(edit self, edit rng: random.Rng) {
+  from = rng.between(0, @frames.size)
+  to = min(from + rng.below(3), @frames.size)
+  frames = @draw_frames(draw_film(edit rng, 0, 2), edit rng)
+  left = if from == 0 { 0 } else { @frames[from - 1].number }
+  right = if to == @frames.size { 0 } else { @frames[to].number }
+  reply = send("ann", "AMEND r {@name} {left} {right} {frames.size}\n{lines_of(frames)}")
+  if to - from == @frames.size and frames.is_empty() {
+    expect reply == "ERR empty"
+    return
+  }
+
+  expect reply == send("bob", "WANT r {@name}\n")
+  if lines_of(frames) == lines_of(@frames[from..to]) { return }
+  @frames = @frames[..from] + frames + @frames[to..]
+  @highest += frames.size
+}
+
+// Sends about half of the images that are wanted. No two are alike.
+fn KeptRun.send_some_images(edit self, edit rng: random.Rng) {
+  wanted = send("ann", "WANT r {@name}\n")
+  name = copy @name
+  for edit frame in @frames {
+    if not wanted.lines().has("{frame.number}") or rng.chance(0.5) { continue }
+    image = "scan of {name} {frame.number}"
+    expect send_image("ann", "{name} {frame.number} {frame.mark}", image) == "OK saved"
+    frame.image = image
+  }
+}
+
+// Each run that has a frame at a position, with that frame. `layout` has the stretch's RUN lines.
+fn frames_at(runs: [KeptRun], layout: [Text], position: Int) -> List<(Text, KeptFrame)> {
+  layout.filter_map(line => {
+    ["RUN", name, first, last] = line.words().list() else return none
+    run = try runs.first_where(run => run.name == name)
+    (from, to) = (try first.to_int(), try last.to_int())
+    (
+      copy run.name,
+      copy try run.frames.get(if from <= to { position - from } else { from - position }),
+    )
+  })
+}
+
+// REEL has the stretches of a new reel, and each position has the sharpest image of a frame there.
+fn check_reel(runs: [KeptRun], new_reel: Str) {
+  for run in runs {
+    _ = send("bob", "RUN {new_reel} {run.name} {run.frames.size}\n{lines_of(run.frames)}")
+  }
+
+  lines = send("bob", "REEL r\n").lines().map(line => copy line)
+  fresh = send("bob", "REEL {new_reel}\n").lines().map(line => copy line)
+  expect lines.size == fresh.size
+  var layout = List<Text>(), wanted = Set<(Text, Int)>()
+  for i, line in fresh {
+    if line.starts_with("STRETCH") { layout.clear() }
+    ["MISSING", position, mark] = line.words().list() else {
+      expect lines[i] == line
+      layout.push(line)
+      continue
+    }
+
+    here = frames_at(runs, layout, position.to_int() else panic("it's a number"))
+    received = here.filter(((_, frame)) => frame.image is not none)
+    best = received.map(((_, frame)) => frame.sharpness).max() else -1
+    choices = received.map(((name, frame)) => {
+      "IMAGE {position} {mark} {name} {frame.number} {frame.sharpness}"
+    })
+
+    expect if best < 0 {
+      lines[i] == line
+    } else {
+      choices.has(lines[i]) and lines[i].ends_with(" {best}")
+    }
+
+    for (name, frame) in here {
+      if frame.sharpness > best { wanted.add((name, frame.number)) }
+    }
+  }
+
+  for run in runs {
+    numbers = run.frames.map(frame => frame.number).filter(number => wanted.has((run.name, number)))
+    expect send("bob", "WANT r {run.name}\n") == listing(numbers)
+  }
+}
+
+fn KeptRun.check_frames(self) {
+  lines = @frames.map(frame => "{frame.number} {lines_of([frame]).trim_end()}")
+  expect send("bob", "FRAMES r {@name}\n") == listing(lines)
+  for number in 1..=@highest + 1 {
+    image = @frames.first_where(frame => frame.number == number)?.image
+    expect send("bob", "FETCH r {@name} {number}\n")
+      == (image.map(it => fetch_reply(it)) else "ERR missing")
+  }
+}
+
+test "an amended reel is as if it had been sent that way, and each frame has its own image" (
+  seed: u64,
+) {
+  set_time_limit(120s)
+  with_server(() => {
+    var rng = random.new(seed), runs = List<KeptRun>()
+    for name in ["z", "x", "y"] {
+      frames = KeptRun { name }.draw_frames(draw_film(edit rng, 4, 10), edit rng)
+      _ = send("ann", "RUN r {name} {frames.size}\n{lines_of(frames)}")
+      runs.push(KeptRun { name, frames, highest: frames.size })
+    }
+
+    for step in 0..6 {
+      at = rng.below(runs.size)
+      runs[at].send_some_images(edit rng)
+      runs[at].amend_somehow(edit rng)
+      if rng.chance(0.1) { restart() }
+      check_reel(runs, "new{step}")
+    }
+
+    for run in runs { run.check_frames() }
   })
 }
