@@ -177,3 +177,13 @@ pub fn list_gaps(reel: Name) -> List<Text> {
   stretches = database.state().stretches(reel)
   compute(() => reports.gap_lines(stretches))
 }
+
+pub fn list_slips(reel: Name, name: Name) -> List<Text> {
+  // It only reads the store, so the server never corrects a run itself.
+  claim never uses saved_state.Store except [saved_state.Database.state]
+
+  saved = database.state()
+  run = saved.run(reel, name)
+  others = saved.runs_apart_from(reel, name)
+  compute(() => reports.slip_lines(run, others))
+}

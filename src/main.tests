@@ -531,13 +531,18 @@ fn listing<T: Shown>(lines: [T]) -> Text {
   "OK {lines.size}{lines.map(line => "\n{line}").join("")}"
 }
 
+fn slips(run: Str) -> Text { send("bob", "SLIPS r {run}\n") }
+
 fn mend_misread_frame() {
   list_xyz(["123456789", "345f789ab"])
   send_all_images("x", "123456789")
   send_all_images("y", "345f789ab")
   expect stretch_films().size == 2
+  expect slips("x") == listing(["DIFFER 6 y 4"])
+  expect slips("y") == listing(["DIFFER 4 x 6"])
 
   expect amend("y 3 5", "6", 60) == listing([10])
+  expect slips("x") == "OK 0" and slips("y") == "OK 0"
   expect stretch_films() == ["123456789ab"]
   expect reel_lines("IMAGE").size == 11
   expect reel_lines("IMAGE")[5] == "6 6 x 6 50"
@@ -576,6 +581,7 @@ test "an amendment can be sent again, and so can the run as it now stands, after
 test "a skipped frame is put in, and joins a run that was wound backward" {
   with_server(() => {
     list_xyz(["12346789", "ba98765432"])
+    expect slips("x") == listing(["DIFFER 4 y 7", "DIFFER 5 y 7"])
     expect amend("x 4 5", "5") == listing([1, 2, 3, 4, 9, 5, 6, 7, 8])
     expect stretch_films() == ["123456789ab"]
     expect reel_lines("RUN") == ["x 1 9", "y 11 2"]
@@ -586,6 +592,8 @@ test "taking out a doubled frame restores the join that it undid" {
   with_server(() => {
     list_xyz(["abcdef", "def123", "def1223"])
     expect stretch_films().size == 3
+    expect slips("x") == "OK 0"
+    expect slips("z") == listing(["DIFFER 6 y 6"])
     expect amend("z 5 7", "") == listing([1, 2, 3, 4, 5, 7])
     expect stretch_films() == ["abcdef123"]
   })
@@ -720,6 +728,45 @@ test "whatever fails, an amendment is saved whole or not at all, and a confirmed
     expect amend("x 1 3", "2") == listing([4])
     expect reel_lines("IMAGE") == ["1 1 x 1 50", "3 3 x 3 50"]
     expect after == send("bob", reads) or (after == before and not reply.starts_with("OK"))
+  })
+}
+
+// ## Slips
+
+test "a row gives a line at each end where both runs go on, if it has three marks and one place" {
+  with_server(() => {
+    (x, y, reply) = each(
+      ("a123b", "c123d", "OK 2\nDIFFER 1 y 1\nDIFFER 5 y 5"),
+      ("a123b", "123d", "OK 1\nDIFFER 5 y 4"),
+      ("a1_2b", "c1_2d", "OK 0"),
+      ("a123b123c", "d123e", "OK 0"),
+    )
+
+    expect slips("x") == "ERR missing"
+    list_xyz([x, y])
+    expect slips("x") == reply
+    expect slips("z") == "ERR missing"
+  })
+}
+
+test "slips name frames by number, in the order of their places and of the runs' ages" {
+  with_server(() => {
+    for (run, film) in [("old", "123e"), ("x", "123b"), ("new", "c123d")] {
+      _ = list_run("ann", run, film)
+    }
+
+    _ = amend("x 0 1", "a")
+    _ = amend("old 0 1", "f")
+    expect slips("x")
+      == listing(["DIFFER 5 old 5", "DIFFER 5 new 1", "DIFFER 4 old 4", "DIFFER 4 new 5"])
+  })
+}
+
+test "slips leave out the runs of the same stretch" {
+  with_server(() => {
+    list_xyz(["a123b456", "456789c123d"])
+    expect stretch_films().size == 1
+    expect slips("x") == "OK 0"
   })
 }
 

@@ -24,6 +24,7 @@ pub type Request =
   )
   | reel(Name)
   | gaps(Name)
+  | slips(reel: Name, run: Name)
   | frames(reel: Name, run: Name)
   | fetch(reel: Name, run: Name, number: FrameNumber)
 
@@ -56,6 +57,7 @@ pub fn parse_request(line: [u8]) -> Request? {
     )
     ["REEL", reel] => :reel(try Name.of(reel))
     ["GAPS", reel] => :gaps(try Name.of(reel))
+    ["SLIPS", reel, run] => :slips(try Name.of(reel), try Name.of(run))
     ["FRAMES", reel, run] => :frames(try Name.of(reel), try Name.of(run))
     ["FETCH", reel, run, frame] =>
       :fetch(try Name.of(reel), try Name.of(run), try parse_frame_number(frame))

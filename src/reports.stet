@@ -2,7 +2,8 @@
 import ./gaps { Side }
 import ./images { Choice, Images }
 import ./loops { Loop }
-import ./runs { Run, Runs }
+import ./runs { NamedRun, Run, Runs }
+import ./slips
 import ./stretch { Stretch }
 
 // Whether `lines` has each stretch in turn, and nothing else.
@@ -165,4 +166,12 @@ pub fn frame_lines(run: Run) -> List<Text> {
     :blank => "{run.number_at(index)} blank"
     :mark(mark) => "{run.number_at(index)} {mark.hex(1)} {run.frames[index].sharpness}"
   })
+}
+
+pub fn slip_lines(run: Run, others: [NamedRun]) -> List<Text> {
+  slips.find_differences(run.signatures(), others.map(other => other.run.signatures()))
+    .map(found => {
+      other = others[found.other]
+      "DIFFER {run.number_at(found.index)} {other.name} {other.run.number_at(found.other_index)}"
+    })
 }

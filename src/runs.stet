@@ -1,6 +1,6 @@
 // A run's frames, the numbers that they go by, and how a volunteer amends them.
 import server/store
-import ./frames { Frame, FrameNumber }
+import ./frames { Frame, FrameNumber, Signature }
 import ./rejection { Rejection }
 import ./stretch { Scan }
 
@@ -17,9 +17,11 @@ pub data Run { volunteer: Text, frames: List<Frame>, numbering: Numbering? = non
 // These are keyed by the names of the reel and the run.
 pub type Runs = store.Table<(Text, Text), Run>
 
-pub fn Run.scan(self, name: Str) -> Scan {
-  Scan { name, signatures: @frames.map(frame => frame.signature) }
-}
+pub data NamedRun { name: Text, run: Run }
+
+pub fn Run.signatures(self) -> List<Signature> { @frames.map(frame => frame.signature) }
+
+pub fn Run.scan(self, name: Str) -> Scan { Scan { name, signatures: @signatures() } }
 
 // ## Numbers
 

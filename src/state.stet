@@ -7,7 +7,7 @@ import ./image_files { ImageFile }
 import ./images { Image, Images }
 import ./placement { Placement }
 import ./rejection { Rejection }
-import ./runs { Amendment, Run, Runs, Splice }
+import ./runs { Amendment, NamedRun, Run, Runs, Splice }
 import ./seams
 import ./stretch { PlacedRun, Scan, Stretch }
 
@@ -137,10 +137,24 @@ pub fn State.stretch_count(self, reel: Str) -> Int {
 
 fn State.revision(self, reel: Str) -> Int { @reels.read(reel, row => row.revision) else 0 }
 
+fn State.run_names(self, reel: Str) -> List<Text> {
+  @reels.read(reel, row => copy row.run_names) else []
+}
+
 fn State.scans(self, reel: Str) -> List<Scan> {
-  names = @reels.read(reel, row => copy row.run_names) else []
-  names.map(name => {
+  @run_names(reel).map(name => {
     @runs.read((reel, name), run => run.scan(name)) else panic("a reel's runs are all stored")
+  })
+}
+
+// The reel's runs that aren't in the same stretch as this one, oldest first.
+pub fn State.runs_apart_from(self, reel: Str, name: Str) -> List<NamedRun> {
+  joined = @whereabouts(reel, name).runs
+  @run_names(reel).filter(other => not joined.any(placed => placed.name == other)).map(other => {
+    NamedRun {
+      name: other,
+      run: @runs.get((reel, other)) else panic("a reel's runs are all stored"),
+    }
   })
 }
 

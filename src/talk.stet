@@ -122,6 +122,7 @@ fn respond(edit connection: Connection, volunteer: Str, image_folder: Path, requ
 
   claim before commands.list_reel(reel) { request == :reel(reel) }
   claim before commands.list_gaps(reel) { request == :gaps(reel) }
+  claim before commands.list_slips(reel, run) { request == :slips(reel, run) }
   claim before commands.list_frames(reel, run) { request == :frames(reel, run) }
   claim before commands.add_image(_, offer, image, checksum) {
     request is :image(reel, run, number, signature, size, sum)
@@ -138,6 +139,7 @@ fn respond(edit connection: Connection, volunteer: Str, image_folder: Path, requ
         commands.amend_run returned _ and commands.list_wanted returned (lines)
       :want(_, _) => commands.list_wanted returned (lines)
       :reel(_) => commands.list_reel returned (lines)
+      :slips(_, _) => commands.list_slips returned (lines)
       :frames(_, _) => commands.list_frames returned (lines)
       else => commands.list_gaps returned (lines)
     }
@@ -189,6 +191,7 @@ fn respond(edit connection: Connection, volunteer: Str, image_folder: Path, requ
       wait_for_memory(edit connection, gaps_bytes(reel))
       send_listing(edit connection, commands.list_gaps(reel))
     }
+    :slips(reel, run) => send_listing(edit connection, commands.list_slips(reel, run))
     :frames(reel, run) => {
       wait_for_memory(edit connection, frames_bytes_per_frame * commands.run_size(reel, run))
       send_listing(edit connection, commands.list_frames(reel, run))
