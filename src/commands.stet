@@ -137,6 +137,8 @@ pub fn find_image(reel: Name, run: Name, number: FrameNumber) -> ImageFile {
 
 pub fn position_count(reel: Name) -> Int { database.state().position_count(reel) }
 
+pub fn frame_count(reel: Name) -> Int { database.state().frame_count(reel) }
+
 pub fn stretch_count(reel: Name) -> Int { database.state().stretch_count(reel) }
 
 pub fn run_size(reel: Name, run: Name) -> Int { database.state().run_size(reel, run) }

@@ -131,6 +131,11 @@ pub fn State.position_count(self, reel: Str) -> Int {
     else fail Rejection.missing
 }
 
+pub fn State.frame_count(self, reel: Str) -> Int {
+  @reels.read(reel, row => row.stretches.sum(stretch => stretch.runs.sum(run => run.place.size)))
+    else fail Rejection.missing
+}
+
 pub fn State.stretch_count(self, reel: Str) -> Int {
   @reels.read(reel, row => row.stretches.size) else fail Rejection.missing
 }

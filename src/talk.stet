@@ -23,8 +23,10 @@ const gaps_bytes_per_position = 192
 // GAPS may also have a LOOP line for every two stretches, however few positions they have.
 const gaps_bytes_per_pair = 144
 
-// The same, for each frame of the run that's listed.
-const frames_bytes_per_frame = 192
+// FRAMES needs some for each frame of the run, and SLIPS for each of the run and of the whole reel.
+const frames_bytes_per_frame = 128
+const slips_bytes_per_own_frame = 768
+const slips_bytes_per_reel_frame = 256
 
 pub const options: listener.Options = listener.Options {
   idle_timeout: 5m,
@@ -191,7 +193,10 @@ fn respond(edit connection: Connection, volunteer: Str, image_folder: Path, requ
       wait_for_memory(edit connection, gaps_bytes(reel))
       send_listing(edit connection, commands.list_gaps(reel))
     }
-    :slips(reel, run) => send_listing(edit connection, commands.list_slips(reel, run))
+    :slips(reel, run) => {
+      wait_for_memory(edit connection, slips_bytes(reel, run))
+      send_listing(edit connection, commands.list_slips(reel, run))
+    }
     :frames(reel, run) => {
       wait_for_memory(edit connection, frames_bytes_per_frame * commands.run_size(reel, run))
       send_listing(edit connection, commands.list_frames(reel, run))
@@ -210,6 +215,11 @@ fn gaps_bytes(reel: Name) -> Int {
   stretch_count = commands.stretch_count(reel)
   pair_count = stretch_count * (stretch_count - 1) / 2
   max(gaps_bytes_per_position * commands.position_count(reel), gaps_bytes_per_pair * pair_count)
+}
+
+fn slips_bytes(reel: Name, run: Name) -> Int {
+  slips_bytes_per_own_frame * commands.run_size(reel, run)
+    + slips_bytes_per_reel_frame * commands.frame_count(reel)
 }
 
 // Once the store has filled the memory, no wait would free any, so a listing is just tried.
