@@ -181,6 +181,13 @@ pub fn list_gaps(reel: Name) -> List<Text> {
 }
 
 pub fn list_slips(reel: Name, name: Name) -> List<Text> {
+  // The run and the others are this reel's, as they were at one moment.
+  claim before reports.slip_lines(run, others) {
+    last saved_state.Database<State>.state(_) returned saved
+      and saved.saved_run(reel, name) == run
+      and others == saved.runs_apart_from(reel, name)
+  }
+
   // It only reads the store, so the server never corrects a run itself.
   claim never uses saved_state.Store except [saved_state.Database.state]
 

@@ -25,10 +25,13 @@ pub fn Run.scan(self, name: Str) -> Scan { Scan { name, signatures: @signatures(
 
 // ## Numbers
 
+spec fn Run.number(self, index: Int) -> Int {
+  if @numbering is some(numbering) { numbering.numbers.get(index) else 0 } else { index + 1 }
+}
+
 // Whether there's a frame at `index`, and it goes by `number`.
 pub spec fn Run.has_number_at(self, index: Int, number: Int) -> Bool {
-  0 <= index < @frames.size
-    and number == if @numbering is some(numbering) { numbering.numbers[index] } else { index + 1 }
+  0 <= index < @frames.size and number == @number(index)
 }
 
 pub fn Run.number_at(self, index: Int) -> FrameNumber {
@@ -59,7 +62,22 @@ pub data Amendment { left: Size, right: Size, frames: List<Frame> }
 // `frames` replaces those at the indexes `from..to`.
 pub data Splice { from: Size, to: Size, frames: List<Frame> }
 
+// Whether `splice` is just what the amendment asks for, and leaves the run a frame.
+pub spec fn Run.is_splice_for(self, amendment: Amendment, splice: Splice) -> Bool {
+  Amendment { left, right, frames } = amendment
+  splice.frames == frames
+    and splice.from <= splice.to
+    and (if left == 0 { splice.from == 0 } else { @has_number_at(splice.from - 1, left) })
+    and (if right == 0 { splice.to == @frames.size } else { @has_number_at(splice.to, right) })
+    and @frames.size - (splice.to - splice.from) + frames.size > 0
+}
+
 pub fn Run.splice_for(self, amendment: Amendment) -> Splice {
+  claim if succeeds { @is_splice_for(amendment, result) }
+  claim if fails {
+    every splice: Splice { not @is_splice_for(amendment, splice) }
+  }
+
   var from: Size = 0, to = @frames.size
   if amendment.left != 0 {
     from = (@index_of(amendment.left) else fail Rejection.missing) + 1
@@ -71,8 +89,26 @@ pub fn Run.splice_for(self, amendment: Amendment) -> Splice {
   Splice { from, to, frames: amendment.frames }
 }
 
+// Whether this is `earlier` with the splice made. The frames that stay have the numbers that they
+// had, and the new ones count on from the highest that it had ever had.
+pub spec fn Run.is_spliced(self, earlier: Run, splice: Splice) -> Bool {
+  Splice { from, to, frames } = splice
+  highest = earlier.highest_number()
+  from <= to <= earlier.frames.size
+    and @volunteer == earlier.volunteer
+    and @frames == earlier.frames[..from] + frames + earlier.frames[to..]
+    and @highest_number() == highest + frames.size
+    and (every i in 0..from { @number(i) == earlier.number(i) })
+    and (every i in from..from + frames.size { @number(i) == highest + 1 + (i - from) })
+    and every i in from + frames.size..@frames.size {
+      @number(i) == earlier.number(i - frames.size + (to - from))
+    }
+}
+
 pub fn Run.spliced(self, splice: Splice) -> Run {
   require splice.from <= splice.to <= @frames.size
+  claim result.is_spliced(self, splice)
+  claim result.may_follow(self)
 
   frames = @frames[..splice.from] + splice.frames + @frames[splice.to..]
   new_end = splice.from + splice.frames.size
@@ -92,13 +128,33 @@ pub fn Run.spliced(self, splice: Splice) -> Run {
 
 // Whether the run may have become this since it was `earlier`. Each frame is one that it had then,
 // under the same number, or has a number that it had never used.
+pub spec fn Run.may_follow(self, earlier: Run) -> Bool {
+  @volunteer == earlier.volunteer
+    and @highest_number() >= earlier.highest_number()
+    and every index, frame in @frames {
+      @number(index) > earlier.highest_number() or any was in 0..earlier.frames.size {
+        earlier.number(was) == @number(index) and earlier.frames[was] == frame
+      }
+    }
+}
+
 pub fn Run.follows(self, earlier: Run) -> Bool {
+  claim result == @may_follow(earlier)
+
   if @volunteer != earlier.volunteer or @highest_number() < earlier.highest_number() {
     return false
   }
 
   var by_number = Map<Int, Frame>()
-  for index, frame in earlier.frames { by_number[earlier.number_at(index)] = frame }
+  for index, frame in earlier.frames {
+    invariant every was in 0..index { by_number.get(earlier.number(was)) == earlier.frames[was] }
+    invariant every number, _ in by_number {
+      any was in 0..index { earlier.number(was) == number }
+    }
+
+    by_number[earlier.number_at(index)] = frame
+  }
+
   for index, frame in @frames {
     number = @number_at(index)
     if number <= earlier.highest_number() and by_number.get(number) != frame { return false }

@@ -367,6 +367,32 @@ pub fn State.plan_amendment(
   name: Name,
   amendment: Amendment,
 ) -> Plan? {
+  // It's for the run's own volunteer, and is only skipped if those frames are already there.
+  claim if succeeds {
+    @saved_run(reel, name) is some(run) and run.volunteer == volunteer and any splice: Splice {
+      run.is_splice_for(amendment, splice)
+        and (result is none) == (run.frames[splice.from..splice.to] == amendment.frames)
+        and if result is some(plan) {
+          plan.reel == reel and plan.change == :amend(name, splice)
+        } else {
+          true
+        }
+    }
+  }
+
+  // Apart from the limits, it's only refused if it isn't the volunteer's or makes no sense.
+  claim if fails and @saved_run(reel, name) is some(run) and run.volunteer == volunteer {
+    fails Rejection.full or every splice: Splice { not run.is_splice_for(amendment, splice) }
+  }
+
+  // **Rule 11.** The same runs are assembled in the same order, with this one as it will stand.
+  claim if succeeds and result is some(plan) and plan.change is :amend(_, splice) {
+    plan.scans.size == @run_names(reel).size and every i, other in @run_names(reel) {
+      @saved_run(reel, other) is some(run)
+        and plan.scans[i] == (if other == name { run.spliced(splice) } else { run }).scan(other)
+    }
+  }
+
   run = @run(reel, name)
   if run.volunteer != volunteer { fail Rejection.not_yours }
   splice = run.splice_for(amendment)
@@ -405,6 +431,7 @@ pub type Assembled { plan: Plan, stretches: List<Stretch> }
 
 pub fn Plan.assembled(self) -> Assembled {
   claim result.plan == self
+  claim result.stretches == assembly.assemble(@scans)
 
   Assembled { plan: self, stretches: assembly.assemble(@scans) }
 }
@@ -417,6 +444,10 @@ pub fn State.apply(edit self, assembled: Assembled) -> Bool {
 
   claim if result and assembled.plan.change is :add(name, run) {
     @saved_run(assembled.plan.reel, name) == run
+  }
+
+  claim if result and assembled.plan.change is :amend(name, splice) {
+    @is_amended(old self, assembled.plan.reel, name, splice)
   }
 
   // No run is lost, unless it's the one that's withdrawn.
@@ -442,6 +473,22 @@ pub fn State.apply(edit self, assembled: Assembled) -> Bool {
   run_names = plan.scans.map(scan => copy scan.name)
   @reels.put(plan.reel, Reel { revision: plan.revision + 1, run_names, stretches })
   true
+}
+
+// **Rule 10.** The run has been spliced, and has lost the images of just the frames that went.
+// Every other run and image is as it was.
+spec fn State.is_amended(self, before: State, reel: Str, name: Str, splice: Splice) -> Bool {
+  before.saved_run(reel, name) is some(earlier)
+    and @saved_run(reel, name) is some(run)
+    and run.is_spliced(earlier, splice)
+    and @runs.differs_only_at(before.runs, (reel, name))
+    and every r: Text, n: Text, number: FrameNumber {
+      is_gone = r == reel
+        and n == name
+        and any index in splice.from..splice.to { earlier.has_number_at(index, number) }
+      @images.received(r, n, number)
+        == if is_gone { none } else { before.images.received(r, n, number) }
+    }
 }
 
 // The images to remove are found here, and not in the plan, since more may have arrived since.
