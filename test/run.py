@@ -62,6 +62,11 @@ def run_request(reel, run, marks, sharpness=50):
     return "\n".join([f"RUN {reel} {run} {len(marks)}"] + lines)
 
 
+def amend_request(reel, run, left, right, marks):
+    lines = run_request(reel, run, marks).split("\n")[1:]
+    return "\n".join([f"AMEND {reel} {run} {left} {right} {len(marks)}"] + lines)
+
+
 def new_film(size):
     """Every tenth frame is blank."""
     return [None if i % 10 == 9 else random.getrandbits(64) for i in range(size)]
@@ -136,6 +141,17 @@ def many_runs(count, size=200):
         for i in range(parity, count, 2):
             client.listing(run_request("many", f"run{i}", film[i * step:][:size]))
         assert len(client.listing("GAPS many")) == (count if parity == 0 else 2)
+    assert marks_of(positions(client, "many")) == film
+
+
+def slip_among_many():
+    """A slip breaks the reel that many_runs left, and amending it makes the reel whole again."""
+    client = Client()
+    film = marks_of(positions(client, "many"))
+    client.listing(amend_request("many", "run1", 4, 6, [0]))
+    assert client.listing("SLIPS many run0") == [["DIFFER", "195", "run1", "201"]]
+    client.listing(amend_request("many", "run1", 4, 6, [film[194]]))
+    assert client.listing("FRAMES many run1")[4] == ["202", f"{film[194]:x}", "50"]
     assert marks_of(positions(client, "many")) == film
 
 
@@ -225,6 +241,7 @@ def main(run_count):
         timed(largest_image)
         timed(longest_runs)
         timed(many_runs, run_count)
+        timed(slip_among_many)
         timed(look_alike_frames, run_count)
         timed(many_loops, run_count)
         timed(tangled_runs)

@@ -2,12 +2,9 @@
 """SLIPS, AMEND and FRAMES on full reels, and for many volunteers at once."""
 import random
 
-from run import Client, many_readers, marks_of, new_film, positions, run_request, start_server, timed
-
-
-def amend_request(reel, run, left, right, marks):
-    lines = run_request(reel, run, marks).split("\n")[1:]
-    return "\n".join([f"AMEND {reel} {run} {left} {right} {len(marks)}"] + lines)
+from run import (
+    Client, amend_request, many_readers, marks_of, new_film, positions, run_request, start_server, timed
+)
 
 
 def mend_full_reel():
