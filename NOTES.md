@@ -53,7 +53,8 @@ None.
   from a backup, or withdraw the run and send it again.
 - A RUN, AMEND, WITHDRAW, GAPS or SLIPS that needs over 8 s of processor time gets `ERR tangled`, and
   changes nothing. That takes thousands of look-alike frames in a row, or a large reel on which
-  hundreds of runs begin or end in the same repeat, or many stretches end in hundreds of blanks.
+  hundreds of runs begin or end in the same repeat, or many stretches end in hundreds of blanks. No
+  reel is known that makes SLIPS so slow.
 - When memory is short, a large IMAGE, FETCH, REEL, GAPS, SLIPS or FRAMES waits for some, and gets
   `ERR down` if none comes in 30 to 60 s.
 - A SCAN line names the fewest frames that are in one place, fit their stretch in one way, and reach

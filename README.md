@@ -3,7 +3,8 @@
 A TCP server that assembles a microfilm reel from volunteers' unnumbered scanning runs. A volunteer
 lists a run's frames, and the server finds where the run overlaps the others, whichever way it was
 wound. It asks only for the images that are new or sharper. It lists the joined stretches in order,
-and says where another scan would join them. NOTES.md has the decisions behind the rules.
+and says where another scan would join them. If a scanner's slip has stopped a join, a volunteer can
+find it and correct just those frames. NOTES.md has the decisions behind the rules.
 
 ## Running it
 
@@ -47,36 +48,43 @@ replies end with:
 There's no quota, since you choose the volunteers, so any one of them can fill the memory or the disk.
 
 - **Memory.** Every reel stays in memory, though its images don't. Allow about 25 bytes for each frame
-  of each run, and 60 for each image that's received. So a reel of 3,000 frames that was scanned once
-  takes about 250 KB, and one at the limits up to about 9 MB. The reels may use three quarters of the
-  server's memory, which you can limit with a setting such as `STET_MEMORY=2G`.
-- **Disk.** Image files are never deleted, even when a sharper image arrives or their run is
-  withdrawn.
+  of each run, 8 more once that run has been amended, and 60 for each image that's received. So a reel
+  of 3,000 frames that was scanned once takes about 250 KB, and one at the limits up to about 10 MB.
+  The reels may use three quarters of the server's memory, which you can limit with a setting such as
+  `STET_MEMORY=2G`.
+- **Disk.** Image files are never deleted, even when a sharper image arrives, their frame is removed
+  or their run is withdrawn.
 
-Once either is full, a RUN or an IMAGE that would add anything gets `ERR down`, and its connection is
-closed. The log says why. What was saved can still be read, but if it's the memory that's full, a
-large FETCH, REEL or GAPS may get `ERR down` too.
+Once either is full, a RUN, AMEND or IMAGE that would add anything gets `ERR down`, and its connection
+is closed. The log says why. What was saved can still be read, but if it's the memory that's full, a
+large FETCH or listing may get `ERR down` too.
+
+Once a run has been amended, a build from before AMEND won't open the data.
 
 ## The protocol
 
 A request is a line of words. The reply is `OK …` or `ERR word`, and a *listing* is `OK n` followed
-by n lines. Frames, positions and stretches count from 1.
+by n lines. Frames, positions and stretches count from 1. A frame keeps its number for good, so an
+amended run's numbers needn't be in order.
 
 | Request | Reply |
 |-|-|
 | `HELLO token`, which comes first | `OK volunteer` |
-| `RUN reel run n`, then a line for each frame: `signature sharpness` or `blank` | A listing of the frames whose images are wanted |
+| `RUN reel run n`, then a line for each frame: `signature sharpness` or `blank` | A listing of the frames whose images are wanted, in the run's order |
 | `WANT reel run` | The same listing, as it is now |
 | `IMAGE reel run frame signature size sha256`, then `size` bytes | `OK saved` or `OK unneeded` |
 | `REEL reel` | A listing of the stretches |
 | `GAPS reel` | A listing of where to scan, and of any loops |
 | `FETCH reel run frame` | `OK size sha256`, then the image's bytes |
+| `SLIPS reel run` | A listing of `DIFFER frame other-run other-frame` lines (see Mending a slip, below) |
+| `FRAMES reel run` | A listing of the run's frames in order, as `frame signature sharpness` or `frame blank` |
+| `AMEND reel run left right n`, then n lines as for RUN | WANT's listing, once those frames have replaced whatever lay between left and right |
 | `WITHDRAW reel run` | `OK`, once the run and its images are out of the reel |
 
 The client names reels and runs, with up to 64 letters, digits, `-`, `_` and `.`. A reel's first run
 creates it. A signature is a number of up to 16 hex digits, and a sharpness is 0 to 65535, where
 higher is sharper. An image may have 64 MiB, a run 20,000 frames, and a reel 500 runs with 100,000
-frames between them. Only a run's own volunteer may send its images or withdraw it.
+frames between them. Only a run's own volunteer may send its images, amend it or withdraw it.
 
 | In REEL | Meaning |
 |-|-|
@@ -93,11 +101,49 @@ frames between them. Only a run's own volunteer may send its images or withdraw 
 | `NEAR stretch side other other-side shared` | A guess at which end comes next, from `shared` frames that weren't enough for a join |
 | `LOOP stretch other` | These two form a loop, so their order isn't to be trusted (see Loops, below). Each pair has one line, with the lower number first. These lines come last, in order of their numbers |
 
-Stretch numbers and positions can change with any RUN or WITHDRAW, and so can what's wanted.
+Stretch numbers and positions can change with any RUN, AMEND or WITHDRAW, and so can what's wanted.
 
 src/rejection.stet explains each `ERR` word but two. `token` means that HELLO was missing or wrong.
 After `down`, or no reply, a write may or may not have been saved, and it's safe to send it again.
 The server closes the connection after `bad`, `token` and `down`, and after five idle minutes.
+
+## Mending a slip
+
+A scanner may misread, skip or double a frame, and one such slip in an overlap stops the join. With a
+character for each frame, say that the run x is 123456789 and y is 345f789ab. They stay apart.
+
+1. **Find it.** `SLIPS census y` lists `DIFFER 4 x 6`. So the two runs agree as far as y's frame 4 and
+   x's frame 6, which differ.
+2. **Check the film.** `FRAMES census y` and `FRAMES census x` show what each scanner read there, and
+   FETCH gets any images. Here the film shows that y is wrong.
+3. **Amend it.** y's volunteer names the good frames on either side, and sends what belongs between:
+
+       AMEND census y 3 5 1
+       6 60
+
+   The reel is assembled as if y had first been sent that way, so it's now one stretch, 123456789ab.
+4. **Send the images** that the reply lists. The new frame is number 10, since y has had 1 to 9.
+   Frame 4 and its image are gone, and the other frames keep their numbers and images. Other runs'
+   images may be wanted again too, if a join was undone or an image that they relied on has gone.
+
+For a skipped frame, name two neighbors, as in `AMEND census y 3 4 1`. For a doubled one, send no
+lines, as in `AMEND census y 3 5 0`. A left of 0 is the run's start, and a right of 0 is its end. If
+the frames between are already just those sent, nothing changes, so it's safe to send an AMEND again.
+
+A refused AMEND changes nothing. After `bad`, it gets the first of these that applies: `missing` (no
+such reel or run), `not_yours`, `missing` (no such frame), `order`, `empty` and `full`.
+
+SLIPS compares the run with each run in another stretch. It takes each row of frames that both have,
+in either direction, as far as they agree. A row counts if it has three different signatures that
+aren't blank, and each of the two runs has it in just one place. There's a line for each end of it
+where both runs go on. The lines are in order of the frame's place, then the other run's age, oldest
+first, and then the other frame's place.
+
+**The limits** are why you have to check the film, and why the server never corrects a run itself.
+
+- SLIPS can't tell which of the two runs is wrong.
+- A true repeat, such as a target card's frames, gives DIFFER lines too, though neither run slipped.
+- A slip in a short overlap may give no line, if there's no row that counts on either side of it.
 
 ## Loops
 
@@ -111,8 +157,8 @@ frame, the film 123abcd56789123 may be sent as 123abcd, 6789123 and bcd5678. REE
 and 6789123abcd, which has the reel's end before its start, and GAPS says `LOOP 1 2`.
 
 **The remedy** is to scan each copy of the repeated frames with the film on both sides of it. For
-target cards, that's both ends of the reel, out into the blank film. The LOOP line goes once a RUN or
-WITHDRAW ends the loop.
+target cards, that's both ends of the reel, out into the blank film. The LOOP line goes once a RUN,
+AMEND or WITHDRAW ends the loop.
 
 **The limit** is that a repeat goes unnoticed until a run reveals it or the loop closes. Before
 bcd5678 arrives, 6789123abcd is listed with no warning.
@@ -142,11 +188,19 @@ word for its rows.
   proved that neither skips the check. FETCH only sends bytes that match the checksum which was
   recorded for that frame.
 - **Saving (7).** `OK saved` is only sent after the image's file and its record have been saved, and
-  a RUN is only confirmed once it has been saved or was already there. No change alters a run, or
-  drops an image while its run is there.
-- **WITHDRAW.** It's only planned for the run's own volunteer, and saving a RUN or WITHDRAW takes
-  out no other run.
-- **Turns.** A RUN or WITHDRAW is only planned, assembled and saved in a turn at its reel.
+  a RUN or AMEND is only confirmed once it has been saved or was already there. No change drops or
+  replaces an image while its frame is there.
+- **Amended frames and images (10).** An AMEND is only planned for the run's own volunteer, and for
+  just the frames between left and right. It's skipped exactly when those are the frames that were
+  sent. Saving it replaces just those frames, numbers the new ones on from the run's highest, and
+  removes the images of just the frames that went. No change to a run gives one of its numbers to
+  another frame. WANT, IMAGE, REEL and FETCH all go by those numbers.
+- **Amended stretches (11).** The plan for an AMEND has the reel's runs in their stored order, with that
+  one as it will stand, and is assembled by the same function as a RUN's.
+- **SLIPS** only reads the store. Which lines it lists is only tested.
+- **WITHDRAW.** It's only planned for the run's own volunteer, and saving a RUN, AMEND or WITHDRAW
+  takes out no other run.
+- **Turns.** A RUN, AMEND or WITHDRAW is only planned, assembled and saved in a turn at its reel.
 - **Requests.** Each is carried out for a volunteer whose token was accepted. It's given the names and
   numbers that were parsed.
 
@@ -157,9 +211,10 @@ passes on its answer, and reading and writing the connection's bytes.
 
 ## What's checked as it runs
 
-That assembly was given just the reel's own runs isn't proved. So before any change is saved, the
-store checks that each stored run is whole in exactly one stretch. It also checks again that a
-stretch's runs cover it, and overlap by three different signatures.
+That assembly was given just the runs that the reel has when its stretches are saved isn't proved. So
+before any change is saved, the store checks that each stored run is whole in exactly one stretch. It
+also checks again that a stretch's runs cover it, and overlap by three different signatures. Whenever
+a run is amended or loaded, it's checked that no two of its frames have the same number.
 
 ## What's only tested
 
@@ -173,9 +228,13 @@ stretch's runs cover it, and overlap by three different signatures.
   order is named in a LOOP line, and that the remedy puts it right.
 - The whole server against a model that knows each frame's true position, as runs come and go and
   the power fails.
+- SLIPS's lines, against a plain search of every two frames, on drawn reels with repeats and slips.
+- That after drawn amendments, a reel has the same stretches as a new one that's sent its runs as they
+  stand, and that new frames start with no image. FRAMES is compared with the same model.
+- Which refusal an AMEND gets, its limits, and images that arrive while it's carried out.
 - Parsing, which file an image goes in, that FETCH finds it, that a withdrawn run goes, the other
   replies' wording, and that confirmed writes survive crashes and disk faults.
 - Volunteers working at once, and that their turns come one at a time and in order.
 
-The scripts in test/ and slow/ run the built server at its limits, where a RUN takes up to about 2 s,
-and GAPS about 3 s.
+The scripts in test/ and slow/ run the built server at its limits, where a RUN or AMEND takes up to
+about 2 s, GAPS about 3 s, and SLIPS and FRAMES well under one.

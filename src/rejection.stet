@@ -3,7 +3,7 @@ pub type Rejection =
   | bad        // The request is malformed, or a number in it is out of range.
   | missing    // There's no such reel, run, frame or image.
   | exists     // The reel has a different run with that name.
-  | full       // The reel has no room for the run.
+  | full       // The run or the reel would pass its limit.
   | tangled    // The reel has so many look-alike frames that lining them up took too long.
   | not_yours  // Another volunteer scanned that run.
   | order      // An amendment's left frame doesn't lie before its right one.

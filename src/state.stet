@@ -491,7 +491,7 @@ spec fn State.is_amended(self, before: State, reel: Str, name: Str, splice: Spli
     }
 }
 
-// The images to remove are found here, and not in the plan, since more may have arrived since.
+// The images to remove are found here, and not in the plan, since more may arrive in between.
 fn State.amend(edit self, reel: Str, name: Str, splice: Splice) {
   run = @runs.get((reel, name)) else panic("the run was there at this revision")
   for index in splice.from..splice.to { @images.remove(reel, name, run.number_at(index)) }
