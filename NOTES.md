@@ -18,6 +18,8 @@ None.
     the one it was sent for.
 11. An amended reel has just the stretches that it would have had if I'd sent the run that way at
     first.
+12. Once my WITHDRAW or AMEND is confirmed, the images that it took out no longer fill the disk.
+13. A WITHDRAW or AMEND that's refused, or that changes nothing, deletes no file.
 
 ## Other rules
 - An overlap is long enough if it has three different signatures that aren't blank.
@@ -40,7 +42,14 @@ None.
 - A stretch reads the way that most of its runs were wound, or on a tie, the way of its earliest run.
   Nothing tells the order of separate stretches, so they're listed oldest first.
 - Only volunteers with a token from the operator may connect. All of them may read every reel.
-- There's no quota, since the operator chooses the volunteers. Image files are never deleted.
+- There's no quota, since the operator chooses the volunteers.
+- Images with the same bytes share one file, in whichever runs and reels they are. It's deleted only
+  when the last of them is taken out, since rules 7 and 10 outrank rule 12.
+- An image that isn't kept leaves no file, as when its frame is taken out or a sharper one is saved
+  while it's arriving. One that was kept, and has only been outdone since, stays.
+- A WITHDRAW or AMEND still succeeds if a file has already gone, or can't be deleted. The log names a
+  file that can't be deleted, and it isn't tried again.
+- A FETCH that comes just as its frame is taken out gets the whole image or `ERR missing`.
 - Sending a RUN again, as the run now stands, changes nothing, and lists what's still wanted.
 - A reel's RUNs, AMENDs and WITHDRAWs take turns, so each waits for those that came before it. Its
   other requests, and other reels, don't wait for them.
