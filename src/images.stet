@@ -1,7 +1,7 @@
 // The images that have been received, and the rules for which to use and which to ask for.
 import server/store
 import ./frames { Frame, FrameNumber, Sharpness }
-import ./image_files { ImageFile }
+import ./image_files { Checksum, ImageFile }
 import ./runs { Runs }
 import ./stretch { PlacedRun }
 
@@ -10,10 +10,19 @@ pub data Image { sharpness: Sharpness, file: ImageFile }
 // The image of the frame that goes by `number` in `run`.
 pub data Choice { run: Text, number: FrameNumber, sharpness: Sharpness }
 
+// Images with the same bytes share a file, whichever runs and reels they're in.
+data ImageIndexes { file: store.Index<Checksum> }
+
+ImageIndexes is store.Indexes<(Text, Text, Int), Image> {
+  fn add_keys(edit self, _id: (Text, Text, Int), image: Image) { @file.add(image.file.checksum) }
+}
+
 // An image belongs to a run's frame, and not to a position, which moves as runs are joined. One
 // that has been outdone is kept, since it's needed again if that join is undone. The keys end with
 // the frame's number less one, which is its index only until the run is amended.
-pub type Images { by_frame: store.Table<(Text, Text, Int), Image> = store.Table() }
+pub type Images {
+  by_frame: store.Table<(Text, Text, Int), Image, store.InMemory, ImageIndexes> = store.Table(),
+}
 
 pub Images is store.Tables
 
@@ -116,6 +125,11 @@ pub fn Images.file(self, reel: Str, run: Str, number: FrameNumber) -> ImageFile?
   claim result == @received(reel, run, number)?.file
 
   @by_frame.get((reel, run, number - 1))?.file
+}
+
+// Whether any frame's image is in the file that has this checksum.
+pub fn Images.needs_file(self, checksum: Checksum) -> Bool {
+  @by_frame.count_by(it => it.file, checksum) > 0
 }
 
 pub fn Images.add(edit self, reel: Str, run: Str, number: FrameNumber, image: Image) {

@@ -191,3 +191,20 @@ test "images that arrive while an amendment is assembled stay or go with their f
   expect [1, 2, 3, 4].filter(number => state.images.file("r", "123", number) is not none) == [1, 3]
   expect not state.apply(assembled)
 }
+
+// ## Files
+
+test "a file is needed until the last image that's in it has gone, in whichever reel"
+    with Fs, Disk, FileInfo, FileControl = FakeDisk.new() {
+  var held = Images()
+  image = image_of(50)
+  for (reel, number) in [("r", 1), ("r", 2), ("s", 1)] { held.add(reel, "one", number, image) }
+  expect not held.needs_file(sha256.sha256("another scan"))
+
+  held.remove("r", "one", 1)
+  expect held.needs_file(image.file.checksum)
+  held.remove_run("r", "one")
+  expect held.needs_file(image.file.checksum)
+  held.remove_run("s", "one")
+  expect not held.needs_file(image.file.checksum)
+}
