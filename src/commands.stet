@@ -5,6 +5,7 @@ import tasks
 import server/rules
 import server/saved_state
 import server/slots
+import ./deletion
 import ./frames { FrameNumber }
 import ./image_files { Checksum, ImageFile }
 import ./rejection { Rejection }
@@ -115,15 +116,30 @@ pub fn add_image(folder: Path, offer: Offer, image: [u8], checksum: Checksum) ->
 
   claim before State.wants(_, asked) { asked == offer }
   claim if succeeds and result { was_saved() }
-  claim if succeeds and not result {
-    State.wants returned false or saved_state.Database<State>.change<Bool> returned false
-  }
+  claim if succeeds and not result { State.wants returned false or save_image returned false }
 
   if not database.state().wants(offer) { return false }
-  file = image_files.save(folder, image, checksum)
+  was_needed = save_image(folder, offer, image, checksum) catch e {
+    if e is not Rejection(:checksum) { deletion.delete_unneeded(folder, [checksum]) }
+    fail e
+  }
 
-  // This asks again, since a sharper image may have come while the file was being written.
-  database.change(rules.no_caller(), (state, _) => state.add_image(offer, file))
+  if not was_needed { deletion.delete_unneeded(folder, [checksum]) }
+  was_needed
+}
+
+// No frame needs the file until it's recorded, so it's held until then.
+fn save_image(folder: Path, offer: Offer, image: [u8], checksum: Checksum) -> Bool {
+  claim if succeeds {
+    last saved_state.Database<State>.change<Bool>(_, _, _) returned (result)
+  }
+
+  deletion.hold_off(checksum, () => {
+    file = image_files.save(folder, image, checksum)
+
+    // This asks again, since the frame may have gone, or a sharper image come, during the write.
+    database.change(rules.no_caller(), (state, _) => state.add_image(offer, file))
+  })
 }
 
 pub fn find_image(reel: Name, run: Name, number: FrameNumber) -> ImageFile {

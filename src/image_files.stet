@@ -1,5 +1,4 @@
-// Keeps each image in a file that's named by its SHA-256. Nothing here removes one, so a reader
-// never finds that its file has gone.
+// Keeps each image in a file that's named by its SHA-256. deletion.stet decides when one goes.
 import codec
 import cores
 import error
@@ -12,7 +11,7 @@ pub const max_image_size = 64 << 20
 
 pub type Checksum = [u8; 32]
 
-// Only `save` makes one of these, so it stands for an image that was whole, and is on disk.
+// Only `save` makes one of these, so it stands for an image that was whole, and reached the disk.
 pub type ImageFile { pub readonly checksum: Checksum, pub readonly size: Size }
 
 pub ImageFile is store.Row
@@ -36,6 +35,12 @@ pub fn load(folder: Path, file: ImageFile) -> List<u8> {
 
   if checksum_of(image) != file.checksum { report_damage(file) }
   image
+}
+
+// A file that has already gone is no failure. A power failure can undo this until `folder` is
+// synced.
+pub fn remove(folder: Path, checksum: Checksum) {
+  io.remove(path_of(folder, checksum), durable: false)
 }
 
 fn report_damage(file: ImageFile) {

@@ -470,7 +470,7 @@ test "an image whose file has been damaged isn't sent" {
   with_server(() => {
     _ = list_run("ann", "one", "a")
     expect send_image("ann", "one 1 a", "image") == "OK saved"
-    path = "data/images/{checksum_of("image")}"
+    path = path_of("image")
     if each(true, false) {
       scenarios.remove_file(path)
     } else {
@@ -728,6 +728,82 @@ test "whatever fails, an amendment is saved whole or not at all, and a confirmed
     expect amend("x 1 3", "2") == listing([4])
     expect reel_lines("IMAGE") == ["1 1 x 1 50", "3 3 x 3 50"]
     expect after == send("bob", reads) or (after == before and not reply.starts_with("OK"))
+  })
+}
+
+// ## Deleting files
+
+fn path_of(image: Str) -> Text { "data/images/{checksum_of(image)}" }
+
+// What each file in the images folder holds, in sorted order.
+fn files() -> List<Text> {
+  scenarios.main_host().edit_disk(disk => {
+    disk.files
+      .filter_map((path, bytes) => {
+        if path.contains("data/images/") { bytes.utf8_lossy() } else { none }
+      })
+      .sorted()
+  })
+}
+
+// Signs Ann in on more connections.
+fn connect(connections: [Str]) {
+  for connection in connections {
+    expect send(connection, "HELLO token-of-volunteer-ann\n") == "OK ann"
+  }
+}
+
+// Sends text, and doesn't wait for the server to carry it out.
+fn begin(connection: Str, text: Str) { expect write_bytes(connection, text, 1ms).bytes() == "" }
+
+test "an image that's still arriving when its run is withdrawn leaves no file" {
+  with_server(() => {
+    list_xyz(["12345"])
+    connect(["image"])
+    expect send("image", image_line("x 3 3", "x3") + "x") == ""
+    expect send("ann", "WITHDRAW r x\n") == "OK"
+    expect send("image", "3") == "ERR missing"
+    expect files() == []
+  })
+}
+
+test "an image that's being written when its frame is taken out leaves no file" {
+  with_server(() => {
+    list_xyz(["12345"])
+    connect(["image"])
+    set_disk_fault(:slow(1s))
+    begin("ann", each("WITHDRAW r x\n", "AMEND r x 2 4 0\n"))
+    expect send_image("image", "x 3 3", "x3") == "ERR missing"
+    expect scenarios.count_writes_containing("x3") > 0
+    set_disk_fault(:ok)
+    restart()
+    expect files() == []
+  })
+}
+
+test "an image that's outdone while it's being written leaves no file, unless it's the same one" {
+  with_server(() => {
+    _ = list_run("ann", "dull", "abc", 10)
+    _ = list_run("bob", "sharp", "abc", 90)
+    dull = each("dull", "sharp")
+    set_disk_fault(:slow(1s))
+    begin("bob", image_line("sharp 1 a", "sharp") + "sharp")
+    expect send_image("ann", "dull 1 a", dull) == "OK unneeded"
+    expect send("bob", "") == "OK saved"
+    expect files() == ["sharp"]
+  })
+}
+
+test "an image whose record may have been saved keeps its file" {
+  with_server(() => {
+    list_xyz(["1"])
+    scenarios.main_host().edit_disk(disk => { disk.false_sync_failures = 1 })
+    set_disk_fault(:error_after(2))  // The file and its name are synced, and then the record fails.
+    expect send_image("ann", "x 1 1", "x1") == "ERR down"
+    expect files() == ["x1"]
+    set_disk_fault(:ok)
+    restart()
+    expect send("bob", "FETCH r x 1\n") == fetch_reply("x1")
   })
 }
 
