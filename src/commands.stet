@@ -31,9 +31,9 @@ spec fn is_latest(saved: State) -> Bool {
   last saved_state.Database<State>.state(_) returned latest and identical(latest.value, saved)
 }
 
-// Whether the last change was made, and is on disk.
+// Whether the last change to a reel's runs was made, and is on disk.
 spec fn was_saved() -> Bool {
-  last saved_state.Database<State>.change<Bool>(_, _, _) returned true
+  last saved_state.Database<State>.change<List<Checksum>?>(_, _, _) returned some(_)
 }
 
 pub fn add_run(reel: Name, name: Name, run: Run) {
@@ -46,12 +46,12 @@ pub fn add_run(reel: Name, name: Name, run: Run) {
 
   in_turn(reel, () => {
     while database.state().plan_run(reel, name, run) is some(plan) {
-      if carry_out(plan) { return }
+      if carry_out(plan) is not none { return }
     }
   })
 }
 
-pub fn amend_run(volunteer: Str, reel: Name, name: Name, amendment: Amendment) {
+pub fn amend_run(folder: Path, volunteer: Str, reel: Name, name: Name, amendment: Amendment) {
   claim before State.plan_amendment(saved, who, r, n, planned) {
     is_latest(saved) and who == volunteer and r == reel and n == name and planned == amendment
   }
@@ -64,12 +64,12 @@ pub fn amend_run(volunteer: Str, reel: Name, name: Name, amendment: Amendment) {
 
   in_turn(reel, () => {
     while database.state().plan_amendment(volunteer, reel, name, amendment) is some(plan) {
-      if carry_out(plan) { return }
+      if carry_out(plan) is some(taken_out) { return deletion.delete_unneeded(folder, taken_out) }
     }
   })
 }
 
-pub fn withdraw_run(volunteer: Str, reel: Name, name: Name) {
+pub fn withdraw_run(folder: Path, volunteer: Str, reel: Name, name: Name) {
   claim before State.plan_withdrawal(saved, who, r, n) {
     is_latest(saved) and who == volunteer and r == reel and n == name
   }
@@ -79,20 +79,23 @@ pub fn withdraw_run(volunteer: Str, reel: Name, name: Name) {
 
   in_turn(reel, () => {
     loop {
-      if carry_out(database.state().plan_withdrawal(volunteer, reel, name)) { return }
+      plan = database.state().plan_withdrawal(volunteer, reel, name)
+      if carry_out(plan) is some(taken_out) { return deletion.delete_unneeded(folder, taken_out) }
     }
   })
 }
 
-// Changes to one reel's runs take turns, since each makes any other's assembly out of date.
+// Changes to one reel's runs take turns, since each makes any other's assembly out of date. Files
+// are deleted in the turn too, so an AMEND that's sent again isn't confirmed before they've gone.
 inline fn in_turn<E>(reel: Name, change: fn() fails E) {
   slots.run_when_free(reel, () => 1, forever, change)
     else fail error.other("a wait for the reel was canceled")
 }
 
-// Returns false if another change to the reel's runs got in first. That can still happen in turn,
-// if the request before this one was stopped while its change was being saved.
-fn carry_out(plan: Plan) -> Bool {
+// Returns the checksums of the images that were taken out, or none if another change to the reel's
+// runs got in first. That can still happen in turn, if the request before this one was stopped
+// while its change was being saved.
+fn carry_out(plan: Plan) -> List<Checksum>? {
   assembled = compute(() => plan.assembled())
   database.change(rules.no_caller(), (state, _) => state.apply(assembled))
 }
@@ -115,7 +118,7 @@ pub fn add_image(folder: Path, offer: Offer, image: [u8], checksum: Checksum) ->
   }
 
   claim before State.wants(_, asked) { asked == offer }
-  claim if succeeds and result { was_saved() }
+  claim if succeeds and result { save_image returned true }
   claim if succeeds and not result { State.wants returned false or save_image returned false }
 
   if not database.state().wants(offer) { return false }

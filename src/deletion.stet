@@ -31,10 +31,11 @@ inline fn with_shares<T, E>(checksum: Checksum, count: Size, work: fn() -> T fai
 // fails if a shutdown cuts it short. The caller mustn't be holding any of them.
 pub fn delete_unneeded(folder: Path, checksums: [Checksum]) {
   if checksums.is_empty() { return }
+  distinct = Set.of(checksums).keys()
   as_cleanup(() => {
-    tasks.each_index(checksums.size, max_tasks: max_deletions_at_once, i => {
-      delete_if_unneeded(folder, checksums[i]) catch e {
-        Log.line("can't delete the image file {codec.hex(checksums[i])}: {e}")
+    tasks.each_index(distinct.size, max_tasks: max_deletions_at_once, i => {
+      delete_if_unneeded(folder, distinct[i]) catch e {
+        Log.line("can't delete the image file {codec.hex(distinct[i])}: {e}")
       }
 
       if not tasks.yield_now() { fail error.other("a deletion was canceled") }

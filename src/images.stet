@@ -136,12 +136,18 @@ pub fn Images.add(edit self, reel: Str, run: Str, number: FrameNumber, image: Im
   @by_frame.insert((reel, run, number - 1), image)
 }
 
-pub fn Images.remove(edit self, reel: Str, run: Str, number: FrameNumber) {
+// Returns the checksum of the image, if there was one.
+pub fn Images.remove(edit self, reel: Str, run: Str, number: FrameNumber) -> Checksum? {
+  file = @file(reel, run, number)
   @by_frame.remove((reel, run, number - 1))
+  file?.checksum
 }
 
-pub fn Images.remove_run(edit self, reel: Str, run: Str) {
+// Returns the checksums of the run's images.
+pub fn Images.remove_run(edit self, reel: Str, run: Str) -> List<Checksum> {
+  checksums = @by_frame.all().under((reel, run)).values().map(image => image.file.checksum)
   for key in @by_frame.all().under((reel, run)).keys() { @by_frame.remove(key) }
+  checksums
 }
 
 // Whether these are the images of `before` and one more.

@@ -3,7 +3,7 @@ import server/saved_state
 import server/store
 import ./assembly
 import ./frames { Frame, FrameNumber, Signature }
-import ./image_files { ImageFile }
+import ./image_files { Checksum, ImageFile }
 import ./images { Image, Images }
 import ./placement { Placement }
 import ./rejection { Rejection }
@@ -436,17 +436,18 @@ pub fn Plan.assembled(self) -> Assembled {
   Assembled { plan: self, stretches: assembly.assemble(@scans) }
 }
 
-// Returns false, and changes nothing, if the reel's runs have changed since the plan was made.
-pub fn State.apply(edit self, assembled: Assembled) -> Bool {
-  claim if result {
+// Returns the checksums of the images that it took out. Returns none, and changes nothing, if the
+// reel's runs have changed since the plan was made.
+pub fn State.apply(edit self, assembled: Assembled) -> List<Checksum>? {
+  claim if result is not none {
     @reels.row(assembled.plan.reel)?.stretches == some(assembled.stretches)
   }
 
-  claim if result and assembled.plan.change is :add(name, run) {
+  claim if result is not none and assembled.plan.change is :add(name, run) {
     @saved_run(assembled.plan.reel, name) == run
   }
 
-  claim if result and assembled.plan.change is :amend(name, splice) {
+  claim if result is not none and assembled.plan.change is :amend(name, splice) {
     @is_amended(old self, assembled.plan.reel, name, splice)
   }
 
@@ -457,12 +458,15 @@ pub fn State.apply(edit self, assembled: Assembled) -> Bool {
       or (reel == assembled.plan.reel and assembled.plan.change == :withdraw(name))
   }
 
-  claim if not result { identical(self, old self) }
+  claim if result is none { identical(self, old self) }
 
   Assembled { plan, stretches } = assembled
-  if @revision(plan.reel) != plan.revision { return false }
-  match plan.change {
-    :add(name, run) => @runs.insert((plan.reel, name), run)
+  if @revision(plan.reel) != plan.revision { return none }
+  taken_out: List<Checksum> = match plan.change {
+    :add(name, run) => {
+      @runs.insert((plan.reel, name), run)
+      []
+    }
     :amend(name, splice) => @amend(plan.reel, name, splice)
     :withdraw(name) => {
       @runs.remove((plan.reel, name))
@@ -472,7 +476,7 @@ pub fn State.apply(edit self, assembled: Assembled) -> Bool {
 
   run_names = plan.scans.map(scan => copy scan.name)
   @reels.put(plan.reel, Reel { revision: plan.revision + 1, run_names, stretches })
-  true
+  taken_out
 }
 
 // **Rule 10.** The run has been spliced, and has lost the images of just the frames that went.
@@ -492,8 +496,15 @@ spec fn State.is_amended(self, before: State, reel: Str, name: Str, splice: Spli
 }
 
 // The images to remove are found here, and not in the plan, since more may arrive in between.
-fn State.amend(edit self, reel: Str, name: Str, splice: Splice) {
+fn State.amend(edit self, reel: Str, name: Str, splice: Splice) -> List<Checksum> {
   run = @runs.get((reel, name)) else panic("the run was there at this revision")
-  for index in splice.from..splice.to { @images.remove(reel, name, run.number_at(index)) }
+  var taken_out = List<Checksum>()
+  for index in splice.from..splice.to {
+    if @images.remove(reel, name, run.number_at(index)) is some(checksum) {
+      taken_out.push(checksum)
+    }
+  }
+
   @runs.put((reel, name), run.spliced(splice))
+  taken_out
 }

@@ -106,7 +106,7 @@ fn respond(edit connection: Connection, volunteer: Str, image_folder: Path, requ
       and frames == run.frames
   }
 
-  claim before commands.amend_run(who, reel, run, amendment) {
+  claim before commands.amend_run(_, who, reel, run, amendment) {
     request is :amend(r, n, left, right, _)
       and who == volunteer
       and (reel, run) == (r, n)
@@ -118,7 +118,7 @@ fn respond(edit connection: Connection, volunteer: Str, image_folder: Path, requ
     request is :want(r, n) | :run(r, n, _) | :amend(r, n, _, _, _) and (reel, run) == (r, n)
   }
 
-  claim before commands.withdraw_run(who, reel, run) {
+  claim before commands.withdraw_run(_, who, reel, run) {
     who == volunteer and request == :withdraw(reel, run)
   }
 
@@ -171,11 +171,11 @@ fn respond(edit connection: Connection, volunteer: Str, image_folder: Path, requ
     }
     :amend(reel, run, left, right, frame_count) => {
       amendment = Amendment { left, right, frames: read_frames(edit connection, frame_count) }
-      commands.amend_run(volunteer, reel, run, amendment)
+      commands.amend_run(image_folder, volunteer, reel, run, amendment)
       send_listing(edit connection, commands.list_wanted(reel, run))
     }
     :withdraw(reel, run) => {
-      commands.withdraw_run(volunteer, reel, run)
+      commands.withdraw_run(image_folder, volunteer, reel, run)
       connection.send("OK\n")
     }
     :want(reel, run) => send_listing(edit connection, commands.list_wanted(reel, run))
