@@ -154,6 +154,20 @@ pub fn find_image(reel: Name, run: Name, number: FrameNumber) -> ImageFile {
   database.state().images.file(reel, run, number) else fail Rejection.missing
 }
 
+// `file` is what `find_image` gave. The frame may have been taken out since, and its file deleted.
+pub fn load_image(
+  folder: Path,
+  reel: Name,
+  run: Name,
+  number: FrameNumber,
+  file: ImageFile,
+) -> List<u8> {
+  deletion.hold_off(file.checksum, () => {
+    if find_image(reel, run, number) != file { fail Rejection.missing }
+    image_files.load(folder, file)
+  })
+}
+
 pub fn position_count(reel: Name) -> Int { database.state().position_count(reel) }
 
 pub fn frame_count(reel: Name) -> Int { database.state().frame_count(reel) }

@@ -933,6 +933,20 @@ test "as two runs that share files are withdrawn and a third is sent, just the t
   })
 }
 
+test "a fetch that meets its frame's removal gets the image or is told that it's missing" {
+  with_server(() => {
+    add_five_images()
+    request = each("WITHDRAW r x\n", "AMEND r x 2 4 0\n")
+    since = checkpoint()
+    (_, reply) = simulate(only: [], () => {
+      tasks.all(() => send("ann", request), () => send("bob", "FETCH r x 3\n"))
+    })
+
+    expect reply == fetch_reply("x3") or reply == "ERR missing"
+    expect since.log_lines() == [] and not files().has("x3")
+  })
+}
+
 test "whatever fails, a run that stays has its files" {
   with_server(() => {
     list_xyz(["12", "a"])

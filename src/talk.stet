@@ -204,7 +204,7 @@ fn respond(edit connection: Connection, volunteer: Str, image_folder: Path, requ
     :fetch(reel, run, number) => {
       file = commands.find_image(reel, run, number)
       connection.reserve_memory(2 * file.size)
-      image = image_files.load(image_folder, file)
+      image = commands.load_image(image_folder, reel, run, number, file)
       connection.send(concat(["OK {file.size} {codec.hex(file.checksum)}\n", image]))
     }
   }
