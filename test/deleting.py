@@ -6,11 +6,63 @@ import random
 import time
 from concurrent.futures import ThreadPoolExecutor
 
-from run import Client, run_request, start_server, timed
+from run import Client, amend_request, run_request, start_server, timed
 
 
 def files():
     return os.listdir("data/images")
+
+
+def send_longest_run(reel, image_of, connections=32):
+    numbers = range(1, 20_001)
+    Client().listing(run_request(reel, "x", numbers))
+
+    def volunteer(share):
+        client = Client()
+        for number in numbers[share::connections]:
+            assert client.send_image(reel, "x", number, number, image_of(number)) == "OK saved"
+
+    with ThreadPoolExecutor(connections) as pool:
+        list(pool.map(volunteer, range(connections)))
+
+
+def ask_amid_writes(request):
+    """Another volunteer keeps the store busy meanwhile. The reply has to come within 10 s."""
+    client, bystander = Client(), Client()
+    with ThreadPoolExecutor(1) as pool:
+        start = time.monotonic()
+        pending = pool.submit(client.ask, request)
+        while not pending.done():
+            assert bystander.listing(run_request("busy", "one", [None])) == []
+            assert bystander.ask("WITHDRAW busy one") == "OK"
+        assert time.monotonic() - start < 10
+        return pending.result()
+
+
+def longest_run():
+    timed(send_longest_run, "long", lambda number: f"x{number}".encode())
+    assert len(files()) == 20_000
+    assert timed(ask_amid_writes, amend_request("long", "x", 10_000, 0, [])) == "OK 0"
+    kept = {hashlib.sha256(f"x{number}".encode()).hexdigest() for number in range(1, 10_001)}
+    assert set(files()) == kept
+    assert timed(ask_amid_writes, "WITHDRAW long x") == "OK"
+    assert files() == []
+
+
+def one_image_coming_and_going(count=8):
+    """Each volunteer has a reel, but all send the same bytes, so they keep sharing one file."""
+
+    def volunteer(reel):
+        client = Client()
+        for _ in range(50):
+            client.listing(run_request(reel, "x", [1]))
+            assert client.send_image(reel, "x", 1, 1, b"same") == "OK saved"
+            assert client.fetch(reel, "x", 1) == b"same"
+            assert client.ask(f"WITHDRAW {reel} x") == "OK"
+
+    with ThreadPoolExecutor(count) as pool:
+        list(pool.map(volunteer, [f"same{i}" for i in range(count)]))
+    assert files() == []
 
 
 def fetches_that_wait_for_memory(count=24):
@@ -39,6 +91,8 @@ def fetches_that_wait_for_memory(count=24):
 
 server = start_server(STET_MEMORY="128M")
 try:
+    timed(longest_run)
+    timed(one_image_coming_and_going)
     timed(fetches_that_wait_for_memory)
 finally:
     server.kill()
