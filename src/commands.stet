@@ -36,6 +36,12 @@ spec fn was_saved() -> Bool {
   last saved_state.Database<State>.change<List<Checksum>?>(_, _, _) returned some(_)
 }
 
+// Whether the last change took out these images.
+spec fn took_out(checksums: [Checksum]) -> Bool {
+  last saved_state.Database<State>.change<List<Checksum>?>(_, _, _) returned some(taken_out)
+    and taken_out == checksums
+}
+
 pub fn add_run(reel: Name, name: Name, run: Run) {
   claim before State.plan_run(saved, r, n, planned) {
     is_latest(saved) and r == reel and n == name and planned == run
@@ -57,8 +63,13 @@ pub fn amend_run(folder: Path, volunteer: Str, reel: Name, name: Name, amendment
   }
 
   claim if succeeds {
-    was_saved() or last State.plan_amendment(_, _, _, _, _) returned none
+    (was_saved() and deletion.delete_unneeded returned _)
+      or last State.plan_amendment(_, _, _, _, _) returned none
   }
+
+  // **Rule 13.** Files are only deleted once a change has been saved, and are those it took out.
+  claim before deletion.delete_unneeded(_, checksums) { took_out(checksums) }
+  claim never uses image_files.remove except [deletion.delete_unneeded]
 
   claim before slots.run_when_free(key) { key == reel }
 
@@ -74,7 +85,9 @@ pub fn withdraw_run(folder: Path, volunteer: Str, reel: Name, name: Name) {
     is_latest(saved) and who == volunteer and r == reel and n == name
   }
 
-  claim if succeeds { was_saved() }
+  claim if succeeds { was_saved() and deletion.delete_unneeded returned _ }
+  claim before deletion.delete_unneeded(_, checksums) { took_out(checksums) }
+  claim never uses image_files.remove except [deletion.delete_unneeded]
   claim before slots.run_when_free(key) { key == reel }
 
   in_turn(reel, () => {

@@ -6,9 +6,11 @@ import error
 import io
 import tasks
 import server/rules
+import server/saved_state
 import server/slots
 import ./image_files { Checksum }
-import ./state { database }
+import ./images { Images }
+import ./state { database, State }
 
 // A hold takes one of a file's shares, and a deletion takes them all.
 const all_shares = 1 << 30
@@ -48,6 +50,16 @@ pub fn delete_unneeded(folder: Path, checksums: [Checksum]) {
 }
 
 fn delete_if_unneeded(folder: Path, checksum: Checksum) {
+  // **Rules 7 and 10.** A file only goes once the store has said that no frame needs that very one.
+  claim before Images.needs_file(_, asked) { asked == checksum }
+  claim before image_files.remove(_, removed) {
+    removed == checksum and last saved_state.Database<State>.change<Bool>(_, _, _) returned false
+  }
+
+  claim if succeeds {
+    image_files.remove returned _ or saved_state.Database<State>.change<Bool> returned true
+  }
+
   with_shares(checksum, all_shares, () => {
     // This edits nothing. But unlike a read, it also sees the record of an IMAGE that gave up
     // waiting for the disk, and it fails if the store can't tell whether that was saved.

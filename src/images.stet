@@ -129,6 +129,10 @@ pub fn Images.file(self, reel: Str, run: Str, number: FrameNumber) -> ImageFile?
 
 // Whether any frame's image is in the file that has this checksum.
 pub fn Images.needs_file(self, checksum: Checksum) -> Bool {
+  claim result == any reel: Text, run: Text, key: Int {
+    @by_frame.row((reel, run, key))?.file.checksum == checksum
+  }
+
   @by_frame.count_by(it => it.file, checksum) > 0
 }
 
@@ -145,8 +149,26 @@ pub fn Images.remove(edit self, reel: Str, run: Str, number: FrameNumber) -> Che
 
 // Returns the checksums of the run's images.
 pub fn Images.remove_run(edit self, reel: Str, run: Str) -> List<Checksum> {
+  claim every r: Text, n: Text, key: Int {
+    @by_frame.row((r, n, key))
+      == if r == reel and n == run { none } else { (old @by_frame).row((r, n, key)) }
+  }
+
+  claim every number: FrameNumber {
+    if (old self).received(reel, run, number) is some(image) { result.has(image.file.checksum) }
+  }
+
   checksums = @by_frame.all().under((reel, run)).values().map(image => image.file.checksum)
-  for key in @by_frame.all().under((reel, run)).keys() { @by_frame.remove(key) }
+  keys = @by_frame.all().under((reel, run)).keys()
+  for done, key in keys {
+    invariant every other: (Text, Text, Int) {
+      @by_frame.row(other)
+        == if keys[..done].has(other) { none } else { (old @by_frame).row(other) }
+    }
+
+    @by_frame.remove(key)
+  }
+
   checksums
 }
 
@@ -161,6 +183,13 @@ pub spec fn Images.adds(
 ) -> Bool {
   @received(reel, run, number) == image
     and @by_frame.differs_only_at(before.by_frame, (reel, run, number - 1))
+}
+
+// Whether each of these images was in `before`, just as it is now.
+pub spec fn Images.adds_nothing(self, before: Images) -> Bool {
+  every key: (Text, Text, Int) {
+    @by_frame.row(key) is none or @by_frame.row(key) == before.by_frame.row(key)
+  }
 }
 
 // Whether `rule` is true of each image that has been added since `before`.

@@ -10,6 +10,8 @@ import server/config
 import server/listener
 import server/saved_state
 import server/slots
+import ./deletion
+import ./image_files
 import ./state { database }
 import ./talk
 
@@ -19,6 +21,13 @@ claim before state.State.plan_amendment inside slots.run_when_free { true }
 claim before state.State.plan_withdrawal inside slots.run_when_free { true }
 claim before state.Plan.assembled inside slots.run_when_free { true }
 claim before state.State.apply inside slots.run_when_free { true }
+
+// There's one way to delete an image file, and it's only read, written or deleted in a file's slot.
+claim never uses image_files.remove except [deletion.delete_if_unneeded]
+claim before image_files.save inside slots.run_when_free_by_size { true }
+claim before state.State.add_image inside slots.run_when_free_by_size { true }
+claim before image_files.load inside slots.run_when_free_by_size { true }
+claim before image_files.remove inside slots.run_when_free_by_size { true }
 
 data Options is cli.Cli {
   listen: net.Address,  // where volunteers connect

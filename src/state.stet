@@ -458,6 +458,15 @@ pub fn State.apply(edit self, assembled: Assembled) -> List<Checksum>? {
       or (reel == assembled.plan.reel and assembled.plan.change == :withdraw(name))
   }
 
+  // **Rule 12.** The file of every image that goes is among those returned.
+  claim if result is some(taken_out) {
+    every reel: Text, name: Text, number: FrameNumber {
+      if (old @images).received(reel, name, number) is some(image) {
+        @images.received(reel, name, number) == image or taken_out.has(image.file.checksum)
+      }
+    }
+  }
+
   claim if result is none { identical(self, old self) }
 
   Assembled { plan, stretches } = assembled
@@ -497,6 +506,14 @@ spec fn State.is_amended(self, before: State, reel: Str, name: Str, splice: Spli
 
 // The images to remove are found here, and not in the plan, since more may arrive in between.
 fn State.amend(edit self, reel: Str, name: Str, splice: Splice) -> List<Checksum> {
+  claim @is_amended(old self, reel, name, splice)
+  claim @images.adds_nothing(old @images) and identical(@reels, old @reels)
+  claim every number: FrameNumber {
+    if (old @images).received(reel, name, number) is some(image) {
+      @images.received(reel, name, number) == image or result.has(image.file.checksum)
+    }
+  }
+
   run = @runs.get((reel, name)) else panic("the run was there at this revision")
   var taken_out = List<Checksum>()
   for index in splice.from..splice.to {
