@@ -13,7 +13,8 @@ find it and correct just those frames. NOTES.md has the decisions behind the rul
 
 TOKENS has a `name:token` pair for each volunteer, with commas between them. Make each token from 16
 random bytes. There's no encryption, so use a tunnel across the Internet. The reels are kept in the
-`--data` folder, and their images in its images/, so back that up too.
+`--data` folder, and their images in its images/, so back that up too. A WITHDRAW or AMEND can delete
+a file that an earlier copy of the reels still names, so copy both as they were at one moment.
 
 Here are two runs, of which the second was wound backward, and one image. In bash:
 
@@ -48,16 +49,24 @@ replies end with:
 There's no quota, since you choose the volunteers, so any one of them can fill the memory or the disk.
 
 - **Memory.** Every reel stays in memory, though its images don't. Allow about 25 bytes for each frame
-  of each run, 8 more once that run has been amended, and 60 for each image that's received. So a reel
-  of 3,000 frames that was scanned once takes about 250 KB, and one at the limits up to about 10 MB.
+  of each run, 8 more once that run has been amended, and 130 for each image that's received. So a reel
+  of 3,000 frames that was scanned once takes about 470 KB, and one at the limits up to about 17 MB.
   The reels may use three quarters of the server's memory, which you can limit with a setting such as
   `STET_MEMORY=2G`.
-- **Disk.** Image files are never deleted, even when a sharper image arrives, their frame is removed
-  or their run is withdrawn.
+- **Disk.** WITHDRAW deletes the files of the run's images, and AMEND those of the frames that it
+  removes, before they reply. An image that's still arriving when its frame is taken out leaves no
+  file. One that has only been outdone by a sharper one stays. Images with the same bytes share one
+  file, even across reels, and it goes with the last of them.
 
-Once either is full, a RUN, AMEND or IMAGE that would add anything gets `ERR down`, and its connection
-is closed. The log says why. What was saved can still be read, but if it's the memory that's full, a
-large FETCH or listing may get `ERR down` too.
+**The limit** is that nothing searches for files that were left behind. A crash may leave some, and so
+may a WITHDRAW or AMEND that was saved but got `ERR down` or no reply. Those that were left by a build
+which never deleted any stay too. If a file can't be deleted, the request still succeeds, and the log
+names the file.
+
+Once the memory or the disk is full, a RUN, AMEND or IMAGE that would add anything gets `ERR down`, and
+its connection is closed. The log says why. What was saved can still be read, but if it's the memory
+that's full, a large FETCH or listing may get `ERR down` too, and a WITHDRAW of thousands of images may
+be cut off with no reply.
 
 Once a run has been amended, a build from before AMEND won't open the data.
 
@@ -79,7 +88,7 @@ amended run's numbers needn't be in order.
 | `SLIPS reel run` | A listing of `DIFFER frame other-run other-frame` lines (see Mending a slip, below) |
 | `FRAMES reel run` | A listing of the run's frames in order, as `frame signature sharpness` or `frame blank` |
 | `AMEND reel run left right n`, then n lines as for RUN | WANT's listing, once those frames have replaced whatever lay between left and right |
-| `WITHDRAW reel run` | `OK`, once the run and its images are out of the reel |
+| `WITHDRAW reel run` | `OK`, once the run and its images are out of the reel, and their files deleted |
 
 The client names reels and runs, with up to 64 letters, digits, `-`, `_` and `.`. A reel's first run
 creates it. A signature is a number of up to 16 hex digits, and a sharpness is 0 to 65535, where
@@ -189,7 +198,7 @@ word for its rows.
   recorded for that frame.
 - **Saving (7).** `OK saved` is only sent after the image's file and its record have been saved, and
   a RUN or AMEND is only confirmed once it has been saved or was already there. No change drops or
-  replaces an image while its frame is there.
+  replaces an image's record while its frame is there.
 - **Amended frames and images (10).** An AMEND is only planned for the run's own volunteer, and for
   just the frames between left and right. It's skipped exactly when those are the frames that were
   sent. Saving it replaces just those frames, numbers the new ones on from the run's highest, and
@@ -197,6 +206,12 @@ word for its rows.
   another frame. WANT, IMAGE, REEL and FETCH all go by those numbers.
 - **Amended stretches (11).** The plan for an AMEND has the reel's runs in their stored order, with that
   one as it will stand, and is assembled by the same function as a RUN's.
+- **Deleting files (12 and 13).** A WITHDRAW or AMEND only deletes files once its change has been
+  saved, and only those that the change listed, which include the file of every image that it took
+  out. It isn't confirmed until that list has been handed over for deletion. That each file on the
+  list then goes is only tested.
+- **Shared files (7 and 10).** A file is only deleted after the store has answered that no frame of
+  any reel has its image in it. That no IMAGE or FETCH comes between the two is only tested.
 - **SLIPS** only reads the store. Which lines it lists is only tested.
 - **WITHDRAW.** It's only planned for the run's own volunteer, and saving a RUN, AMEND or WITHDRAW
   takes out no other run.
@@ -234,7 +249,10 @@ a run is amended or loaded, it's checked that no two of its frames have the same
 - Which refusal an AMEND gets, its limits, and images that arrive while it's carried out.
 - Parsing, which file an image goes in, that FETCH finds it, that a withdrawn run goes, the other
   replies' wording, and that confirmed writes survive crashes and disk faults.
+- That the images folder holds just the files of the images that are kept, against both models, and
+  when removals race with IMAGE, FETCH and each other, or meet a full disk or a file that won't go.
 - Volunteers working at once, and that their turns come one at a time and in order.
 
 The scripts in test/ and slow/ run the built server at its limits, where a RUN or AMEND takes up to
-about 2 s, GAPS about 3 s, and SLIPS and FRAMES well under one.
+about 2 s, GAPS about 3 s, and SLIPS and FRAMES well under one. Deleting a full run's 20,000 files
+takes about 2 s.
