@@ -159,9 +159,15 @@ fn respond(edit connection: Connection, volunteer: Str, image_folder: Path, requ
     if request is :fetch(reel, run, number) {
       last commands.find_image(reel, run, number) returned file
         and last image_files.load(_, file) returned image
-        and reply == concat(["OK {file.size} {codec.hex(file.checksum)}\n", image])
+        and match Connection.send.calls.size {
+          0 => reply == "OK {file.size} {codec.hex(file.checksum)}\n"
+          1 => reply == image
+          else => false
+        }
     }
   }
+
+  claim if succeeds and request is :fetch(_, _, _) { Connection.send.calls.size == 2 }
 
   match request {
     :run(reel, name, frame_count) => {
@@ -203,9 +209,13 @@ fn respond(edit connection: Connection, volunteer: Str, image_folder: Path, requ
     }
     :fetch(reel, run, number) => {
       file = commands.find_image(reel, run, number)
+
+      // A request that uses all that it reserved can be stopped at the memory limit, with no reply.
+      // So this leaves room to spare, and doesn't copy the image to put the first line before it.
       connection.reserve_memory(2 * file.size)
       image = commands.load_image(image_folder, reel, run, number, file)
-      connection.send(concat(["OK {file.size} {codec.hex(file.checksum)}\n", image]))
+      connection.send("OK {file.size} {codec.hex(file.checksum)}\n")
+      connection.send(image)
     }
   }
 }

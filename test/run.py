@@ -50,7 +50,12 @@ class Client:
         return self.ask(f"IMAGE {reel} {run} {number} {mark:x} {len(image)} {checksum}", image)
 
     def fetch(self, reel, run, number):
-        _, size, checksum = self.ask(f"FETCH {reel} {run} {number}").split()
+        self.stream.write(f"FETCH {reel} {run} {number}\n".encode())
+        self.stream.flush()
+        return self.read_image()
+
+    def read_image(self):
+        _, size, checksum = self.read_line().split()
         image = self.stream.read(int(size))
         assert hashlib.sha256(image).hexdigest() == checksum
         return image
