@@ -65,7 +65,8 @@ None.
   hundreds of runs begin or end in the same repeat, or many stretches end in hundreds of blanks. No
   reel is known that makes SLIPS so slow.
 - When memory is short, a large IMAGE, FETCH, REEL, GAPS, SLIPS or FRAMES waits for some, and gets
-  `ERR down` if none comes in 30 to 60 s.
+  `ERR down` if none comes in 30 to 60 s. A client that then reads none of a large reply for 2 s may
+  be cut off.
 - A SCAN line names the fewest frames that are in one place, fit their stretch in one way, and reach
   past every other stretch that seems to overlap that end.
 - In each of a loop's two overlaps, every frame matches, there are three different signatures that

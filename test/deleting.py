@@ -3,6 +3,7 @@
 import hashlib
 import os
 import random
+import threading
 import time
 from concurrent.futures import ThreadPoolExecutor
 
@@ -71,22 +72,27 @@ def fetches_that_wait_for_memory(count=24):
     image = random.randbytes(16 << 20)
     client.listing(run_request("fetched", "x", [1]))
     assert client.send_image("fetched", "x", 1, 1, image) == "OK saved"
-    for reader in readers:
-        reader.stream.write(b"FETCH fetched x 1\n")
-        reader.stream.flush()
-    time.sleep(0.3)
-    assert client.ask("WITHDRAW fetched x") == "OK"
-    assert files() == []
-
     header = f"OK {len(image)} {hashlib.sha256(image).hexdigest()}"
+    is_withdrawn = threading.Event()
 
-    def read_reply(reader):
-        reply = reader.read_line()
-        assert reply == "ERR missing" or (reply == header and reader.stream.read(len(image)) == image), reply
+    def fetch_slowly(reader):
+        """It never stalls, since the server cuts off a client that does when memory is short."""
+        reply = reader.ask("FETCH fetched x 1")
+        if reply != "ERR missing":
+            assert reply == header, reply
+            piece = 256 << 10
+            for at in range(0, len(image), piece):
+                is_withdrawn.wait(0.05)
+                assert reader.stream.read(piece) == image[at:at + piece]
         return reply
 
     with ThreadPoolExecutor(count) as pool:
-        assert "ERR missing" in list(pool.map(read_reply, readers))
+        replies = pool.map(fetch_slowly, readers)
+        time.sleep(0.3)
+        assert client.ask("WITHDRAW fetched x") == "OK"
+        assert files() == []
+        is_withdrawn.set()
+        assert "ERR missing" in list(replies)
 
 
 server = start_server(STET_MEMORY="128M")
