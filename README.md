@@ -174,17 +174,16 @@ bcd5678 arrives, 6789123abcd is listed with no warning.
 
 ## What's proved
 
-The rules are numbered as in NOTES.md. The proofs cover the calls that return, and take the store's
-word for its rows.
+The rules are numbered as in NOTES.md. The proofs don't say that a request finishes, and they trust the
+store, which is the library that saves the reels, to give back what it was given.
 
-- **Joins (1 and 2).** Every join that assembly makes has an overlap of three different signatures
-  that aren't blank, in which every frame matches. At that step the two pieces fit in no other such
-  way, no piece of the reel has that overlap twice, and all that have it agree on what's around it.
-- **Saved stretches (1 to 3).** However a stretch's runs are divided in two, both sides scanned a row
-  of frames with three such signatures, which no run has twice, and whose surroundings all runs agree
-  on. So blanks alone never hold a stretch together. Every run that was assembled is whole and in
-  order in a stretch, none is listed twice, and every position was scanned by some run. A join counts
-  each position that the two pieces share once.
+- **Joins (1 and 2).** Assembly joins two pieces at a time, each a run or runs that are already joined.
+  Their overlap has three different signatures that aren't blank, and every frame in it matches. The
+  two fit in no other such way. At that step, no piece of the reel has the overlap twice, and all that
+  have it agree on what's around it.
+- **Saved stretches (1 to 3).** Only such overlaps hold a stretch's runs together, so blanks alone never
+  do. Every run that was assembled is whole and in order in a stretch, none is listed twice, and every
+  position was scanned by some run. A join counts each position that the two pieces share once.
 - **REEL (4).** Its listing has each position of each stretch once, in order. It names an image that
   was received for that position, with none sharper, and says MISSING only if there's none.
 - **LOOP lines (8 and 9).** GAPS ends with one for every two of the reel's saved stretches that form
@@ -192,37 +191,40 @@ word for its rows.
 - **RUN, WANT and IMAGE (5).** A frame is listed as wanted, and its image is taken, exactly when it
   isn't blank and nothing as sharp has been received for the position where it lies in the saved
   stretch, whichever way its run was wound. An image is only taken from the run's own volunteer, and
-  is recorded under that frame, with the sharpness that the run listed.
+  is recorded under the frame that it names, with the sharpness that the run listed. That's the run
+  which has the name once the image has arrived. If a run is withdrawn and its name used again
+  meanwhile, the new run can get the old one's image, which is a bug (REVIEWS.md).
 - **Checksums (6).** An image's checksum is checked each time that it's saved or fetched, and it's
   proved that neither skips the check. FETCH only sends bytes that match the checksum which was
   recorded for that frame.
 - **Saving (7).** `OK saved` is only sent after the image's file and its record have been saved, and
   a RUN or AMEND is only confirmed once it has been saved or was already there. No change drops or
   replaces an image's record while its frame is there.
-- **Amended frames and images (10).** An AMEND is only planned for the run's own volunteer, and for
-  just the frames between left and right. It's skipped exactly when those are the frames that were
-  sent. Saving it replaces just those frames, numbers the new ones on from the run's highest, and
-  removes the images of just the frames that went. No change to a run gives one of its numbers to
-  another frame. WANT, IMAGE, REEL and FETCH all go by those numbers.
-- **Amended stretches (11).** The plan for an AMEND has the reel's runs in their stored order, with that
-  one as it will stand, and is assembled by the same function as a RUN's.
-- **Deleting files (12 and 13).** A WITHDRAW or AMEND only deletes files once its change has been
-  saved, and only those that the change listed, which include the file of every image that it took
-  out. It isn't confirmed until that list has been handed over for deletion. That each file on the
-  list then goes is only tested.
-- **Shared files (7 and 10).** A file is only deleted after the store has answered that no frame of
-  any reel has its image in it. That no IMAGE or FETCH comes between the two is only tested.
+- **Amended frames and images (10).** Only the run's own volunteer can amend it. An AMEND replaces just
+  the frames between left and right, and is skipped exactly when those are the frames that were sent.
+  It numbers the new ones on from the run's highest, and removes the images of just the frames that
+  went. Until a run is withdrawn, none of its numbers is given to another frame. WANT, IMAGE, REEL and
+  FETCH all go by those numbers.
+- **Amended stretches (11).** An AMEND assembles the reel just as a RUN does, from the same runs in the
+  order that they're stored, with that one amended. That they're stored in the order that they arrived
+  is only tested.
+- **Deleting files (7, 10, 12 and 13).** A WITHDRAW or AMEND deletes nothing until its change has been
+  saved. Before it's confirmed, it then asks for the file of every image that it took out to be
+  deleted. Each deletion first asks the store whether any frame of any reel still has an image with
+  those bytes, and only goes ahead if none has. It's only tested that each unneeded file then goes,
+  that no other file does, and that no IMAGE or FETCH comes between the asking and the deleting.
 - **SLIPS** only reads the store. Which lines it lists is only tested.
-- **WITHDRAW.** It's only planned for the run's own volunteer, and saving a RUN, AMEND or WITHDRAW
-  takes out no other run.
-- **Turns.** A RUN, AMEND or WITHDRAW is only planned, assembled and saved in a turn at its reel.
-- **Requests.** Each is carried out for a volunteer whose token was accepted. It's given the names and
-  numbers that were parsed.
+- **WITHDRAW.** Only the run's own volunteer can withdraw it, and saving a RUN, AMEND or WITHDRAW takes
+  out no other run.
+- **Turns.** A RUN, AMEND or WITHDRAW waits for a turn at its reel before it reads or changes it. That
+  turns come one at a time is only tested.
+- **Requests.** Each is carried out for a volunteer whose token was accepted, with the names and numbers
+  that were parsed from it.
 
 No proof can show that a join is true of the film, since a repeat that no run has revealed looks just
-like an overlap. The proofs also stop at a few hand-overs, which are only tested: a long computation's
-result on its way back from another thread, the one line that makes each change to the store and
-passes on its answer, and reading and writing the connection's bytes.
+like an overlap. Three steps that these rules rely on are also only tested: getting a long
+computation's result back from another thread, passing each change or question to the store and its
+answer back, and turning the connection's bytes into requests and the answers into bytes.
 
 ## What's checked as it runs
 
