@@ -57,3 +57,78 @@ README.md or NOTES.md names each of these, at least in part. Each was seen, and 
 - Image files that are cut, grown, gone, linked or can't be written or deleted, a journal that's cut or
   damaged, odd and linked data folders, and two servers on one folder.
 - Data saved by the build from before deletion (9809765), and going back to that build and forward again.
+
+## 2027-01-08, a second review, at 71ec306
+
+This looked where the first didn't, and found two more bugs. Neither loses data, and each needs a full
+disk or a reel near its limits. The code hasn't changed, so the bug above is still there.
+
+### Bug: once the disk is full, a run can't be withdrawn from a large reel
+
+This was seen with the real main on the simulated disk of src/main.tests, and not on a real full disk.
+
+1. Send the run x of reel r, 12345, and its five images.
+2. Send 33 more runs to r, each of 3,000 frames with 16-digit signatures, and each overlapping the one
+   before by 10. Wait a minute.
+3. Fill the disk, with `disk.free_bytes = 0`.
+4. Send `WITHDRAW r x`, or `AMEND r x 3 0 0`.
+
+**The right answer** is that it succeeds, and the files go. README.md says that a full disk refuses a
+RUN, AMEND or IMAGE that would add anything, and giving disk space back is what TICKET.md is for.
+
+**The program** says `ERR down` and keeps all five files, on each of four tries over two minutes. The
+request works once space is freed some other way. With 15 such runs and 500 KB free, it's the same.
+With 10 such runs, on a disk that 100 KB images had filled, their run couldn't be withdrawn either.
+With 9 or fewer it could, and in some other trials with 10 to 20, just the first try was refused.
+
+### Bug: one misread frame gets `ERR tangled` on a reel with no look-alike frames
+
+The film has the signatures 1 to 3,000, with no blanks or repeats, and is scanned about 30 times over.
+
+1. Send 450 runs of 200 frames, which start at frames 1, 7, 13 and so on.
+2. Send the whole film as the run a. The reel is one stretch.
+3. Send the whole film as the run b, with frame 2,991 misread as `ffff`.
+
+**The right answer** is b's listing, so that SLIPS and AMEND can mend the frame. The reel is within its
+limits, where README.md says that a RUN takes up to about 2 s. NOTES.md says that `tangled` takes
+thousands of look-alike frames, hundreds of runs that end in a repeat, or hundreds of blanks.
+
+**The program** says `ERR tangled` after 8 s, each time, and doesn't keep b. Without the misread, b takes
+0.4 s. With 100 short runs spread over the film, the misread b took 0.3 s, and with 250 it took 3 s.
+
+It can refuse the cure, too. On a new reel, send a, a good b and the 450, amend b to have that misread,
+and send a third whole scan, c, with frame 10 misread. SLIPS names b's slip, but the AMEND that mends it
+and `WITHDRAW` of b both get `ERR tangled`. Mending c first gets round it, and nothing says so.
+
+### For the owner to decide
+
+- **A late AMEND can change a new run of the same name,** as the late IMAGE above does. With x as 12f45,
+  `AMEND r x 2 4 1` and `3 50` were sent without the last newline. On another connection, x was
+  withdrawn and sent again as abcde, with frame 3's image. The newline then made it ab3de, and deleted
+  that image. No rule forbids this, but try it when the first bug is fixed.
+- **A power failure on a full disk stops removals on small reels too.** With 41 reels of 3,000 frames on
+  the simulated disk, WITHDRAW got `ERR down` after the restart, until space was freed by hand. The store
+  won't write until it has room to copy its journal, and README.md doesn't say to keep that room.
+- **Cards in the middle of a reel can hide missing film.** Of abcd123456123789e, the runs abcd123 and
+  123789e make one stretch, abcd123789e, and GAPS only names its ends. So nobody is asked to scan 456,
+  and no loop will ever close. README.md gives this limit, but its example is of a reel's two ends.
+- **A run that ends in a retake can stay apart, whatever SCAN says.** 2341234 lies in just one place in
+  1234123456789, but also fits before its start. They stayed two stretches after scans that followed
+  GAPS, with no LOOSE, LOOP or DIFFER line. Withdrawing the short run mended it.
+- **A client that closes its sending side may not get a large FETCH.** At `STET_MEMORY=256M`, 4 of 16
+  that fetched a 20 MiB image at once got `ERR down`. All 16 got it when they left that side open.
+- **Long names take more memory than README.md allows.** With 64 characters for the reel and the run, an
+  image took about 320 bytes, and not 130.
+
+### What else was tried, with no bug found
+
+- Following GAPS's advice on 3,500 drawn films, against the true positions. All 2,000 that were plain, or
+  had blanks, doubled frames or two-frame retakes, came out whole. Of 1,500 with longer retakes, cards or
+  only 16 signatures, 11 stayed apart after 40 scans, and 10 had a run joined at the wrong copy of a
+  repeat. The five of those that were read were within the limits that README.md and NOTES.md give.
+- 2,500 reels with 250,000 images. Small requests stayed quick, and a restart after a kill took 1 s.
+- Up to 12 slow assemblies at once, and 6 on one core. No other reel's request took over 0.25 s.
+- A run and its 3,000 images sent without waiting for replies, ten slow 20 MiB uploads at 256M, an image
+  that's too large, and stalled and idle clients.
+- Every connection busy, with limits of 256 and 1,024 open files. With only 64, some got `ERR down`.
+- A restart with the memory full, and one with the images folder gone.
