@@ -1015,6 +1015,50 @@ test "an image whose record may have been saved keeps its file" {
   })
 }
 
+// ## A name that's used again
+
+test "an image that's still arriving isn't given to a new run of that name" {
+  with_server(() => {
+    _ = list_run("ann", "x", "12345", 10)
+    connect(["late"])
+    expect send("late", image_line("x 3 3", "blurry") + "blurr") == ""
+    expect send("ann", "WITHDRAW r x\n") == "OK"
+    _ = list_run("ann", "x", "12345", each(90, 10))
+
+    expect send("late", "y") == "ERR missing"
+    expect files() == []
+    expect send("bob", "WANT r x\n") == listing([1, 2, 3, 4, 5])
+    expect send_image("late", "x 3 3", "sharp") == "OK saved"
+    expect send("bob", "FETCH r x 3\n") == fetch_reply("sharp")
+  })
+}
+
+test "an image that's still arriving is saved if its run is only repeated" {
+  with_server(() => {
+    _ = list_run("ann", "x", "12345", 10)
+    connect(["late"])
+    expect send("late", image_line("x 3 3", "blurry") + "blurr") == ""
+    _ = list_run("ann", "x", "12345", 10)
+    expect send("late", "y") == "OK saved"
+  })
+}
+
+test "an amendment that's still arriving doesn't change a new run of that name" {
+  with_server(() => {
+    list_xyz(["12f45"])
+    connect(["late"])
+    expect send("late", "AMEND r x 2 4 1\n3 50") == ""
+    expect send("ann", "WITHDRAW r x\n") == "OK"
+    list_xyz(["abcde"])
+    expect send_image("ann", "x 3 c", "x3") == "OK saved"
+
+    expect send("late", "\n") == "ERR missing"
+    expect send("bob", "FRAMES r x\n")
+      == listing(["1 a 50", "2 b 50", "3 c 50", "4 d 50", "5 e 50"])
+    expect send("bob", "FETCH r x 3\n") == fetch_reply("x3")
+  })
+}
+
 // ## Slips
 
 test "a row gives a line at each end where both runs go on, if it has three marks and one place" {
