@@ -1059,6 +1059,65 @@ test "an amendment that's still arriving doesn't change a new run of that name" 
   })
 }
 
+// What may happen to the name x while a request for it is on its way.
+type Meanwhile = withdrawn | sent_by_ann | sent_by_bob | given_image | joined_by_another
+
+fn Meanwhile.happen(self) -> Text {
+  match self {
+    :withdrawn => send("ann", "WITHDRAW r x\n")
+    :sent_by_ann => list_run("ann", "x", "12345")
+    :sent_by_bob => list_run("bob", "x", "12345")
+    :given_image => send_image("ann", "x 4 4", "x4")
+    :joined_by_another => list_run("bob", "y", "34567")
+  }
+}
+
+// Each kind of request that has more to it than its first line, and is for a run that's there.
+fn each_long_request() -> Text {
+  each(image_line("x 3 3", "late") + "late", "AMEND r x 3 5 1\nf 50\n", "AMEND r x 3 5 1\n4 50\n")
+}
+
+fn all_about_x() -> (Text, List<Text>) { (send("bob", "REEL r\nFRAMES r x\nWANT r x\n"), files()) }
+
+test "a request is carried out just if the run that it began with is still there" (seed: u64) {
+  set_time_limit(120s)
+  with_server(() => {
+    var rng = random.new(seed), is_there = rng.chance(0.8)
+    if is_there { list_xyz(["12345"]) }
+    if rng.chance(0.2) { restart() }
+    connect(["late"])
+    request = each_long_request()
+    cut = rng.between(request.lines()[0].size + 1, request.size - 1)
+    expect send("late", request[..cut]) == ""
+    for _ in 0..rng.below(8) {
+      event = Meanwhile.all[rng.below(Meanwhile.all.size)]
+      if event.happen() == "OK" and event is :withdrawn { is_there = false }
+    }
+
+    before = all_about_x()
+    reply = send("late", request[cut..])
+    if is_there {
+      expect reply.starts_with("OK") and reply != "OK unneeded"
+    } else {
+      expect reply == "ERR missing"
+      expect all_about_x() == before
+    }
+  })
+}
+
+test "a request that's waiting for the disk or its turn doesn't reach a new run of that name" {
+  with_server(() => {
+    list_xyz(["12345"])
+    untouched = all_about_x()
+    connect(["rescan", "late"])
+    set_disk_fault(:slow(1s))
+    begin("ann", "WITHDRAW r x\n")
+    begin("rescan", "RUN r x 5\n{frame_lines("12345")}")
+    expect send("late", each_long_request()) == "ERR missing"
+    expect all_about_x() == untouched
+  })
+}
+
 // ## Slips
 
 test "a row gives a line at each end where both runs go on, if it has three marks and one place" {
