@@ -20,6 +20,7 @@ None.
     first.
 12. Once my WITHDRAW or AMEND is confirmed, the images that it took out no longer fill the disk.
 13. A WITHDRAW or AMEND that's refused, or that changes nothing, deletes no file.
+14. An IMAGE or AMEND never touches any run but the one that it was sent for.
 
 ## Other rules
 - An overlap is long enough if it has three different signatures that aren't blank.
@@ -27,6 +28,9 @@ None.
   frame until its volunteer amends it. The server never corrects a run itself.
 - A frame keeps its number for good, and a run never uses a number twice. But a run that's withdrawn
   and sent again is a new run, so it's the youngest, and its frames count from 1.
+- An IMAGE or AMEND is for the run that had the name when its first line was read. If none had, or that
+  run is withdrawn before the request is carried out, it gets `ERR missing`, whatever run has the name
+  by then. Repeating a RUN doesn't make a new run.
 - An AMEND that changes anything replaces every frame between left and right, even those that were
   sent just as they stood. They get new numbers, and their images are wanted again.
 - For SLIPS, as for joins, a row that reads the same both ways is in two places, so it doesn't count.

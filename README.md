@@ -68,7 +68,7 @@ its connection is closed. The log says why. What was saved can still be read, bu
 that's full, a large FETCH or listing may get `ERR down` too, and a WITHDRAW of thousands of images may
 be cut off with no reply.
 
-Once a run has been amended, a build from before AMEND won't open the data.
+Once this build has added a run, an earlier build won't open the data.
 
 ## The protocol
 
@@ -191,9 +191,10 @@ store, which is the library that saves the reels, to give back what it was given
 - **RUN, WANT and IMAGE (5).** A frame is listed as wanted, and its image is taken, exactly when it
   isn't blank and nothing as sharp has been received for the position where it lies in the saved
   stretch, whichever way its run was wound. An image is only taken from the run's own volunteer, and
-  is recorded under the frame that it names, with the sharpness that the run listed. That's the run
-  which has the name once the image has arrived. If a run is withdrawn and its name used again
-  meanwhile, the new run can get the old one's image, which is a bug (REVIEWS.md).
+  is recorded under the frame that it names, with the sharpness that the run listed.
+- **Late requests (14).** An IMAGE or AMEND notes its run's serial number before it reads past its first
+  line. The image is only recorded, and the amendment only planned, for a run with that number. That a
+  new run never has the number of an earlier one is only tested.
 - **Checksums (6).** An image's checksum is checked each time that it's saved or fetched, and it's
   proved that neither skips the check. FETCH only sends bytes that match the checksum which was
   recorded for that frame.

@@ -10,7 +10,7 @@ import ./frames { FrameNumber }
 import ./image_files { Checksum, ImageFile }
 import ./rejection { Rejection }
 import ./reports
-import ./runs { Amendment, Run }
+import ./runs { Amendment, Run, Serial }
 import ./state { database, Name, Offer, Plan, State }
 
 // A reel at its limits takes a second or two, but thousands of look-alike frames take far longer.
@@ -57,14 +57,26 @@ pub fn add_run(reel: Name, name: Name, run: Run) {
   })
 }
 
-pub fn amend_run(folder: Path, volunteer: Str, reel: Name, name: Name, amendment: Amendment) {
-  claim before State.plan_amendment(saved, who, r, n, planned) {
-    is_latest(saved) and who == volunteer and r == reel and n == name and planned == amendment
+pub fn amend_run(
+  folder: Path,
+  volunteer: Str,
+  reel: Name,
+  name: Name,
+  serial: Serial?,
+  amendment: Amendment,
+) {
+  claim before State.plan_amendment(saved, who, r, n, s, planned) {
+    is_latest(saved)
+      and who == volunteer
+      and r == reel
+      and n == name
+      and s == serial
+      and planned == amendment
   }
 
   claim if succeeds {
     (was_saved() and deletion.delete_unneeded returned _)
-      or last State.plan_amendment(_, _, _, _, _) returned none
+      or last State.plan_amendment(_, _, _, _, _, _) returned none
   }
 
   // **Rule 13.** Files are only deleted once a change has been saved, and are those it took out.
@@ -74,7 +86,7 @@ pub fn amend_run(folder: Path, volunteer: Str, reel: Name, name: Name, amendment
   claim before slots.run_when_free(key) { key == reel }
 
   in_turn(reel, () => {
-    while database.state().plan_amendment(volunteer, reel, name, amendment) is some(plan) {
+    while database.state().plan_amendment(volunteer, reel, name, serial, amendment) is some(plan) {
       if carry_out(plan) is some(taken_out) { return deletion.delete_unneeded(folder, taken_out) }
     }
   })
@@ -180,6 +192,8 @@ pub fn load_image(
     image_files.load(folder, file)
   })
 }
+
+pub fn serial(reel: Name, run: Name) -> Serial? { database.state().serial(reel, run) }
 
 pub fn position_count(reel: Name) -> Int { database.state().position_count(reel) }
 

@@ -10,9 +10,17 @@ pub type Numbering { numbers: List<FrameNumber>, highest: Size }
 
 pub Numbering is store.Row
 
+// Tells a run from the others that have had its name. It's the reel's revision once the run was
+// added, or 0 for a run that was saved before they had these.
+pub type Serial = Int
+
 // One sitting at the scanner, with its frames in order. Until it's amended, they count from 1.
-pub data Run { volunteer: Text, frames: List<Frame>, numbering: Numbering? = none }
-  where numbering is none or numbering?.numbers.size == frames.size
+pub data Run {
+  volunteer: Text,
+  frames: List<Frame>,
+  numbering: Numbering? = none,
+  serial: Serial = 0,
+} where numbering is none or numbering?.numbers.size == frames.size
 
 // These are keyed by the names of the reel and the run.
 pub type Runs = store.Table<(Text, Text), Run>
@@ -96,6 +104,7 @@ pub spec fn Run.is_spliced(self, earlier: Run, splice: Splice) -> Bool {
   highest = earlier.highest_number()
   from <= to <= earlier.frames.size
     and @volunteer == earlier.volunteer
+    and @serial == earlier.serial
     and @frames == earlier.frames[..from] + frames + earlier.frames[to..]
     and @highest_number() == highest + frames.size
     and (every i in 0..from { @number(i) == earlier.number(i) })

@@ -7,7 +7,7 @@ import ./image_files { Checksum, ImageFile }
 import ./images { Image, Images }
 import ./placement { Placement }
 import ./rejection { Rejection }
-import ./runs { Amendment, NamedRun, Run, Runs, Splice }
+import ./runs { Amendment, NamedRun, Run, Runs, Serial, Splice }
 import ./seams
 import ./stretch { PlacedRun, Scan, Stretch }
 
@@ -22,6 +22,7 @@ const name_characters =
 // The name of a reel, or of a run within its reel.
 pub type Name = Text where 1 <= it.size <= 64 and it.bytes.all(c => name_characters.has(c))
 
+// A reel's row stays when its last run goes, so its revision never gives a serial twice.
 data Reel {
   revision: Int = 0,           // This goes up whenever the reel's runs change.
   run_names: List<Text> = [],  // These are in the order that they arrived.
@@ -120,6 +121,13 @@ pub fn State.run(self, reel: Str, name: Str) -> Run {
   claim if succeeds { @saved_run(reel, name) == result }
 
   @runs.get((reel, name)) else fail Rejection.missing
+}
+
+// The serial of the run that has this name now, if any does.
+pub fn State.serial(self, reel: Str, name: Str) -> Serial? {
+  claim result == @saved_run(reel, name)?.serial
+
+  @runs.read((reel, name), run => run.serial)
 }
 
 pub fn State.run_size(self, reel: Str, name: Str) -> Int {
@@ -246,7 +254,14 @@ pub fn State.wanted_frames(self, reel: Str, name: Str) -> List<FrameNumber> {
 }
 
 // Which frame an image is said to show. The signature catches a client that has lost count.
-pub data Offer { volunteer: Text, reel: Name, run: Name, number: FrameNumber, signature: Signature }
+pub data Offer {
+  volunteer: Text,
+  reel: Name,
+  run: Name,
+  serial: Serial?,
+  number: FrameNumber,
+  signature: Signature,
+}
 
 // A frame, and where it is in its run.
 data Offered { index: Size, frame: Frame }
@@ -254,6 +269,7 @@ data Offered { index: Size, frame: Frame }
 // Whether this is the frame that's offered, and it's the volunteer's own and has that signature.
 spec fn State.is_offered(self, offer: Offer, offered: Offered) -> Bool {
   @saved_run(offer.reel, offer.run) is some(run)
+    and run.serial == offer.serial
     and run.has_number_at(offered.index, offer.number)
     and run.frames[offered.index] == offered.frame
     and run.volunteer == offer.volunteer
@@ -280,6 +296,7 @@ fn State.offered(self, offer: Offer) -> Offered {
   claim if succeeds { @is_offered(offer, result) } else { not @is_good(offer) }
 
   found = @runs.read((offer.reel, offer.run), run => {
+    if run.serial != offer.serial { fail Rejection.missing }
     if run.volunteer != offer.volunteer { fail Rejection.not_yours }
     index = run.index_of(offer.number) else fail Rejection.missing
     frame = run.frames[index]
@@ -343,7 +360,7 @@ pub fn State.plan_run(self, reel: Name, name: Name, run: Run) -> Plan? {
   }
 
   claim if succeeds and result is some(plan) {
-    plan.reel == reel and plan.change == :add(name, run)
+    plan.reel == reel and plan.change == :add(name, Run { ..run, serial: plan.revision + 1 })
   }
 
   if @runs.get((reel, name)) is some(existing) {
@@ -356,7 +373,8 @@ pub fn State.plan_run(self, reel: Name, name: Name, run: Run) -> Plan? {
 
   scans = @scans(reel) + [run.scan(name)]
   if not is_within_limits(scans) { fail Rejection.full }
-  Plan { reel, revision: @revision(reel), change: :add(name, run), scans }
+  revision = @revision(reel)
+  Plan { reel, revision, change: :add(name, Run { ..run, serial: revision + 1 }), scans }
 }
 
 // Returns none if the run already has those frames there, so a client can retry this too.
@@ -365,8 +383,12 @@ pub fn State.plan_amendment(
   volunteer: Str,
   reel: Name,
   name: Name,
+  serial: Serial?,
   amendment: Amendment,
 ) -> Plan? {
+  // **Rule 14.** It's for no run but the one with that serial.
+  claim if @saved_run(reel, name)?.serial != serial { fails Rejection.missing }
+
   // It's for the run's own volunteer, and is only skipped if those frames are already there.
   claim if succeeds {
     @saved_run(reel, name) is some(run) and run.volunteer == volunteer and any splice: Splice {
@@ -381,7 +403,10 @@ pub fn State.plan_amendment(
   }
 
   // Apart from the limits, it's only refused if it isn't the volunteer's or makes no sense.
-  claim if fails and @saved_run(reel, name) is some(run) and run.volunteer == volunteer {
+  claim if fails
+      and @saved_run(reel, name) is some(run)
+      and run.volunteer == volunteer
+      and run.serial == serial {
     fails Rejection.full or every splice: Splice { not run.is_splice_for(amendment, splice) }
   }
 
@@ -394,6 +419,7 @@ pub fn State.plan_amendment(
   }
 
   run = @run(reel, name)
+  if run.serial != serial { fail Rejection.missing }
   if run.volunteer != volunteer { fail Rejection.not_yours }
   splice = run.splice_for(amendment)
   if run.frames[splice.from..splice.to] == splice.frames { return none }

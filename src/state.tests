@@ -157,7 +157,15 @@ test "frames are wanted, and their images taken and listed, by number and not by
     .spliced(runs.Splice { from: 0, to: 0, frames: run_from("a").frames }))
   expect state.wanted_frames("r", "one") == [3, 1, 2]
 
-  offer = Offer { volunteer: "ann", reel: "r", run: "one", number: 3, signature: :mark(0xa) }
+  offer = Offer {
+    volunteer: "ann",
+    reel: "r",
+    run: "one",
+    serial: 1,
+    number: 3,
+    signature: :mark(0xa),
+  }
+
   expect state.add_image(offer, image_of(50).file)
   expect state.wanted_frames("r", "one") == [1, 2]
   lines = reports.reel_lines("r", state.stretches("r"), state.runs, state.images)
@@ -168,7 +176,8 @@ test "frames are wanted, and their images taken and listed, by number and not by
 
 fn State.plan_between(self, name: Name, left: Size, right: Size, run: Run) -> Plan {
   amendment = Amendment { left, right, frames: run.frames }
-  @plan_amendment("ann", "r", name, amendment) else panic("the frames are different")
+  @plan_amendment("ann", "r", name, @serial("r", name), amendment)
+    else panic("the frames are different")
 }
 
 test "an amendment has to leave both its run and its reel within their limits" {

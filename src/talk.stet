@@ -106,7 +106,7 @@ fn respond(edit connection: Connection, volunteer: Str, image_folder: Path, requ
       and frames == run.frames
   }
 
-  claim before commands.amend_run(_, who, reel, run, amendment) {
+  claim before commands.amend_run(_, who, reel, run, _, amendment) {
     request is :amend(r, n, left, right, _)
       and who == volunteer
       and (reel, run) == (r, n)
@@ -128,9 +128,22 @@ fn respond(edit connection: Connection, volunteer: Str, image_folder: Path, requ
   claim before commands.list_frames(reel, run) { request == :frames(reel, run) }
   claim before commands.add_image(_, offer, image, checksum) {
     request is :image(reel, run, number, signature, size, sum)
-      and offer == Offer { volunteer, reel, run, number, signature }
+      and offer == Offer { volunteer, reel, run, serial: offer.serial, number, signature }
       and checksum == sum
       and image.size == size
+  }
+
+  // **Rule 14.** An IMAGE or AMEND is for the run that had the name before the rest of it was read.
+  claim before commands.serial(_, _) {
+    read_frames never called and Connection.read_exact never called
+  }
+
+  claim before commands.amend_run(_, _, reel, run, serial, _) {
+    commands.serial(reel, run) returned (serial)
+  }
+
+  claim before commands.add_image(_, offer, _, _) {
+    commands.serial(offer.reel, offer.run) returned (offer.serial)
   }
 
   // What's sent is the command's own answer, and a change is only confirmed once it has been made.
@@ -176,8 +189,9 @@ fn respond(edit connection: Connection, volunteer: Str, image_folder: Path, requ
       send_listing(edit connection, commands.list_wanted(reel, name))
     }
     :amend(reel, run, left, right, frame_count) => {
+      serial = commands.serial(reel, run)
       amendment = Amendment { left, right, frames: read_frames(edit connection, frame_count) }
-      commands.amend_run(image_folder, volunteer, reel, run, amendment)
+      commands.amend_run(image_folder, volunteer, reel, run, serial, amendment)
       send_listing(edit connection, commands.list_wanted(reel, run))
     }
     :withdraw(reel, run) => {
@@ -186,8 +200,9 @@ fn respond(edit connection: Connection, volunteer: Str, image_folder: Path, requ
     }
     :want(reel, run) => send_listing(edit connection, commands.list_wanted(reel, run))
     :image(reel, run, number, signature, size, checksum) => {
+      serial = commands.serial(reel, run)
       image = connection.read_exact(size)
-      offer = Offer { volunteer, reel, run, number, signature }
+      offer = Offer { volunteer, reel, run, serial, number, signature }
       was_needed = commands.add_image(image_folder, offer, image, checksum)
       connection.send(if was_needed { "OK saved\n" } else { "OK unneeded\n" })
     }
