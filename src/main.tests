@@ -1118,6 +1118,37 @@ test "a request that's waiting for the disk or its turn doesn't reach a new run 
   })
 }
 
+// ## Restoring files
+
+test "a file that's damaged or gone is restored by sending its image again" {
+  with_server(() => {
+    add_five_images()
+    reads = "WANT r x\nREEL r\n"
+    before = send("bob", reads)
+    scenarios.write_file(path_of("x3"), "zz")
+    scenarios.remove_file(path_of("x4"))
+
+    expect send("ann", image_line("x 3 3", "x3") + "zz") == "ERR checksum"
+    expect send_image("ann", "x 3 3", "other") == "OK unneeded"
+    expect send_image("bob", "x 3 3", "x3") == "ERR not_yours"
+    expect send("bob", "FETCH r x 3\n") == "ERR damaged"
+    expect before.starts_with("OK 0\n") and send("bob", reads) == before
+
+    for number in [3, 4] {
+      expect send_image("ann", "x {number} {number}", "x{number}") == "OK saved"
+    }
+
+    if each(false, true) { restart() }
+    for number in [3, 4] {
+      expect send("bob", "FETCH r x {number}\n") == fetch_reply("x{number}")
+    }
+
+    expect send_image("ann", "x 3 3", "x3") == "OK unneeded"
+    expect files() == names("x", [1, 2, 3, 4, 5])
+    expect send("bob", reads) == before
+  })
+}
+
 // ## Slips
 
 test "a row gives a line at each end where both runs go on, if it has three marks and one place" {
