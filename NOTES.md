@@ -21,6 +21,7 @@ None.
 12. Once my WITHDRAW or AMEND is confirmed, the images that it took out no longer fill the disk.
 13. A WITHDRAW or AMEND that's refused, or that changes nothing, deletes no file.
 14. An IMAGE or AMEND never touches any run but the one that it was sent for.
+15. Restoring a file only ever puts back the bytes that were confirmed for that frame.
 
 ## Other rules
 - An overlap is long enough if it has three different signatures that aren't blank.
@@ -62,8 +63,9 @@ None.
 - An image that isn't needed is discarded without being checked.
 - When a join is undone, or a run is amended or withdrawn, frames that weren't needed may be wanted
   again.
-- If an image's file is damaged on the disk, FETCH says so and the log names the file. Restore it
-  from a backup, or withdraw the run and send it again.
+- If an image's file is damaged on the disk, FETCH says so and the log names the file. WANT and REEL
+  don't change, and nothing searches for damage. For an IMAGE that would restore it, a file that can't
+  be read counts as damaged.
 - A RUN, AMEND, WITHDRAW, GAPS or SLIPS that needs over 8 s of processor time gets `ERR tangled`, and
   changes nothing. That takes thousands of look-alike frames in a row, or a large reel on which
   hundreds of runs begin or end in the same repeat, or many stretches end in hundreds of blanks. No

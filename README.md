@@ -116,6 +116,13 @@ src/rejection.stet explains each `ERR` word but two. `token` means that HELLO wa
 After `down`, or no reply, a write may or may not have been saved, and it's safe to send it again.
 The server closes the connection after `bad`, `token` and `down`, and after five idle minutes.
 
+## Restoring a damaged file
+
+If FETCH says `ERR damaged`, the run's volunteer can send that frame's IMAGE again. If it has the
+checksum that was recorded for the frame, and the file is damaged or gone, the file is put back and the
+reply is `OK saved`. No FETCH need come first, and the usual refusals apply, including `ERR checksum`.
+If the file is sound, or the checksum is another, the reply is `OK unneeded`.
+
 ## Mending a slip
 
 A scanner may misread, skip or double a frame, and one such slip in an overlap stops the join. With a
@@ -198,6 +205,9 @@ store, which is the library that saves the reels, to give back what it was given
 - **Checksums (6).** An image's checksum is checked each time that it's saved or fetched, and it's
   proved that neither skips the check. FETCH only sends bytes that match the checksum which was
   recorded for that frame.
+- **Restoring (15).** An IMAGE that isn't wanted only writes a file if it's from the run's own volunteer,
+  and its bytes match the checksum that was recorded for that frame. That it writes one just when the
+  file is damaged or gone is only tested.
 - **Saving (7).** `OK saved` is only sent after the image's file and its record have been saved, and
   a RUN or AMEND is only confirmed once it has been saved or was already there. No change drops or
   replaces an image's record while its frame is there.

@@ -143,10 +143,15 @@ pub fn add_image(folder: Path, offer: Offer, image: [u8], checksum: Checksum) ->
   }
 
   claim before State.wants(_, asked) { asked == offer }
-  claim if succeeds and result { save_image returned true }
-  claim if succeeds and not result { State.wants returned false or save_image returned false }
+  claim before restore_image(_, restored, bytes, sum) {
+    restored == offer and bytes == image and sum == checksum
+  }
 
-  if not database.state().wants(offer) { return false }
+  claim if succeeds {
+    save_image returned (result) or (State.wants returned false and restore_image returned (result))
+  }
+
+  if not database.state().wants(offer) { return restore_image(folder, offer, image, checksum) }
   was_needed = save_image(folder, offer, image, checksum) catch e {
     if e is not Rejection(:checksum) { deletion.delete_unneeded(folder, [checksum]) }
     fail e
@@ -167,6 +172,29 @@ fn save_image(folder: Path, offer: Offer, image: [u8], checksum: Checksum) -> Bo
 
     // This asks again, since the frame may have gone, or a sharper image come, during the write.
     database.change(rules.no_caller(), (state, _) => state.add_image(offer, file))
+  })
+}
+
+// Returns false, and writes nothing, unless this is the frame's own image and its file is damaged
+// or gone. A removal's deletion waits for the hold, so the file can't outlast the frame.
+fn restore_image(folder: Path, offer: Offer, image: [u8], checksum: Checksum) -> Bool {
+  // **Rule 15.** `save` only writes bytes that have this checksum.
+  claim before image_files.save(_, _, sum) {
+    last State.file_for(_, offer) returned some(recorded)
+      and recorded.checksum == sum
+      and last image_files.is_sound(folder, recorded) returned false
+  }
+
+  claim before State.file_for(saved, _) { is_latest(saved) }
+  claim if succeeds { result == (image_files.save returned _) }
+  claim if succeeds { result == (image_files.is_sound returned false) }
+
+  deletion.hold_off(checksum, () => {
+    file = database.state().file_for(offer) else return false
+    if file.checksum != checksum or image_files.is_sound(folder, file) { return false }
+    _ = image_files.save(folder, image, checksum)
+    _ = database.state().file_for(offer)  // This fails if the frame went during the write.
+    true
   })
 }
 

@@ -4,6 +4,7 @@ import cores
 import error
 import io
 import sha256
+import tasks
 import server/store
 import ./rejection { Rejection }
 
@@ -35,6 +36,24 @@ pub fn load(folder: Path, file: ImageFile) -> List<u8> {
 
   if checksum_of(image) != file.checksum { report_damage(file) }
   image
+}
+
+// Whether the file can be read, and holds its image. It's read in pieces, since the caller has one
+// copy of the image already, and there may be no memory for another.
+pub fn is_sound(folder: Path, file: ImageFile) -> Bool {
+  var hash = sha256.Sha256()
+  {
+    opened = io.open(path_of(folder, file.checksum))
+    if opened.size() != file.size { return false }
+    opened.read_with(piece => {
+      hash.add(piece)
+      if not tasks.yield_now() { fail error.other("a checksum was canceled") }
+    })
+  } catch io.Error(_) {
+    return false
+  }
+
+  hash.digest() == file.checksum
 }
 
 // A file that has already gone is no failure. A power failure can undo this until `folder` is

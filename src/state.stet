@@ -316,6 +316,17 @@ pub fn State.wants(self, offer: Offer) -> Bool {
   @images.wants(@runs, offer.reel, runs, place.position_of(index), frame)
 }
 
+// The file of the image that has been received for the offered frame, if one has.
+pub fn State.file_for(self, offer: Offer) -> ImageFile? {
+  claim succeeds == @is_good(offer)
+  claim if succeeds {
+    result == @images.received(offer.reel, offer.run, offer.number)?.file
+  }
+
+  _ = @offered(offer)
+  @images.file(offer.reel, offer.run, offer.number)
+}
+
 // Returns false, and changes nothing, if the image isn't needed.
 pub fn State.add_image(edit self, offer: Offer, file: ImageFile) -> Bool {
   claim succeeds == ((old self).is_good(offer) and (old self).is_placed(offer.reel, offer.run))

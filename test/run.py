@@ -123,6 +123,12 @@ def largest_image():
     assert client.listing(run_request("large", "one", [1])) == [["1"]]
     assert client.send_image("large", "one", 1, 1, image) == "OK saved"
     assert client.fetch("large", "one", 1) == image
+    assert client.send_image("large", "one", 1, 1, image) == "OK unneeded"
+    with open(f"data/images/{hashlib.sha256(image).hexdigest()}", "r+b") as file:
+        file.seek(-1, os.SEEK_END)
+        file.write(bytes([image[-1] ^ 1]))
+    assert client.send_image("large", "one", 1, 1, image) == "OK saved"
+    assert client.fetch("large", "one", 1) == image
 
 
 def longest_runs():
