@@ -44,6 +44,7 @@ test "whatever the runs, each is whole in one stretch, and no join is left to ma
 
   listed = scans.filter(scan => not scan.signatures.is_empty())
   stretches = assemble(listed)
+  expect stretches == assemble_plainly(listed)
 
   var found = Map<Text, List<Signature>>()
   for stretch in stretches {
@@ -167,5 +168,48 @@ test "one run of the whole reel keeps every join true, whenever it arrives" (see
   whole = Span { from: 0, to: reel.size, is_backward: rng.chance(0.5) }
   for at in 0..=others.size {
     expect World { reel, spans: others[..at] + [whole] + others[at..] }.wrong_joins() == []
+  }
+}
+
+// ## Against a plain version
+
+// Makes the same joins in the same order, but asks the rule about every pair, every time.
+fn assemble_plainly(scans: [Scan]) -> List<Stretch> {
+  var stretches = scans.map(scan => Stretch.of_run(scan.name, scan.signatures)), at = 0
+  while at < stretches.size {
+    joins = List.filled_by(stretches.size, other => other).filter_map(other => {
+      if other == at { return none }
+      (earlier, later) = (min(at, other), max(at, other))
+      (first, second) = (stretches[earlier].signatures, stretches[later].signatures)
+      Join { earlier, later, place: try overlap.find_join(first, second, stretches) }
+    })
+
+    at += 1
+    join = joins.first() else continue
+    later = stretches.remove(join.later)
+    stretches[join.earlier] = stretches[join.earlier].joined(later, join.place)
+    at = join.earlier
+  }
+
+  stretches.map(stretch => as_usually_wound(stretch))
+}
+
+test "no shortcut changes a join, with blanks, repeats, and misread or doubled frames" (seed: u64) {
+  var rng = random.new(seed)
+  for _ in 0..5 {
+    reel = if rng.chance(0.5) { repeats.draw_reel(edit rng) } else { copy films.reel }
+    spans = repeats.draw_spans(edit rng, reel) + repeats.draw_spans(edit rng, reel)
+    var scans = World { reel, spans }.scans()
+    for _ in 0..rng.below(4) {
+      edit signatures = scans[rng.below(scans.size)].signatures
+      at = rng.below(signatures.size)
+      if rng.chance(0.3) {
+        signatures.insert(at, signatures[at])
+      } else {
+        signatures[at] = :mark(u64(rng.below(40)))
+      }
+    }
+
+    expect assemble(scans) == assemble_plainly(scans)
   }
 }
