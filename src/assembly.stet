@@ -1,13 +1,20 @@
 // Joins a reel's runs into stretches. It always starts from the separate runs, so a join that a
 // later run has put in doubt isn't made again.
-import ./frames { Signature }
+import ./gaps { Side }
 import ./overlap
 import ./placement { Placement }
 import ./seams
 import ./stretch { Scan, Stretch }
+import ./trios { Candidate }
 
 // The stretch at index `later` goes at `place` along the one at `earlier`.
 data Join { earlier: Size, later: Size, place: Placement }
+
+// How many frames at each end of a stretch have been found to be too few for a join. One misread
+// can put most overlaps in doubt, and without this the whole reel would be searched to refuse each.
+data Doubt { before: Size = 0, after: Size = 0 }
+
+fn Doubt.covers(self, stretch: Stretch) -> Bool { max(@before, @after) == stretch.signatures.size }
 
 // `scans` is in the order that the runs arrived, and the result is in the order of each stretch's
 // earliest run.
@@ -27,12 +34,13 @@ pub fn assemble(scans: [Scan]) -> List<Stretch> {
 
   // Each join followed the whole rule, as judged against stretches that had every run in them.
   claim before Stretch.joined(first, second, place) {
-    last next_join(stretches, _) returned _
+    last next_join(stretches, _, _) returned _
       and overlap.may_join(first.signatures, second.signatures, place, stretches)
       and seams.have_every_scan(stretches, scans)
   }
 
   var stretches = scans.map(scan => Stretch.of_run(scan.name, scan.signatures))
+  var doubts = List.filled(scans.size, Doubt {})
 
   // The stretches before `at` can't be joined to any other. Only growing changes that for a pair,
   // since whatever shows an overlap in two places still does after it has been joined.
@@ -46,7 +54,7 @@ pub fn assemble(scans: [Scan]) -> List<Stretch> {
     invariant every stretch in stretches { stretch.is_all_scanned() }
     invariant every stretch in stretches { seams.holds_together(stretch, scans) }
 
-    if next_join(stretches, at) is some(join) {
+    if next_join(stretches, at, edit doubts) is some(join) {
       spec before = stretches
       later = stretches.remove(join.later)
       stretches[join.earlier] = stretches[join.earlier].joined(later, join.place)
@@ -58,6 +66,8 @@ pub fn assemble(scans: [Scan]) -> List<Stretch> {
         before,
         scans,
       )
+      _ = doubts.remove(join.later)
+      doubts[join.earlier] = Doubt {}
       at = join.earlier
     } else {
       at += 1
@@ -68,7 +78,7 @@ pub fn assemble(scans: [Scan]) -> List<Stretch> {
 }
 
 // Finds a stretch that may be joined with the one at index `at`.
-fn next_join(stretches: [Stretch], at: Size) -> Join? {
+fn next_join(stretches: [Stretch], at: Size, edit doubts: [Doubt]) -> Join? {
   claim if result is some(join) {
     join.earlier < join.later < stretches.size
       and overlap.may_join(
@@ -79,55 +89,34 @@ fn next_join(stretches: [Stretch], at: Size) -> Join? {
       )
   }
 
-  for other in worth_lining_up(stretches, at) {
+  if doubts[at].covers(stretches[at]) { return none }
+  own = stretches[at].signatures
+  for Candidate { other, low, high } in trios.worth_lining_up(stretches, at) {
+    if doubts[other].covers(stretches[other]) { continue }
+    [fit] = overlap.fits_between(own, stretches[other].signatures, low, high)
+        .filter(place => overlap.is_long_enough(overlap.overlap_of(own, place)))
+      else continue
+
+    // The overlap is all of this stretch, or else one end of the other.
+    shared = overlap.overlap_of(own, fit).size
+    owner = if shared == own.size { at } else { other }
+    side: Side = if 0 <= fit.position_of(0) < own.size { :before } else { :after }
+    edit too_few = if side is :before { doubts[owner].before } else { doubts[owner].after }
+    if shared <= too_few { continue }
+
     earlier = min(at, other)
     later = max(at, other)
-    place = overlap.find_join(stretches[earlier].signatures, stretches[later].signatures, stretches)
-      else continue
-    return Join { earlier, later, place }
+    if overlap.find_join(stretches[earlier].signatures, stretches[later].signatures, stretches)
+        is some(place) {
+      return Join { earlier, later, place }
+    }
+
+    least = gaps.least_overlap(stretches[owner], side, stretches)
+    too_few = if least is some(enough) { enough - 1 } else { stretches[owner].signatures.size }
   }
 
   none
 }
-
-// A quick test that rules out most stretches, before their frames are lined up with the one at
-// `at`. An overlap takes in an end of one piece, and if it's long enough, the trio at that end.
-fn worth_lining_up(stretches: [Stretch], at: Size) -> List<Size> {
-  claim every other in result { other < stretches.size and other != at }
-
-  own = trios_of(stretches[at].signatures)
-  own_set = Set.of(own)
-  own_ends = ends_of(own)
-  var others = List<Size>()
-  for other, stretch in stretches {
-    if other == at { continue }
-    theirs = trios_of(stretch.signatures)
-    if ends_of(theirs).any(trio => own_set.has(trio)) or own_ends.any(trio => theirs.has(trio)) {
-      others.push(other)
-    }
-  }
-
-  others
-}
-
-// Three different marks that follow one another, apart from blanks and doubled marks. The lower of
-// the outer two comes first, so it's the same whichever way the film was wound.
-type Trio = (u64, u64, u64)
-
-fn trios_of(signatures: [Signature]) -> List<Trio> {
-  var marks = signatures.filter_map(signature => if signature is :mark(mark) { mark } else { none })
-  marks.dedup()
-  var trios = List<Trio>()
-  for i in 2..marks.size {
-    low = min(marks[i - 2], marks[i])
-    high = max(marks[i - 2], marks[i])
-    if low != high { trios.push((low, marks[i - 1], high)) }
-  }
-
-  trios
-}
-
-fn ends_of(trios: [Trio]) -> List<Trio> { trios.first_items(1) + trios.last_items(1) }
 
 // Volunteers only sometimes wind backward, so most of a stretch's runs show its true direction.
 fn as_usually_wound(stretch: Stretch) -> Stretch {

@@ -64,6 +64,10 @@ test "whatever the runs, each is whole in one stretch, and no join is left to ma
   }
 }
 
+fn worth_lining_up(stretches: [Stretch], at: Size) -> List<Size> {
+  trios.worth_lining_up(stretches, at).map(candidate => candidate.other)
+}
+
 // Lining a pair up takes as long as the longer one, and is done again after each join. So it has to
 // be kept for pairs that may overlap, however many other frames look alike.
 test "runs from different places aren't lined up for the look-alike frames inside them" (

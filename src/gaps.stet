@@ -37,6 +37,16 @@ pub fn advise(stretches: [Stretch], at: Size, side: Side) -> Advice {
 // The fewest frames at one end of `stretch` that a new run has to repeat to be joined there.
 // Returns none if even the whole stretch is too short, or fits in more than one place.
 fn shortest_anchor(stretch: Stretch, side: Side, stretches: [Stretch], longer_than: Size) -> Size? {
+  enough = try least_overlap(stretch, side, stretches)
+  for size in max(enough, longer_than + 1)..=stretch.signatures.size {
+    if not has_rival_fit(stretch.signatures, side, size) { return size }
+  }
+
+  none
+}
+
+// The fewest frames at one end of `stretch` that are long enough, and are in one place, if any are.
+pub fn least_overlap(stretch: Stretch, side: Side, stretches: [Stretch]) -> Size? {
   if not is_anchor(stretch.signatures, stretches) { return none }
 
   // An anchor is still one if it's made longer, so this can search by halves.
@@ -50,11 +60,7 @@ fn shortest_anchor(stretch: Stretch, side: Side, stretches: [Stretch], longer_th
     }
   }
 
-  for size in max(enough, longer_than + 1)..=stretch.signatures.size {
-    if not has_rival_fit(stretch.signatures, side, size) { return size }
-  }
-
-  none
+  enough
 }
 
 // Whether a run that starts with the `size` frames at one end would also fit the stretch by just

@@ -69,7 +69,12 @@ fn agrees(first: [Signature], second: [Signature], place: Placement) -> Bool {
 }
 
 // Every place along `first` where `second` agrees with it, and starts within the given range.
-fn fits_between(first: [Signature], second: [Signature], low: Int, high: Int) -> List<Placement> {
+pub fn fits_between(
+  first: [Signature],
+  second: [Signature],
+  low: Int,
+  high: Int,
+) -> List<Placement> {
   claim every place in result { low <= place.start <= high and is_fit(first, second, place) }
   claim every place: Placement {
     if low <= place.start <= high and is_fit(first, second, place) { result.has(place) }
