@@ -35,6 +35,12 @@ def long_misfit():
     return long + [scan(496, 505)] * 245 + [scan(1000 + 9 * i, 1009 + 9 * i) for i in range(250)]
 
 
+def long_in_doubt():
+    """Short runs carry on from a long stretch, whose end is in doubt."""
+    long = [scan(i * 17_000, i * 17_000 + 17_010) for i in range(5)]
+    return long + [scan(84_990, 85_010, 84_990)] + [scan(85_000, 85_030)] * 494
+
+
 def drawn():
     size = random.choice([300, 3000, 20_000])
     spans = [(0, size)] * random.randint(0, 3)
@@ -64,7 +70,8 @@ def check(reel, runs):
 random.seed(1)
 server = start_server()
 try:
-    for number, make in enumerate([all_in_doubt, meeting_in_doubt, long_misfit] + [drawn] * 6):
+    named = [all_in_doubt, meeting_in_doubt, long_misfit, long_in_doubt]
+    for number, make in enumerate(named + [drawn] * 6):
         check(f"{make.__name__}{number}", make())
 finally:
     server.kill()

@@ -132,40 +132,59 @@ pub spec fn has_one_place(overlap: [Signature], stretches: [Stretch]) -> Bool {
 pub fn is_in_one_place(overlap: [Signature], stretches: [Stretch]) -> Bool {
   claim if result { has_one_place(overlap, stretches) }
 
-  // What has been seen around the overlap, by its distance from the overlap's first frame.
-  var surroundings = Map<Int, Signature>()
+  // What has been seen, reading on from the overlap's first frame, and back from its last.
+  var onward = List<Signature>(), backward = List<Signature>()
   for at, stretch in stretches {
     invariant every done in stretches[..at] {
       is_seen_once_at_most(done.signatures, overlap)
-        and is_recorded(done.signatures, overlap, surroundings)
+        and is_recorded(done.signatures, overlap, onward, backward)
     }
 
     piece = stretch.signatures
     sightings = fits_between(piece, overlap, 0, piece.size - overlap.size)
     if sightings.size > 1 { return false }
     sighting = sightings.first() else continue
-    spec before = surroundings
-    for position, signature in piece {
-      invariant every distance, seen in before { surroundings.get(distance) == seen }
-      invariant every i in 0..position { surroundings.get(sighting.index_at(i)) == piece[i] }
-
-      if surroundings.get_or_insert(sighting.index_at(position), signature) != signature {
-        return false
-      }
-    }
+    if not record(edit onward, piece, sighting) { return false }
+    if not record(edit backward, piece, sighting.turned()) { return false }
   }
 
   true
 }
 
+// Reads `piece` to its end, from `place`'s first frame and in its direction. Returns false if that
+// differs from `seen`, and otherwise adds whatever is new.
+fn record(edit seen: List<Signature>, piece: [Signature], place: Placement) -> Bool {
+  require 0 <= place.start <= piece.size - place.size
+  claim seen.size >= (old seen).size and every i, signature in old seen { seen[i] == signature }
+  claim if result { reads_as(piece, place, seen) }
+
+  count = if place.is_backward { place.end() } else { piece.size - place.start }
+  for index in 0..count {
+    invariant index <= seen.size and every i in 0..index { seen[i] == piece[place.position(i)] }
+
+    signature = piece[place.position_of(index)]
+    if index == seen.size { seen.push(signature) }
+    if seen[index] != signature { return false }
+  }
+
+  true
+}
+
+spec fn reads_as(piece: [Signature], place: Placement, seen: [Signature]) -> Bool {
+  every i in 0..piece.size {
+    if place.index_at(i) >= 0 { seen.get(place.index_at(i)) == piece[i] }
+  }
+}
+
 spec fn is_recorded(
   piece: [Signature],
   overlap: [Signature],
-  surroundings: Map<Int, Signature>,
+  onward: [Signature],
+  backward: [Signature],
 ) -> Bool {
   every place: Placement {
     if is_sighting(piece, overlap, place) {
-      every i in 0..piece.size { surroundings.get(place.index_at(i)) == piece[i] }
+      reads_as(piece, place, onward) and reads_as(piece, place.turned(), backward)
     }
   }
 }

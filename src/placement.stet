@@ -33,6 +33,9 @@ pub fn Placement.index_at(self, position: Int) -> Int {
   if @is_backward { @end() - 1 - position } else { position - @start }
 }
 
+// The same positions, read the other way.
+pub fn Placement.turned(self) -> Placement { Placement { ..self, is_backward: not @is_backward } }
+
 // Where this list lies once the one that it's along is itself put at `outer`.
 pub fn Placement.within(self, outer: Placement) -> Placement {
   claim result.size == @size
