@@ -14,14 +14,18 @@ def marks(start, size):
     return range((1 << 63) + start, (1 << 63) + start + size)
 
 
-def adds_reel(client, size=3000):
-    reply = client.ask(run_request(f"filler{next(fillers)}", "x", marks(0, size)))
+def adds_run(client, reel, run, size):
+    reply = client.ask(run_request(reel, run, marks(0, size)))
     if reply == "ERR down":
         return False
     assert reply == f"OK {size}", reply
     for _ in range(size):
         client.stream.readline()
     return True
+
+
+def adds_reel(client):
+    return adds_run(client, f"filler{next(fillers)}", "x", 3000)
 
 
 def ask_when_full(request):
@@ -59,7 +63,32 @@ def four_reels():
     assert adds_reel(Client())
 
 
-for check in [four_reels]:
+def largest_removals():
+    """The reel, its runs, their images and their names are all as large as they may be."""
+    for reel in "a" * 64, "w" * 64:
+        send_with_images(reel, "x" * 64, marks(0, 20_000))
+        for i in range(1, 5):
+            Client().listing(run_request(reel, f"run{i}", marks(19_997 * i, 20_000)))
+
+    assert ask_when_full(f"AMEND {'a' * 64} run4 19999 0 0") == "OK 19999"
+    assert ask_when_full(f"AMEND {'a' * 64} {'x' * 64} 0 19998 0") == "OK 0"
+    assert ask_when_full(f"WITHDRAW {'w' * 64} {'x' * 64}") == "OK"
+    assert len(os.listdir("data/images")) == 3
+
+
+def removals_that_take_memory():
+    """Undoing a join leaves more positions than there were. Memory is filled with such reels."""
+    client, count = Client(), 0
+    while all(adds_run(client, f"reel{count}", f"run{i}", 20_000) for i in range(5)):
+        count += 1
+    assert count >= 15
+    for i in range(count):
+        for run in range(5):
+            assert ask_when_full(f"AMEND reel{i} run{run} {10 + run} {12 + run} 0") == "OK 19999"
+    assert ask_when_full("WITHDRAW reel0 run0") == "OK"
+
+
+for check in four_reels, largest_removals, removals_that_take_memory:
     os.mkdir(check.__name__)
     os.chdir(check.__name__)
     server = start_server(STET_MEMORY="128M")
