@@ -22,6 +22,8 @@ None.
 13. A WITHDRAW or AMEND that's refused, or that changes nothing, deletes no file.
 14. An IMAGE or AMEND never touches any run but the one that it was sent for.
 15. Restoring a file only ever puts back the bytes that were confirmed for that frame.
+16. A full disk or full memory doesn't stop me from taking out a run or frames, within the limits that
+    README.md gives.
 
 ## Other rules
 - An overlap is long enough if it has three different signatures that aren't blank.
@@ -70,6 +72,8 @@ None.
   changes nothing. That takes thousands of look-alike frames in a row, or a large reel on which
   hundreds of runs begin or end in the same repeat, or many stretches end in hundreds of blanks. No
   reel is known that makes SLIPS so slow.
+- An AMEND that has lines and changes anything counts as an addition when room is short, even if it
+  takes out more frames than it adds.
 - When memory is short, a large IMAGE, FETCH, REEL, GAPS, SLIPS or FRAMES waits for some, and gets
   `ERR down` if none comes in 30 to 60 s. A client that then reads none of a large reply for 2 s may
   be cut off.

@@ -51,8 +51,8 @@ There's no quota, since you choose the volunteers, so any one of them can fill t
 - **Memory.** Every reel stays in memory, though its images don't. Allow about 25 bytes for each frame
   of each run, 8 more once that run has been amended, and 130 for each image that's received. So a reel
   of 3,000 frames that was scanned once takes about 470 KB, and one at the limits up to about 17 MB.
-  The reels may use three quarters of the server's memory, which you can limit with a setting such as
-  `STET_MEMORY=2G`.
+  You can limit the server's memory with a setting such as `STET_MEMORY=2G`. The reels may use 70% of
+  it, less what's kept for removals (below).
 - **Disk.** WITHDRAW deletes the files of the run's images, and AMEND those of the frames that it
   removes, before they reply. An image that's still arriving when its frame is taken out leaves no
   file. One that has only been outdone by a sharper one stays. Images with the same bytes share one
@@ -63,12 +63,31 @@ may a WITHDRAW or AMEND that was saved but got `ERR down` or no reply. Those tha
 which never deleted any stay too. If a file can't be deleted, the request still succeeds, and the log
 names the file.
 
-Once the memory or the disk is full, a RUN, AMEND or IMAGE that would add anything gets `ERR down`, and
-its connection is closed. The log says why. What was saved can still be read, but if it's the memory
-that's full, a large FETCH or listing may get `ERR down` too, and a WITHDRAW of thousands of images may
-be cut off with no reply.
-
 Once this build has added a run, an earlier build won't open the data.
+
+### When it's full
+
+Once the memory or the disk is full, a RUN, AMEND or IMAGE that would add a frame or an image gets
+`ERR down`, and its connection is closed. The log says why. What was saved can still be read, but if
+it's the memory that's full, a large FETCH or listing may get `ERR down` too.
+
+A *removal* is a WITHDRAW, or an AMEND with no lines. Removals still work, at the first try, on an
+otherwise idle server with 128M or more. The server keeps room for them, by refusing additions sooner.
+
+- **Memory.** It keeps the amounts below, where *names* is the most characters that any run's name and
+  its reel's have together. At 128M, with 20 such characters, that leaves room for about 900 reels of
+  3,000 frames with no images, or 110 with all of theirs. Without it, 1,400 or 200 would fit.
+
+  | Kept for | Bytes |
+  |-|-|
+  | Each frame of each run | 8, or 20 if it adds no position to its stretch |
+  | Each image | 50 + names |
+  | Assembling a reel | 80 for each frame, up to 8 MB |
+  | Taking out a run's images | 600 + 5 × names for each image, up to as many as the longest run has frames. That's 25 MB at most |
+
+**The limit** is a start with no room left, as on data that an earlier build filled, or with a lower
+`STET_MEMORY`. A removal may then get `ERR down` or no reply. Start the server with twice the memory,
+and take out runs until it would accept a new one with the usual amount.
 
 ## The protocol
 

@@ -10,6 +10,7 @@ import ./frames { FrameNumber }
 import ./image_files { Checksum, ImageFile }
 import ./rejection { Rejection }
 import ./reports
+import ./room
 import ./runs { Amendment, Run, Serial }
 import ./state { database, Name, Offer, Plan, State }
 
@@ -122,7 +123,12 @@ inline fn in_turn<E>(reel: Name, change: fn() fails E) {
 // while its change was being saved.
 fn carry_out(plan: Plan) -> List<Checksum>? {
   assembled = compute(() => plan.assembled())
-  database.change(rules.no_caller(), (state, _) => state.apply(assembled))
+  is_removal = plan.added_frames() == 0
+  if not is_removal { room.check() }
+  database.change(rules.no_caller(), (state, tx) => {
+    if is_removal { tx.allow_when_full() }
+    state.apply(assembled)
+  })
 }
 
 pub fn list_wanted(reel: Name, run: Name) -> List<Text> {
@@ -169,6 +175,7 @@ fn save_image(folder: Path, offer: Offer, image: [u8], checksum: Checksum) -> Bo
 
   deletion.hold_off(checksum, () => {
     file = image_files.save(folder, image, checksum)
+    room.check()
 
     // This asks again, since the frame may have gone, or a sharper image come, during the write.
     database.change(rules.no_caller(), (state, _) => state.add_image(offer, file))

@@ -127,6 +127,8 @@ pub fn Images.file(self, reel: Str, run: Str, number: FrameNumber) -> ImageFile?
   @by_frame.get((reel, run, number - 1))?.file
 }
 
+pub fn Images.count(self) -> Size { @by_frame.size() }
+
 // Whether any frame's image is in the file that has this checksum.
 pub fn Images.needs_file(self, checksum: Checksum) -> Bool {
   claim result == any reel: Text, run: Text, key: Int {

@@ -1,6 +1,7 @@
 // These tests run the real main on a simulated network, disk and clock.
 import codec
 import random
+import runtime
 import sha256
 import tasks
 import server/scenarios {
@@ -857,6 +858,26 @@ test "a withdrawal makes room on a full disk, while others' writes are being ref
     })
 
     expect reply == "OK"
+    expect files() == []
+  })
+}
+
+test "when memory is short, additions are refused, but not removals, repeats or restores" {
+  with_server(() => {
+    add_five_images()
+    _ = list_run("ann", "y", "a")
+    scenarios.remove_file(path_of("x1"))
+    runtime.simulate_memory_shortage(true)
+    expect send(
+      "ann",
+      each("RUN r z 1\nb 50\n", "AMEND r y 1 0 1\nb 50\n", image_line("y 1 a", "y1") + "y1"),
+    ) == "ERR down"
+
+    reconnect("ann")
+    expect list_run("ann", "y", "a") == listing([1])
+    expect send_image("ann", "x 1 1", "x1") == "OK saved"
+    expect amend("x 4 0", "") == "OK 0"
+    expect send("ann", "WITHDRAW r x\n") == "OK"
     expect files() == []
   })
 }

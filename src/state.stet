@@ -13,7 +13,7 @@ import ./stretch { PlacedRun, Scan, Stretch }
 
 // A real reel has a few thousand frames, so these leave room to scan one many times over.
 pub const max_frames_per_run = 20_000
-const max_frames_per_reel = 100_000
+pub const max_frames_per_reel = 100_000
 const max_runs_per_reel = 500
 
 const name_characters =
@@ -29,8 +29,33 @@ data Reel {
   stretches: List<Stretch> = [],
 }
 
+fn Reel.run_sizes(self) -> List<Size> {
+  @stretches.flat_map(stretch => stretch.runs.map(run => run.place.size))
+}
+
+fn Reel.position_count(self) -> Int { @stretches.sum(stretch => stretch.signatures.size) }
+
+// These give `usage` without a walk of every reel. The totals are all kept under one key.
+data ReelIndexes {
+  frames: store.Index<Int>,
+  positions: store.Index<Int>,
+  longest_run: store.Index<Int>,
+  longest_names: store.Index<Int>,
+}
+
+const all_reels = 0
+
+ReelIndexes is store.Indexes<Text, Reel> {
+  fn add_keys(edit self, name: Text, reel: Reel) {
+    @frames.add_amount(all_reels, reel.run_sizes().sum())
+    @positions.add_amount(all_reels, reel.position_count())
+    @longest_run.add(reel.run_sizes().max() else 0)
+    @longest_names.add(reel.run_names.map(run => name.size + run.size).max() else 0)
+  }
+}
+
 pub type State {
-  reels: store.Table<Text, Reel> = store.Table(),
+  reels: store.Table<Text, Reel, store.InMemory, ReelIndexes> = store.Table(),
   pub readonly runs: Runs = store.Table(),
   pub readonly images: Images = Images(),
 }
@@ -135,17 +160,39 @@ pub fn State.run_size(self, reel: Str, name: Str) -> Int {
 }
 
 pub fn State.position_count(self, reel: Str) -> Int {
-  @reels.read(reel, row => row.stretches.sum(stretch => stretch.signatures.size))
-    else fail Rejection.missing
+  @reels.read(reel, row => row.position_count()) else fail Rejection.missing
 }
 
 pub fn State.frame_count(self, reel: Str) -> Int {
-  @reels.read(reel, row => row.stretches.sum(stretch => stretch.runs.sum(run => run.place.size)))
-    else fail Rejection.missing
+  @reels.read(reel, row => row.run_sizes().sum()) else fail Rejection.missing
 }
 
 pub fn State.stretch_count(self, reel: Str) -> Int {
   @reels.read(reel, row => row.stretches.size) else fail Rejection.missing
+}
+
+// How much the store holds, in all of its reels.
+pub data Usage {
+  frames: Size,
+  positions: Size,
+  images: Size,
+  longest_run: Int,
+  longest_names: Int,  // This is for a reel's name and one of its runs' together.
+}
+
+pub fn State.usage(self) -> Usage {
+  Usage {
+    frames: @reels.sum_by(it => it.frames, all_reels),
+    positions: @reels.sum_by(it => it.positions, all_reels),
+    images: @images.count(),
+    longest_run: @highest(it => it.longest_run),
+    longest_names: @highest(it => it.longest_names),
+  }
+}
+
+inline fn State.highest(self, by: pure fn(ReelIndexes) -> store.Index<Int>) -> Int {
+  for row in @reels.all_by(by).reversed() { return row.walk_key() }
+  0
 }
 
 fn State.revision(self, reel: Str) -> Int { @reels.read(reel, row => row.revision) else 0 }
@@ -360,6 +407,15 @@ pub type Plan {
   revision: Int,  // The reel's revision when this was planned.
   change: Change,
   scans: List<Scan>,  // The runs that the reel will have.
+}
+
+// This is 0 just for a WITHDRAW, or an AMEND with no lines.
+pub fn Plan.added_frames(self) -> Size {
+  match @change {
+    :add(_, run) => run.frames.size
+    :amend(_, splice) => splice.frames.size
+    :withdraw(_) => 0
+  }
 }
 
 // Returns none if the reel already has this very run, so a client can retry after a lost reply.

@@ -217,3 +217,16 @@ test "a file is needed until the last image that's in it has gone, in whichever 
   _ = held.remove_run("s", "one")
   expect not held.needs_file(image.file.checksum)
 }
+
+// ## Usage
+
+test "usage follows a reel's runs as they come and go" {
+  var state = state_with("12345")
+  plan = state.plan_run("r", "x", run_from("3456")) else panic("the run is new")
+  _ = state.apply(plan.assembled())
+  expect state.usage()
+    == Usage { frames: 9, positions: 6, images: 0, longest_run: 5, longest_names: 6 }
+  _ = state.apply(state.plan_withdrawal("ann", "r", "12345").assembled())
+  expect state.usage()
+    == Usage { frames: 4, positions: 4, images: 0, longest_run: 4, longest_names: 2 }
+}

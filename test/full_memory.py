@@ -88,13 +88,18 @@ def removals_that_take_memory():
     assert ask_when_full("WITHDRAW reel0 run0") == "OK"
 
 
-for check in four_reels, largest_removals, removals_that_take_memory:
+def on_new_server(check, memory="128M"):
     os.mkdir(check.__name__)
     os.chdir(check.__name__)
-    server = start_server(STET_MEMORY="128M")
+    server = start_server(STET_MEMORY=memory)
     try:
         timed(check)
     finally:
         server.kill()
         server.wait()
     os.chdir("..")
+
+
+if __name__ == "__main__":
+    for check in four_reels, largest_removals, removals_that_take_memory:
+        on_new_server(check)
