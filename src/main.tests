@@ -1258,6 +1258,43 @@ test "whatever fails, a file is restored whole or not at all, and a confirmed on
   })
 }
 
+// ## A full disk
+
+fn set_free_bytes(count: Int) {
+  scenarios.main_host().edit_disk(disk => { disk.free_bytes = count })
+}
+
+// Its signatures have 16 digits, and count up from `start`.
+fn list_long_run(reel: Str, run: Str, start: Int, size: Size) -> Text {
+  lines = List.filled_by(size, i => "f{(start + i).hex(15)} 50\n")
+  send("ann", "RUN {reel} {run} {size}\n{lines.join("")}")
+}
+
+test "on a full disk, frames and a run can be taken out of a reel that's near its limit" {
+  set_time_limit(120s)
+  with_server(() => {
+    add_five_images()
+    for i in 0..33 {
+      expect list_long_run("r", "run{i}", 2990 * i, 3000).starts_with("OK")
+    }
+
+    scenarios.wait(1m)
+
+    set_free_bytes(0)
+    expect amend("x 3 0", "") == "OK 0"
+    expect files() == names("x", [1, 2, 3])
+    set_free_bytes(0)
+    expect send("ann", "WITHDRAW r x\n") == "OK"
+    expect files() == []
+
+    set_free_bytes(1 << 30)
+    restart()
+    reel = send("bob", "REEL r\n")
+    expect reel.count("STRETCH") == 1 and reel.contains("STRETCH 1 98680\n")
+    expect not reel.contains("RUN x")
+  })
+}
+
 // ## Slips
 
 test "a row gives a line at each end where both runs go on, if it has three marks and one place" {
