@@ -1295,6 +1295,40 @@ test "on a full disk, frames and a run can be taken out of a reel that's near it
   })
 }
 
+// Something else takes every byte that's freed. Runs that overlap come apart as they're amended, so
+// those removals leave more to be saved than there was.
+test "once runs have filled the disk, they can all be amended and withdrawn while it stays full" {
+  set_time_limit(120s)
+  with_server(() => {
+    (reel_count, step) = each((1, 4990), (1, 0), (4, 0))
+    set_free_bytes(7 << 20)
+    var runs = List<(Text, Text)>()
+    loop {
+      (reel, run) = ("r{runs.size % reel_count}", "run{runs.size}")
+      reply = list_long_run(reel, run, step * runs.size, 5000)
+      if reply == "ERR down" { break }
+      expect reply.starts_with("OK 5000\n")
+      runs.push((reel, run))
+    }
+
+    expect runs.size >= 8
+    reconnect("ann")
+    for i, (reel, run) in runs {
+      set_free_bytes(0)
+      expect send("ann", "AMEND {reel} {run} {10 + i} {12 + i} 0\n").starts_with("OK 4999\n")
+    }
+
+    for (reel, run) in runs {
+      set_free_bytes(0)
+      expect send("ann", "WITHDRAW {reel} {run}\n") == "OK"
+    }
+
+    set_free_bytes(1 << 30)
+    restart()
+    for (reel, _) in runs { expect send("bob", "REEL {reel}\n") == "OK 0" }
+  })
+}
+
 // ## Slips
 
 test "a row gives a line at each end where both runs go on, if it has three marks and one place" {
