@@ -85,9 +85,19 @@ otherwise idle server with 128M or more. The server keeps room for them, by refu
   | Assembling a reel | 80 for each frame, up to 8 MB |
   | Taking out a run's images | 600 + 5 × names for each image, up to as many as the longest run has frames. That's 25 MB at most |
 
-**The limit** is a start with no room left, as on data that an earlier build filled, or with a lower
-`STET_MEMORY`. A removal may then get `ERR down` or no reply. Start the server with twice the memory,
-and take out runs until it would accept a new one with the usual amount.
+- **Disk.** The file `reserve`, in the data folder, takes 80 bytes for each frame of each run, 1,000 for
+  each reel, run and image, and 2 to 11 MB more. It needs no backup. A removal that finds the disk full
+  uses that space, rewrites the store's journal to shorten it, and takes the space back. Other writes
+  wait meanwhile. That doesn't help on a disk that frees nothing when a file shrinks, as can happen
+  with snapshots.
+
+**The limit** is a start with no room left. Removals may then get `ERR down` or no reply until you help.
+
+| It was started | What to do |
+|-|-|
+| On a full disk, after a crash or a power failure | Stop it, delete `reserve`, and start it again. If the log still asks for space to copy the journal, free that much |
+| On a full disk with no `reserve`, as an earlier build leaves it | Stop it, free as much space as `reserve` takes, and start it again |
+| With its memory already full, as by an earlier build, or with a lower `STET_MEMORY` | Start it with twice the memory that it was filled with, and take out runs before you lower that |
 
 ## The protocol
 

@@ -14,6 +14,9 @@ import ./room
 import ./runs { Amendment, Run, Serial }
 import ./state { database, Name, Offer, Plan, State }
 
+// The images folder, and the file that keeps disk space for removals.
+pub data Paths { images: Path, reserve: Path }
+
 // A reel at its limits takes a second or two, but thousands of look-alike frames take far longer.
 const work_limits = tasks.Limits { cpu: :total(8s) }
 
@@ -43,7 +46,7 @@ spec fn took_out(checksums: [Checksum]) -> Bool {
     and taken_out == checksums
 }
 
-pub fn add_run(reel: Name, name: Name, run: Run) {
+pub fn add_run(paths: Paths, reel: Name, name: Name, run: Run) {
   claim before State.plan_run(saved, r, n, planned) {
     is_latest(saved) and r == reel and n == name and planned == run
   }
@@ -53,13 +56,13 @@ pub fn add_run(reel: Name, name: Name, run: Run) {
 
   in_turn(reel, () => {
     while database.state().plan_run(reel, name, run) is some(plan) {
-      if carry_out(plan) is not none { return }
+      if carry_out(paths, plan) is not none { return }
     }
   })
 }
 
 pub fn amend_run(
-  folder: Path,
+  paths: Paths,
   volunteer: Str,
   reel: Name,
   name: Name,
@@ -88,12 +91,14 @@ pub fn amend_run(
 
   in_turn(reel, () => {
     while database.state().plan_amendment(volunteer, reel, name, serial, amendment) is some(plan) {
-      if carry_out(plan) is some(taken_out) { return deletion.delete_unneeded(folder, taken_out) }
+      if carry_out(paths, plan) is some(taken_out) {
+        return deletion.delete_unneeded(paths.images, taken_out)
+      }
     }
   })
 }
 
-pub fn withdraw_run(folder: Path, volunteer: Str, reel: Name, name: Name) {
+pub fn withdraw_run(paths: Paths, volunteer: Str, reel: Name, name: Name) {
   claim before State.plan_withdrawal(saved, who, r, n) {
     is_latest(saved) and who == volunteer and r == reel and n == name
   }
@@ -106,7 +111,9 @@ pub fn withdraw_run(folder: Path, volunteer: Str, reel: Name, name: Name) {
   in_turn(reel, () => {
     loop {
       plan = database.state().plan_withdrawal(volunteer, reel, name)
-      if carry_out(plan) is some(taken_out) { return deletion.delete_unneeded(folder, taken_out) }
+      if carry_out(paths, plan) is some(taken_out) {
+        return deletion.delete_unneeded(paths.images, taken_out)
+      }
     }
   })
 }
@@ -121,13 +128,23 @@ inline fn in_turn<E>(reel: Name, change: fn() fails E) {
 // Returns the checksums of the images that were taken out, or none if another change to the reel's
 // runs got in first. That can still happen in turn, if the request before this one was stopped
 // while its change was being saved.
-fn carry_out(plan: Plan) -> List<Checksum>? {
+fn carry_out(paths: Paths, plan: Plan) -> List<Checksum>? {
+  // **Rule 16.** Frames are only added once it's known that room is left for removals.
+  claim before State.apply { plan.added_frames() == 0 or room.check returned _ }
+
   assembled = compute(() => plan.assembled())
-  is_removal = plan.added_frames() == 0
-  if not is_removal { room.check() }
-  database.change(rules.no_caller(), (state, tx) => {
-    if is_removal { tx.allow_when_full() }
-    state.apply(assembled)
+  if plan.added_frames() == 0 {
+    return room.for_removal(paths.reserve, () => {
+      database.change(rules.no_caller(), (state, tx) => {
+        tx.allow_when_full()
+        state.apply(assembled)
+      })
+    })
+  }
+
+  room.hold(() => {
+    room.check(paths.reserve, plan.added_frames())
+    database.change(rules.no_caller(), (state, _) => state.apply(assembled))
   })
 }
 
@@ -142,10 +159,12 @@ pub fn list_wanted(reel: Name, run: Name) -> List<Text> {
 }
 
 // Returns false if the image isn't needed.
-pub fn add_image(folder: Path, offer: Offer, image: [u8], checksum: Checksum) -> Bool {
+pub fn add_image(paths: Paths, offer: Offer, image: [u8], checksum: Checksum) -> Bool {
   // What's recorded is this offer, with the file that these bytes were checked and saved to.
   claim before State.add_image(_, recorded, file) {
-    recorded == offer and image_files.save(folder, image, checksum) returned (file)
+    recorded == offer
+      and image_files.save(paths.images, image, checksum) returned (file)
+      and room.check returned _
   }
 
   claim before State.wants(_, asked) { asked == offer }
@@ -157,29 +176,32 @@ pub fn add_image(folder: Path, offer: Offer, image: [u8], checksum: Checksum) ->
     save_image returned (result) or (State.wants returned false and restore_image returned (result))
   }
 
-  if not database.state().wants(offer) { return restore_image(folder, offer, image, checksum) }
-  was_needed = save_image(folder, offer, image, checksum) catch e {
-    if e is not Rejection(:checksum) { deletion.delete_unneeded(folder, [checksum]) }
+  if not database.state().wants(offer) {
+    return restore_image(paths.images, offer, image, checksum)
+  }
+
+  was_needed = save_image(paths, offer, image, checksum) catch e {
+    if e is not Rejection(:checksum) { deletion.delete_unneeded(paths.images, [checksum]) }
     fail e
   }
 
-  if not was_needed { deletion.delete_unneeded(folder, [checksum]) }
+  if not was_needed { deletion.delete_unneeded(paths.images, [checksum]) }
   was_needed
 }
 
 // No frame needs the file until it's recorded, so it's held until then.
-fn save_image(folder: Path, offer: Offer, image: [u8], checksum: Checksum) -> Bool {
+fn save_image(paths: Paths, offer: Offer, image: [u8], checksum: Checksum) -> Bool {
   claim if succeeds {
     last saved_state.Database<State>.change<Bool>(_, _, _) returned (result)
   }
 
-  deletion.hold_off(checksum, () => {
-    file = image_files.save(folder, image, checksum)
-    room.check()
+  room.hold(() => deletion.hold_off(checksum, () => {
+    file = image_files.save(paths.images, image, checksum)
+    room.check(paths.reserve)
 
     // This asks again, since the frame may have gone, or a sharper image come, during the write.
     database.change(rules.no_caller(), (state, _) => state.add_image(offer, file))
-  })
+  }))
 }
 
 // Returns false, and writes nothing, unless this is the frame's own image and its file is damaged

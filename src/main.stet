@@ -10,8 +10,10 @@ import server/config
 import server/listener
 import server/saved_state
 import server/slots
+import ./commands { Paths }
 import ./deletion
 import ./image_files
+import ./room
 import ./state { database }
 import ./talk
 
@@ -29,18 +31,24 @@ claim before state.State.add_image inside slots.run_when_free_by_size { true }
 claim before image_files.load inside slots.run_when_free_by_size { true }
 claim before image_files.remove inside slots.run_when_free_by_size { true }
 
+// The disk's reserve has a slot too, and that one won't do.
+claim before image_files.save inside deletion.with_shares { true }
+claim before state.State.add_image inside deletion.with_shares { true }
+claim before image_files.load inside deletion.with_shares { true }
+claim before image_files.remove inside deletion.with_shares { true }
+
 data Options is cli.Cli {
   listen: net.Address,  // where volunteers connect
   data: cli.File?,      // the folder that holds the reels (data by default)
 }
 
-fn serve(address: net.Address, tokens: config.Tokens, image_folder: Path) {
+fn serve(address: net.Address, tokens: config.Tokens, paths: Paths) {
   has_listened = listener.serve(
     address.host,
     address.port,
     talk.options,
     port => Console.line("listening on {address.line_with_port(port)}"),
-    connection => talk.handle_connection(edit connection, tokens, image_folder),
+    connection => talk.handle_connection(edit connection, tokens, paths),
     talk.send_goodbye,
   )
   if not has_listened { tasks.quit(1) }
@@ -54,8 +62,9 @@ fn main() {
   tokens = config.tokens_from_env("TOKENS")
   data: Path = options.data?.path() else "data"
   with saved_state.Store = database.open_in(data) {
-    image_folder: Path = "{data}/images"
-    io.make_folders(image_folder)
-    database.upkeep().run(() => serve(options.listen, tokens, image_folder))
+    paths = Paths { images: "{data}/images", reserve: "{data}/reserve" }
+    io.make_folders(paths.images)
+    room.refit(paths.reserve)
+    database.upkeep().run(() => serve(options.listen, tokens, paths))
   }
 }

@@ -1301,7 +1301,7 @@ test "once runs have filled the disk, they can all be amended and withdrawn whil
   set_time_limit(120s)
   with_server(() => {
     (reel_count, step) = each((1, 4990), (1, 0), (4, 0))
-    set_free_bytes(7 << 20)
+    set_free_bytes(8 << 20)
     var runs = List<(Text, Text)>()
     loop {
       (reel, run) = ("r{runs.size % reel_count}", "run{runs.size}")
@@ -1313,6 +1313,7 @@ test "once runs have filled the disk, they can all be amended and withdrawn whil
 
     expect runs.size >= 8
     reconnect("ann")
+    since = checkpoint()
     for i, (reel, run) in runs {
       set_free_bytes(0)
       expect send("ann", "AMEND {reel} {run} {10 + i} {12 + i} 0\n").starts_with("OK 4999\n")
@@ -1323,9 +1324,110 @@ test "once runs have filled the disk, they can all be amended and withdrawn whil
       expect send("ann", "WITHDRAW {reel} {run}\n") == "OK"
     }
 
+    expect not since.was_logged("can't shorten")
     set_free_bytes(1 << 30)
     restart()
     for (reel, _) in runs { expect send("bob", "REEL {reel}\n") == "OK 0" }
+  })
+}
+
+test "the room that's kept doesn't wear away, however many removals use it" {
+  set_time_limit(120s)
+  with_server(() => {
+    _ = list_long_run("r", "x", 0, 1000)
+    for right in 2..400 {
+      set_free_bytes(0)
+      expect amend("x 0 {right}", "").starts_with("OK {1001 - right}\n")
+    }
+  })
+}
+
+// Taking x out of this reel writes more than the store's own reserve has room for.
+fn add_large_reel() {
+  add_five_images()
+  for i in 0..2 {
+    expect list_long_run("r", "run{i}", 19_990 * i, 20_000).starts_with("OK")
+  }
+}
+
+test "the room that's kept for a removal isn't taken by others' runs and images" {
+  set_time_limit(120s)
+  with_server(() => {
+    add_large_reel()
+    _ = send("bob", "RUN s y 1\na 50\n")
+    connect(["other"])
+    image = "i".repeat(4 << 20)
+    set_free_bytes(0)
+    set_disk_fault(:slow(100ms))
+    delay = each(0ms, 150ms, 400ms)
+    since = checkpoint()
+    replies = tasks.all(
+      () => send("ann", "WITHDRAW r x\n"),
+      () => {
+        _ = tasks.sleep(delay)
+        tasks.all(
+          () => send("bob", "IMAGE s y 1 a {image.size} {checksum_of(image)}\n{image}"),
+          () => send("other", "RUN t x 20000\n{frame_lines("_".repeat(20_000))}"),
+        )
+      },
+    )
+
+    // The others may have whatever the removal freed.
+    expect replies.0 == "OK"
+    expect not since.was_logged("can't keep room") and not since.was_logged("can't shorten")
+  })
+}
+
+test "a removal works after a start on a full disk, and gives its room back" {
+  set_time_limit(120s)
+  with_server(() => {
+    add_large_reel()
+    has_crashed = each(false, true)
+    if has_crashed { power_loss() } else { send_sigterm() }
+    set_free_bytes(0)
+    start([])
+    reconnect("ann")
+
+    // The store has no room to recover in, so the operator does as README.md says.
+    if has_crashed {
+      expect send("ann", "WITHDRAW r run0\n") == "ERR down"
+      send_sigterm()
+      set_free_bytes(scenarios.read_file_bytes("data/reserve")?.size else 0)
+      scenarios.remove_file("data/reserve")
+      start([])
+      reconnect("ann")
+    }
+
+    expect send("ann", "WITHDRAW r run0\n") == "OK"
+    expect list_long_run("r", "run0", 0, 3000).starts_with("OK")
+  })
+}
+
+test "a removal works however long the disk has been refusing additions" {
+  set_time_limit(120s)
+  with_server(() => {
+    add_large_reel()
+    set_free_bytes(0)
+    for _ in 0..8 {
+      expect list_run("bob", "y", "a") == "ERR down"
+      reconnect("bob")
+    }
+
+    scenarios.wait(each(0s, 24h))
+    for run in ["x", "run0", "run1"] {
+      reconnect("ann")
+      set_free_bytes(0)
+      expect send("ann", "WITHDRAW r {run}\n") == "OK"
+    }
+  })
+}
+
+test "a disk that takes no writes, whatever is freed, refuses a removal and loses no file" {
+  with_server(() => {
+    add_five_images()
+    set_disk_fault(:full)
+    expect send("ann", "WITHDRAW r x\n") == "ERR down"
+    expect files() == names("x", [1, 2, 3, 4, 5])
   })
 }
 

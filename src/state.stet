@@ -173,6 +173,8 @@ pub fn State.stretch_count(self, reel: Str) -> Int {
 
 // How much the store holds, in all of its reels.
 pub data Usage {
+  reels: Size,
+  runs: Size,
   frames: Size,
   positions: Size,
   images: Size,
@@ -182,6 +184,8 @@ pub data Usage {
 
 pub fn State.usage(self) -> Usage {
   Usage {
+    reels: @reels.size(),
+    runs: @runs.size(),
     frames: @reels.sum_by(it => it.frames, all_reels),
     positions: @reels.sum_by(it => it.positions, all_reels),
     images: @images.count(),

@@ -224,9 +224,24 @@ test "usage follows a reel's runs as they come and go" {
   var state = state_with("12345")
   plan = state.plan_run("r", "x", run_from("3456")) else panic("the run is new")
   _ = state.apply(plan.assembled())
-  expect state.usage()
-    == Usage { frames: 9, positions: 6, images: 0, longest_run: 5, longest_names: 6 }
+  expect state.usage() == Usage {
+    reels: 1,
+    runs: 2,
+    frames: 9,
+    positions: 6,
+    images: 0,
+    longest_run: 5,
+    longest_names: 6,
+  }
+
   _ = state.apply(state.plan_withdrawal("ann", "r", "12345").assembled())
-  expect state.usage()
-    == Usage { frames: 4, positions: 4, images: 0, longest_run: 4, longest_names: 2 }
+  expect state.usage() == Usage {
+    reels: 1,
+    runs: 1,
+    frames: 4,
+    positions: 4,
+    images: 0,
+    longest_run: 4,
+    longest_names: 2,
+  }
 }

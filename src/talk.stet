@@ -6,7 +6,7 @@ import net
 import server/auth_throttle
 import server/config
 import server/listener { Connection }
-import ./commands
+import ./commands { Paths }
 import ./frames { Frame }
 import ./image_files
 import ./protocol { FrameCount, Request }
@@ -36,7 +36,7 @@ pub const options: listener.Options = listener.Options {
   memory_per_connection: 512 << 10,
 }
 
-pub fn handle_connection(edit connection: Connection, tokens: config.Tokens, image_folder: Path) {
+pub fn handle_connection(edit connection: Connection, tokens: config.Tokens, paths: Paths) {
   // Each request is carried out as it was parsed, for the volunteer whose token was checked.
   claim before respond(_, volunteer, _, request) {
     auth_throttle.verify_token_text(_, _, _) returned :valid(volunteer)
@@ -53,7 +53,7 @@ pub fn handle_connection(edit connection: Connection, tokens: config.Tokens, ima
   connection.send("OK {volunteer}\n")
   loop {
     connection.mark_idle()  // A shutdown doesn't wait for a connection that is between requests.
-    respond(edit connection, volunteer, image_folder, read_request(edit connection)) catch e {
+    respond(edit connection, volunteer, paths, read_request(edit connection)) catch e {
       match e {
         listener.EndReason(reason) => fail reason
         // Nothing says where a malformed request ends, so what follows it mustn't run as commands.
@@ -96,9 +96,9 @@ fn read_frames(edit connection: Connection, count: FrameCount) -> List<Frame> {
   frames
 }
 
-fn respond(edit connection: Connection, volunteer: Str, image_folder: Path, request: Request) {
+fn respond(edit connection: Connection, volunteer: Str, paths: Paths, request: Request) {
   // Each command gets what the request named.
-  claim before commands.add_run(reel, name, run) {
+  claim before commands.add_run(_, reel, name, run) {
     request is :run(r, n, _)
       and (reel, name) == (r, n)
       and run.volunteer == volunteer
@@ -185,17 +185,17 @@ fn respond(edit connection: Connection, volunteer: Str, image_folder: Path, requ
   match request {
     :run(reel, name, frame_count) => {
       run = Run { volunteer, frames: read_frames(edit connection, frame_count) }
-      commands.add_run(reel, name, run)
+      commands.add_run(paths, reel, name, run)
       send_listing(edit connection, commands.list_wanted(reel, name))
     }
     :amend(reel, run, left, right, frame_count) => {
       serial = commands.serial(reel, run)
       amendment = Amendment { left, right, frames: read_frames(edit connection, frame_count) }
-      commands.amend_run(image_folder, volunteer, reel, run, serial, amendment)
+      commands.amend_run(paths, volunteer, reel, run, serial, amendment)
       send_listing(edit connection, commands.list_wanted(reel, run))
     }
     :withdraw(reel, run) => {
-      commands.withdraw_run(image_folder, volunteer, reel, run)
+      commands.withdraw_run(paths, volunteer, reel, run)
       connection.send("OK\n")
     }
     :want(reel, run) => send_listing(edit connection, commands.list_wanted(reel, run))
@@ -203,7 +203,7 @@ fn respond(edit connection: Connection, volunteer: Str, image_folder: Path, requ
       serial = commands.serial(reel, run)
       image = connection.read_exact(size)
       offer = Offer { volunteer, reel, run, serial, number, signature }
-      was_needed = commands.add_image(image_folder, offer, image, checksum)
+      was_needed = commands.add_image(paths, offer, image, checksum)
       connection.send(if was_needed { "OK saved\n" } else { "OK unneeded\n" })
     }
     :reel(reel) => {
@@ -228,7 +228,7 @@ fn respond(edit connection: Connection, volunteer: Str, image_folder: Path, requ
       // A request that uses all that it reserved can be stopped at the memory limit, with no reply.
       // So this leaves room to spare, and doesn't copy the image to put the first line before it.
       connection.reserve_memory(2 * file.size)
-      image = commands.load_image(image_folder, reel, run, number, file)
+      image = commands.load_image(paths.images, reel, run, number, file)
       connection.send("OK {file.size} {codec.hex(file.checksum)}\n")
       connection.send(image)
     }
