@@ -36,9 +36,10 @@ def long_misfit():
 
 
 def long_in_doubt():
-    """Short runs carry on from a long stretch, whose end is in doubt."""
-    long = [scan(i * 17_000, i * 17_000 + 17_010) for i in range(5)]
-    return long + [scan(84_990, 85_010, 84_990)] + [scan(85_000, 85_030)] * 494
+    """Short runs lie between two long stretches, and their overlaps with both are in doubt."""
+    long = [scan(start, start + 18_000) for start in (0, 17_990, 36_000, 53_990)]
+    slips = [scan(35_960, 35_990, 35_960), scan(36_000, 36_030, 36_029)]
+    return long + slips + [scan(35_970, 36_020)] * 494
 
 
 def drawn():

@@ -103,6 +103,25 @@ pub spec fn is_sighting(piece: [Signature], overlap: [Signature], place: Placeme
   0 <= place.start <= piece.size - overlap.size and is_fit(piece, overlap, place)
 }
 
+fn find_sightings(piece: [Signature], overlap: [Signature]) -> List<Placement> {
+  require not overlap.is_empty()
+  claim every place: Placement { result.has(place) == is_sighting(piece, overlap, place) }
+
+  prove every place: Placement {
+    if is_sighting(piece, overlap, place) { piece.get(place.position(0)) == overlap[0] }
+  }
+
+  // It's much quicker to look for one frame than to try every place.
+  first = piece.find_where(signature => signature == overlap[0]) else return []
+  last = piece.find_last_where(signature => signature == overlap[0]) else return []
+  fits_between(
+    piece,
+    overlap,
+    max(first + 1 - overlap.size, 0),
+    min(last, piece.size - overlap.size),
+  )
+}
+
 pub spec fn is_seen_once_at_most(piece: [Signature], overlap: [Signature]) -> Bool {
   every one: Placement, other: Placement {
     if is_sighting(piece, overlap, one) and is_sighting(piece, overlap, other) { one == other }
@@ -130,61 +149,73 @@ pub spec fn has_one_place(overlap: [Signature], stretches: [Stretch]) -> Bool {
 // Whether `overlap` may be a single place on the reel. It isn't if a piece has it twice, or both
 // ways round, or if two pieces that have it differ on what comes before or after it.
 pub fn is_in_one_place(overlap: [Signature], stretches: [Stretch]) -> Bool {
+  require not overlap.is_empty()
   claim if result { has_one_place(overlap, stretches) }
 
-  // What has been seen, reading on from the overlap's first frame, and back from its last.
-  var onward = List<Signature>(), backward = List<Signature>()
+  // The pieces that reach farthest on from the overlap's first frame, and back from its last.
+  whole = Placement { start: 0, size: overlap.size }
+  var onward = Reading { piece: overlap, place: whole }
+  var backward = Reading { piece: overlap, place: whole.turned() }
   for at, stretch in stretches {
+    invariant onward.is_inside() and backward.is_inside()
     invariant every done in stretches[..at] {
       is_seen_once_at_most(done.signatures, overlap)
         and is_recorded(done.signatures, overlap, onward, backward)
     }
 
     piece = stretch.signatures
-    sightings = fits_between(piece, overlap, 0, piece.size - overlap.size)
+    sightings = find_sightings(piece, overlap)
     if sightings.size > 1 { return false }
-    sighting = sightings.first() else continue
-    if not record(edit onward, piece, sighting) { return false }
-    if not record(edit backward, piece, sighting.turned()) { return false }
+    place = sightings.first() else continue
+    onward = longer(onward, Reading { piece, place }) else return false
+    backward = longer(backward, Reading { piece, place: place.turned() }) else return false
   }
 
   true
 }
 
-// Reads `piece` to its end, from `place`'s first frame and in its direction. Returns false if that
-// differs from `seen`, and otherwise adds whatever is new.
-fn record(edit seen: List<Signature>, piece: [Signature], place: Placement) -> Bool {
-  require 0 <= place.start <= piece.size - place.size
-  claim seen.size >= (old seen).size and every i, signature in old seen { seen[i] == signature }
-  claim if result { reads_as(piece, place, seen) }
+// The frames of `piece`, from `place`'s first one to the piece's end, in `place`'s direction.
+data Reading { piece: [Signature], place: Placement }
 
-  count = if place.is_backward { place.end() } else { piece.size - place.start }
-  for index in 0..count {
-    invariant index <= seen.size and every i in 0..index { seen[i] == piece[place.position(i)] }
+spec fn Reading.is_inside(self) -> Bool { 0 <= @place.start <= @piece.size - @place.size }
 
-    signature = piece[place.position_of(index)]
-    if index == seen.size { seen.push(signature) }
-    if seen[index] != signature { return false }
-  }
-
-  true
+fn Reading.size(self) -> Int {
+  if @place.is_backward { @place.end() } else { @piece.size - @place.start }
 }
 
-spec fn reads_as(piece: [Signature], place: Placement, seen: [Signature]) -> Bool {
-  every i in 0..piece.size {
-    if place.index_at(i) >= 0 { seen.get(place.index_at(i)) == piece[i] }
+spec fn Reading.begins(self, other: Reading) -> Bool {
+  every position, signature in @piece {
+    index = @place.index_at(position)
+    index < 0 or other.piece.get(other.place.position(index)) == signature
   }
+}
+
+// Returns none if they differ.
+fn longer(one: Reading, other: Reading) -> Reading? {
+  proved require one.is_inside() and other.is_inside()
+  claim if result is some(longest) {
+    longest.is_inside() and one.begins(longest) and other.begins(longest)
+  }
+
+  for index in 0..min(one.size(), other.size()) {
+    if one.piece[one.place.position_of(index)] != other.piece[other.place.position_of(index)] {
+      return none
+    }
+  }
+
+  if one.size() >= other.size() { one } else { other }
 }
 
 spec fn is_recorded(
   piece: [Signature],
   overlap: [Signature],
-  onward: [Signature],
-  backward: [Signature],
+  onward: Reading,
+  backward: Reading,
 ) -> Bool {
   every place: Placement {
     if is_sighting(piece, overlap, place) {
-      reads_as(piece, place, onward) and reads_as(piece, place.turned(), backward)
+      Reading { piece, place }.begins(onward)
+        and Reading { piece, place: place.turned() }.begins(backward)
     }
   }
 }
