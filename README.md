@@ -76,7 +76,7 @@ otherwise idle server with 128M or more. The server keeps room for them, by refu
 
 - **Memory.** It keeps the amounts below, where *names* is the most characters that any run's name and
   its reel's have together. At 128M, with 20 such characters, that leaves room for about 900 reels of
-  3,000 frames with no images, or 110 with all of theirs. Without it, 1,400 or 200 would fit.
+  3,000 frames with no images, or 100 with all of theirs. Without it, 1,400 or 200 would fit.
 
   | Kept for | Bytes |
   |-|-|
@@ -224,7 +224,7 @@ store, which is the library that saves the reels, to give back what it was given
   was received for that position, with none sharper, and says MISSING only if there's none.
 - **LOOP lines (8 and 9).** GAPS ends with one for every two of the reel's saved stretches that form
   a loop, once and in order, and has no other. Making the listing only reads the store.
-- **RUN, WANT and IMAGE (5).** A frame is listed as wanted, and its image is taken, exactly when it
+- **RUN, WANT and IMAGE (5).** A frame is listed as wanted, and its image is recorded, exactly when it
   isn't blank and nothing as sharp has been received for the position where it lies in the saved
   stretch, whichever way its run was wound. An image is only taken from the run's own volunteer, and
   is recorded under the frame that it names, with the sharpness that the run listed.
@@ -253,6 +253,8 @@ store, which is the library that saves the reels, to give back what it was given
   deleted. Each deletion first asks the store whether any frame of any reel still has an image with
   those bytes, and only goes ahead if none has. It's only tested that each unneeded file then goes,
   that no other file does, and that no IMAGE or FETCH comes between the asking and the deleting.
+- **Room (16).** Frames and images are only added after a check that room is left for removals. That the
+  room is enough is only tested.
 - **SLIPS** only reads the store. Which lines it lists is only tested.
 - **WITHDRAW.** Only the run's own volunteer can withdraw it, and saving a RUN, AMEND or WITHDRAW takes
   out no other run.
@@ -278,6 +280,10 @@ a run is amended or loaded, it's checked that no two of its frames have the same
 - That runs which should join do, and the direction of a stretch. On drawn reels that are full of
   repeats, all of which some run reveals, joins are compared with the true positions, with the runs
   arriving in shuffled orders.
+- That assembly's shortcuts change no join, against a version that tries every pair, and that a few
+  misreads don't get `ERR tangled`, on reels of 500 runs with no blanks or repeats.
+- That removals work with the memory full, on the built server, and with the disk full, on a simulated
+  disk.
 - GAPS's SCAN, LOOSE and NEAR lines. On those reels, a scan that follows a SCAN line has to meet the
   rule for joining its stretch. That it then closes the gap is tested on a reel with no repeats, and
   isn't always so with them (NOTES.md).

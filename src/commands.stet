@@ -158,7 +158,7 @@ pub fn list_wanted(reel: Name, run: Name) -> List<Text> {
   database.state().wanted_frames(reel, run).map(number => "{number}")
 }
 
-// Returns false if the image isn't needed.
+// Returns false if the image is neither wanted nor needed to restore its file.
 pub fn add_image(paths: Paths, offer: Offer, image: [u8], checksum: Checksum) -> Bool {
   // What's recorded is this offer, with the file that these bytes were checked and saved to.
   claim before State.add_image(_, recorded, file) {

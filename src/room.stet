@@ -93,7 +93,7 @@ inline fn with_shares<T, E>(count: Size, work: fn() -> T fails E | error.Error) 
 
 // ## How much
 
-// These were measured with the longest signatures, and have a margin (test/full_memory.py).
+// These were measured, and have a margin. test/full_memory.py and slow/full-of-images.py try them.
 fn memory_to_keep(usage: Usage) -> Int {
   to_assemble = 80 * min(usage.frames, max_frames_per_reel)
   to_drop_images = (600 + 5 * usage.longest_names) * min(usage.images, usage.longest_run)
