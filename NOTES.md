@@ -4,11 +4,16 @@
 None.
 
 ## Rules that must always hold
-1. Runs are joined only on a long enough overlap that fits in just one place.
+The code and README.md cite these by number.
+
+1. Runs are joined only on a long enough overlap that fits in just one place. Every frame in it has to
+   match exactly, and it's long enough if it has three different signatures that aren't blank.
 2. Blank frames alone never join anything.
 3. Every frame that I scanned is in a stretch, in order, and each position appears once.
 4. Each position shows the sharpest image that was completely received for it.
-5. I'm asked for an image exactly when it's new, or sharper than the one that the server has.
+5. I'm asked for an image exactly when its frame isn't blank, and it's new or sharper than the one that
+   the server has. One that's equally sharp isn't wanted, and a sharper frame that has only been listed
+   doesn't count.
 6. An image that was cut short or damaged is never used.
 7. Once the server has confirmed my run, my amendment or my image, a crash doesn't lose it.
 8. GAPS tells me of every two stretches that form a loop, once, and of no others, whichever way their
@@ -18,28 +23,35 @@ None.
     the one it was sent for.
 11. An amended reel has just the stretches that it would have had if I'd sent the run that way at
     first.
-12. Once my WITHDRAW or AMEND is confirmed, the images that it took out no longer fill the disk.
+12. Once my WITHDRAW or AMEND is confirmed, the images that it took out no longer fill the disk. There
+    are three exceptions:
+    - A crash may leave some of their files, and sending the request again doesn't delete them.
+    - A file that's shared with an image that stays is kept, since rules 7 and 10 outrank this one.
+    - A file that can't be deleted stays, and isn't tried again.
 13. A WITHDRAW or AMEND that's refused, or that changes nothing, deletes no file.
-14. An IMAGE or AMEND never touches any run but the one that it was sent for.
+14. An IMAGE or AMEND never touches any run but the one that had the name when its first line was read.
+    If none had, or that run is withdrawn before the request is carried out, it gets `ERR missing`,
+    whatever run has the name by then.
 15. Restoring a file only ever puts back the bytes that were confirmed for that frame.
 16. A full disk or full memory doesn't stop me from taking out a run or frames, within the limits that
     README.md gives.
 
 ## Other rules
-- An overlap is long enough if it has three different signatures that aren't blank.
-- Signatures are compared exactly. A run with a misread, skipped or doubled frame won't join over that
-  frame until its volunteer amends it. The server never corrects a run itself.
-- A frame keeps its number for good, and a run never uses a number twice. But a run that's withdrawn
-  and sent again is a new run, so it's the youngest, and its frames count from 1.
-- An IMAGE or AMEND is for the run that had the name when its first line was read. If none had, or that
-  run is withdrawn before the request is carried out, it gets `ERR missing`, whatever run has the name
-  by then. Repeating a RUN doesn't make a new run.
-- An AMEND that changes anything replaces every frame between left and right, even those that were
-  sent just as they stood. They get new numbers, and their images are wanted again.
-- For SLIPS, as for joins, a row that reads the same both ways is in two places, so it doesn't count.
+
+### Runs
 - The scanner says whether a frame is blank, and how sharp it is. The server doesn't look inside an
   image.
-- A blank frame keeps its position, and only matches another blank. Its image is never requested.
+- Sending a RUN again, as the run now stands, changes nothing, and lists what's still wanted. But a run
+  that's withdrawn and sent again is a new run, so it's the youngest, and its frames count from 1.
+- An AMEND that changes anything replaces every frame between left and right, even those that were
+  sent just as they stood. They get numbers that the run has never used, and their images are wanted
+  again.
+- A reel whose runs have all been withdrawn is listed as empty.
+
+### Joins
+- A blank frame keeps its position, and only matches another blank.
+- A row of frames that reads the same both ways is in two places, so it doesn't count for a join or for
+  SLIPS.
 - If a later run shows that an overlap also fits elsewhere, the join is undone. A wrong order is
   worse than a gap.
 - Pieces that fit in two ways stay apart, even if one way is a known repeat. With a character for each
@@ -48,38 +60,29 @@ None.
   a scan that followed GAPS leaves a gap.
 - A stretch reads the way that most of its runs were wound, or on a tie, the way of its earliest run.
   Nothing tells the order of separate stretches, so they're listed oldest first.
-- Only volunteers with a token from the operator may connect. All of them may read every reel.
-- There's no quota, since the operator chooses the volunteers.
-- Images with the same bytes share one file, in whichever runs and reels they are. It's deleted only
-  when the last of them is taken out, since rules 7 and 10 outrank rule 12.
-- An image that isn't kept leaves no file, as when its frame is taken out or a sharper one is saved
-  while it's arriving. One that was kept, and has only been outdone since, stays.
-- A WITHDRAW or AMEND still succeeds if a file has already gone, or can't be deleted. The log names a
-  file that can't be deleted, and it isn't tried again.
-- A FETCH that comes just as its frame is taken out gets the whole image or `ERR missing`.
-- Sending a RUN again, as the run now stands, changes nothing, and lists what's still wanted.
-- A reel's RUNs, AMENDs and WITHDRAWs take turns, so each waits for those that came before it. Its
-  other requests, and other reels, don't wait for them.
-- An image is wanted until one as sharp has arrived, even if a sharper one has been listed. An
-  equally sharp image doesn't replace the one that's there.
-- An image that isn't needed is discarded without being checked.
-- When a join is undone, or a run is amended or withdrawn, frames that weren't needed may be wanted
-  again.
-- If an image's file is damaged on the disk, FETCH says so and the log names the file. WANT and REEL
-  don't change, and nothing searches for damage. For an IMAGE that would restore it, a file that can't
-  be read counts as damaged.
-- A RUN, AMEND, WITHDRAW, GAPS or SLIPS that needs over 8 s of processor time gets `ERR tangled`, and
-  changes nothing. That takes thousands of look-alike frames in a row, or a large reel on which
-  hundreds of runs begin or end in the same repeat, or many stretches end in hundreds of blanks. No
-  reel is known that makes SLIPS so slow.
-- An AMEND that has lines and changes anything counts as an addition when room is short, even if it
-  takes out more frames than it adds.
-- When memory is short, a large IMAGE, FETCH, REEL, GAPS, SLIPS or FRAMES waits for some, and gets
-  `ERR down` if none comes in 30 to 60 s. A client that then reads none of a large reply for 2 s may
-  be cut off.
 - A SCAN line names the fewest frames that are in one place, fit their stretch in one way, and reach
   past every other stretch that seems to overlap that end.
 - In each of a loop's two overlaps, every frame matches, there are three different signatures that
   aren't blank, and neither stretch lies wholly inside the other. It doesn't matter whether an
   overlap also occurs elsewhere, or whether the two stretches also fit in other ways.
-- A reel whose runs have all been withdrawn is listed as empty.
+
+### Images
+- An image that isn't needed is discarded without being checked. It leaves no file, and nor does one
+  that's outdone by a sharper one while it's arriving.
+- A FETCH that comes just as its frame is taken out gets the whole image or `ERR missing`.
+- Nothing searches for damaged files, so REEL names an image whose file is damaged, and WANT doesn't
+  ask for it. The log names the file when a FETCH finds it. For an IMAGE that would restore it, a file
+  that can't be read counts as damaged.
+- A WITHDRAW or AMEND succeeds even if a file that it would delete has already gone.
+
+### Waits and limits
+- A reel's RUNs, AMENDs and WITHDRAWs take turns, so each waits for those that came before it. Its
+  other requests, and other reels, don't wait for them.
+- A RUN, AMEND, WITHDRAW, GAPS or SLIPS that needs over 8 s of processor time gets `ERR tangled`, and
+  changes nothing. That takes thousands of look-alike frames in a row, or a large reel on which
+  hundreds of runs begin or end in the same repeat, or many stretches end in hundreds of blanks.
+- An AMEND that has lines and changes anything counts as an addition when room is short, even if it
+  takes out more frames than it adds.
+- When memory is short, a large IMAGE, FETCH, REEL, GAPS, SLIPS or FRAMES waits for some, and gets
+  `ERR down` if none comes in 30 to 60 s. A client that then reads none of a large reply for 2 s may
+  be cut off.
