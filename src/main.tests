@@ -336,7 +336,7 @@ test "a withdrawn run's images go with it, and aren't given to a new run of that
 test "an image that arrives as its run is withdrawn doesn't outlast it" {
   with_server(() => {
     _ = list_run("ann", "one", "a")
-    expect send("ann again", "HELLO token-of-volunteer-ann\n") == "OK ann"
+    connect(["ann again"])
     simulate(only: [], () => {
       _ = tasks.all(
         () => send_image("ann", "one 1 a", "image"),
@@ -349,11 +349,6 @@ test "an image that arrives as its run is withdrawn doesn't outlast it" {
 }
 
 // ## Loops
-
-// Each run is named by its frames.
-fn list_runs(runs: [Str]) {
-  for run in runs { expect list_run("ann", run, run).starts_with("OK") }
-}
 
 fn gaps() -> Text { send("bob", "GAPS r\n") }
 
@@ -396,7 +391,7 @@ test "the warning goes once a run reveals the repeat" {
   with_server(() => {
     list_runs(["123abcd", "6789123", "bcd5678"])
     expect gaps().ends_with("\nLOOP 1 2")
-    list_runs(["_123ab"])
+    expect list_run("ann", "w", "_123ab").starts_with("OK")
     expect stretch_films() == ["_123abcd56789123"]
     expect gaps() == "OK 2\nSCAN 1 BEFORE 4 1\nSCAN 1 AFTER 13 16"
   })
@@ -407,7 +402,7 @@ test "a run that was wound backward closes a loop, until it's withdrawn" {
     list_runs(["123abcd", "6789123", "8765dcb"])
     expect gaps().lines()[0] == "OK 9"
     expect gaps().lines()[9..] == ["LOOP 1 2"]
-    expect send("ann", "WITHDRAW r 8765dcb\n") == "OK"
+    expect send("ann", "WITHDRAW r z\n") == "OK"
     expect stretch_films() == ["6789123abcd"]
     expect gaps() == "OK 2\nSCAN 1 BEFORE 3 1\nSCAN 1 AFTER 9 11"
   })
@@ -441,15 +436,13 @@ test "two fits make no loop if they're at the same end, or one is turned round" 
 test "the warning changes no position, and no request for an image" {
   with_server(() => {
     list_runs(["123abcd", "6789123", "bcd5678"])
-    for frame in ["1 1", "5 b"] {
-      expect send_image("ann", "123abcd {frame}", frame) == "OK saved"
-    }
+    for frame in ["1 1", "5 b"] { expect send_image("ann", "x {frame}", frame) == "OK saved" }
 
     reel = send("bob", "REEL r\n")
     expect gaps().ends_with("\nLOOP 1 2")
     expect send("bob", "REEL r\n") == reel
-    expect send("bob", "WANT r 6789123\n") == "OK 6\n1\n2\n3\n4\n6\n7"
-    expect send("bob", "WANT r bcd5678\n") == "OK 7\n1\n2\n3\n4\n5\n6\n7"
+    expect send("bob", "WANT r y\n") == "OK 6\n1\n2\n3\n4\n6\n7"
+    expect send("bob", "WANT r z\n") == "OK 7\n1\n2\n3\n4\n5\n6\n7"
   })
 }
 
@@ -510,16 +503,9 @@ test "whatever fails, a run is joined or absent, and a confirmed one is kept" {
 // ## Amending
 
 // Ann sends these runs, which are named x, y and z.
-fn list_xyz(runs: [Str]) {
+fn list_runs(runs: [Str]) {
   for i, run in runs {
     expect list_run("ann", "xyz"[i..i + 1], run).starts_with("OK")
-  }
-}
-
-// Ann sends an image for each frame of a run that hasn't been amended.
-fn send_all_images(run: Str, film: Str) {
-  for i, c in film.char_list() {
-    expect send_image("ann", "{run} {i + 1} {c}", "scan of {run} {i + 1}") == "OK saved"
   }
 }
 
@@ -535,7 +521,7 @@ fn listing<T: Shown>(lines: [T]) -> Text {
 fn slips(run: Str) -> Text { send("bob", "SLIPS r {run}\n") }
 
 fn mend_misread_frame() {
-  list_xyz(["123456789", "345f789ab"])
+  list_runs(["123456789", "345f789ab"])
   send_all_images("x", "123456789")
   send_all_images("y", "345f789ab")
   expect stretch_films().size == 2
@@ -549,8 +535,8 @@ fn mend_misread_frame() {
   expect reel_lines("IMAGE")[5] == "6 6 x 6 50"
   expect reel_lines("IMAGE")[10] == "11 b y 9 50"
   expect send("bob", "FETCH r y 4\n") == "ERR missing"
-  expect send("bob", "FETCH r y 9\n") == fetch_reply("scan of y 9")
-  expect send_image("ann", "y 4 f", "scan of y 4") == "ERR missing"
+  expect send("bob", "FETCH r y 9\n") == fetch_reply("y9")
+  expect send_image("ann", "y 4 f", "y4") == "ERR missing"
   expect send_image("ann", "y 10 6", "sharper") == "OK saved"
   expect reel_lines("IMAGE")[5] == "6 6 y 10 60"
 }
@@ -581,7 +567,7 @@ test "an amendment can be sent again, and so can the run as it now stands, after
 
 test "a skipped frame is put in, and joins a run that was wound backward" {
   with_server(() => {
-    list_xyz(["12346789", "ba98765432"])
+    list_runs(["12346789", "ba98765432"])
     expect slips("x") == listing(["DIFFER 4 y 7", "DIFFER 5 y 7"])
     expect amend("x 4 5", "5") == listing([1, 2, 3, 4, 9, 5, 6, 7, 8])
     expect stretch_films() == ["123456789ab"]
@@ -591,7 +577,7 @@ test "a skipped frame is put in, and joins a run that was wound backward" {
 
 test "taking out a doubled frame restores the join that it undid" {
   with_server(() => {
-    list_xyz(["abcdef", "def123", "def1223"])
+    list_runs(["abcdef", "def123", "def1223"])
     expect stretch_films().size == 3
     expect slips("x") == "OK 0"
     expect slips("z") == listing(["DIFFER 6 y 6"])
@@ -602,7 +588,7 @@ test "taking out a doubled frame restores the join that it undid" {
 
 test "an amendment can undo a join, and a frame that's put back starts with no image" {
   with_server(() => {
-    list_xyz(["123456", "456789"])
+    list_runs(["123456", "456789"])
     send_all_images("x", "123456")
     expect send("bob", "WANT r y\n") == listing([4, 5, 6])
 
@@ -620,7 +606,7 @@ test "an amendment can undo a join, and a frame that's put back starts with no i
 test "a refused amendment changes nothing, and the connection carries on" {
   with_server(() => {
     expect amend("x 0 0", "1") == "ERR missing"
-    list_xyz(["12345"])
+    list_runs(["12345"])
     expect amend("y 0 0", "1") == "ERR missing"
     expect send("bob", "AMEND r x 1 6 0\n") == "ERR not_yours"
     expect send("bob", "AMEND r x 1 2 0\n") == "ERR not_yours"  // It would have changed nothing.
@@ -648,7 +634,7 @@ test "a run of 20,000 frames can't grow, but its numbers go past 20,000" {
 
 test "an amendment that's cut off or malformed changes nothing" {
   with_server(() => {
-    list_xyz(["123"])
+    list_runs(["123"])
     (rest, reply) = each(("", ""), ("nonsense\nWITHDRAW r x\n", "ERR bad"))
     expect send("ann", "AMEND r x 1 3 2\nf 50\n{rest}") == reply
     reconnect("ann")
@@ -658,10 +644,8 @@ test "an amendment that's cut off or malformed changes nothing" {
 
 test "an image that's still arriving goes by its frame's number, and not by where that was" {
   with_server(() => {
-    list_xyz(["aaa"])
-    for connection in ["removed", "moved"] {
-      expect send(connection, "HELLO token-of-volunteer-ann\n") == "OK ann"
-    }
+    list_runs(["aaa"])
+    connect(["removed", "moved"])
 
     expect send("removed", image_line("x 2 a", "second") + "sec") == ""
     expect send("moved", image_line("x 3 a", "third") + "th") == ""
@@ -674,10 +658,8 @@ test "an image that's still arriving goes by its frame's number, and not by wher
 
 test "images that are saved as their run is amended stay or go with their frames" {
   with_server(() => {
-    list_xyz(["aaa"])
-    for connection in ["removed", "moved"] {
-      expect send(connection, "HELLO token-of-volunteer-ann\n") == "OK ann"
-    }
+    list_runs(["aaa"])
+    connect(["removed", "moved"])
 
     (removed, moved, _) = simulate(
       only: [],
@@ -697,10 +679,8 @@ test "images that are saved as their run is amended stay or go with their frames
 
 test "amendments, a run and a withdrawal that arrive at once all take effect" {
   with_server(() => {
-    list_xyz(["1f345e7", "567f", "0"])
-    for connection in ["second", "third"] {
-      expect send(connection, "HELLO token-of-volunteer-ann\n") == "OK ann"
-    }
+    list_runs(["1f345e7", "567f", "0"])
+    connect(["second", "third"])
 
     simulate(only: [], () => {
       _ = tasks.all(
@@ -718,7 +698,7 @@ test "amendments, a run and a withdrawal that arrive at once all take effect" {
 
 test "whatever fails, an amendment is saved whole or not at all, and a confirmed one is kept" {
   with_server(() => {
-    list_xyz(["1f3", "1234"])
+    list_runs(["1f3", "1234"])
     send_all_images("x", "1f3")
     reads = "REEL r\nFRAMES r x\nFETCH r x 2\nFETCH r x 3\n"
     before = send("bob", reads)
@@ -757,20 +737,20 @@ fn connect(connections: [Str]) {
 // Sends text, and doesn't wait for the server to carry it out.
 fn begin(connection: Str, text: Str) { expect write_bytes(connection, text, 1ms).bytes() == "" }
 
-// The images that `send_named_images` sends for these frames.
-fn names(run: Str, numbers: [Int]) -> List<Text> { numbers.map(number => "{run}{number}") }
+// The images that `send_all_images` sends for these frames.
+fn images_of(run: Str, numbers: [Int]) -> List<Text> { numbers.map(number => "{run}{number}") }
 
 // The image of x's frame 3 is "x3", and so on.
-fn send_named_images(run: Str, film: Str) {
+fn send_all_images(run: Str, film: Str) {
   for i, c in film.char_list() {
     expect send_image("ann", "{run} {i + 1} {c}", "{run}{i + 1}") == "OK saved"
   }
 }
 
 fn add_five_images() {
-  list_xyz(["12345"])
-  send_named_images("x", "12345")
-  expect files() == names("x", [1, 2, 3, 4, 5])
+  list_runs(["12345"])
+  send_all_images("x", "12345")
+  expect files() == images_of("x", [1, 2, 3, 4, 5])
 }
 
 test "a withdrawn run's files are gone by the reply, and stay gone after a power failure" {
@@ -787,16 +767,16 @@ test "a withdrawn run's files are gone by the reply, and stay gone after a power
 
 test "only the files of frames that go are deleted, and none by a request that changes nothing" {
   with_server(() => {
-    list_xyz(["123456789", "345f789ab"])
-    send_named_images("x", "123456789")
-    send_named_images("y", "345f789ab")
-    of_x = names("x", [1, 2, 3, 4, 5, 6, 7, 8, 9])
+    list_runs(["123456789", "345f789ab"])
+    send_all_images("x", "123456789")
+    send_all_images("y", "345f789ab")
+    of_x = images_of("x", [1, 2, 3, 4, 5, 6, 7, 8, 9])
     expect amend("y 3 5", "6", 60) == listing([10])
-    expect files() == of_x + names("y", [1, 2, 3, 5, 6, 7, 8, 9])
+    expect files() == of_x + images_of("y", [1, 2, 3, 5, 6, 7, 8, 9])
 
     // x6 is outdone, and stays.
     expect send_image("ann", "y 10 6", "y10") == "OK saved"
-    all_18 = of_x + names("y", [1, 10, 2, 3, 5, 6, 7, 8, 9])
+    all_18 = of_x + images_of("y", [1, 10, 2, 3, 5, 6, 7, 8, 9])
     expect files() == all_18
     expect reel_lines("IMAGE")[5] == "6 6 y 10 60"
     expect send("bob", "FETCH r x 6\n") == fetch_reply("x6")
@@ -850,7 +830,7 @@ test "a withdrawal makes room on a full disk, while others' writes are being ref
   with_server(() => {
     add_five_images()
     connect(["other"])
-    scenarios.main_host().edit_disk(disk => { disk.free_bytes = 0 })
+    set_free_bytes(0)
     large_run = "RUN s x 2000\n{frame_lines("a".repeat(2000))}"
     expect send("bob", large_run) == "ERR down"
     (reply, _) = simulate(only: [], () => {
@@ -885,7 +865,7 @@ test "when memory is short, additions are refused, but not removals, repeats or 
 // The reel is named as the file is, in case their slots could be confused.
 test "a file that's shared stays until its last image goes, in whichever run or reel" {
   with_server(() => {
-    list_xyz(["123", "a"])
+    list_runs(["123", "a"])
     for frame in ["x 1 1", "x 2 2", "x 3 3", "y 1 a"] {
       expect send_image("ann", frame, "same") == "OK saved"
     }
@@ -908,7 +888,7 @@ test "a file that's shared stays until its last image goes, in whichever run or 
 
 test "an image that's saved as its twin is taken out keeps its file" {
   with_server(() => {
-    list_xyz(["1"])
+    list_runs(["1"])
     expect send_image("ann", "x 1 1", "same") == "OK saved"
     _ = list_run("bob", "y", "a")
 
@@ -970,8 +950,8 @@ test "a fetch that meets its frame's removal gets the image or is told that it's
 
 test "whatever fails, a run that stays has its files" {
   with_server(() => {
-    list_xyz(["12", "a"])
-    send_named_images("x", "12")
+    list_runs(["12", "a"])
+    send_all_images("x", "12")
     expect send_image("ann", "y 1 a", "x1") == "OK saved"
     since = checkpoint()
     reply = simulate(() => send("ann", "WITHDRAW r x\n"))
@@ -987,7 +967,7 @@ test "whatever fails, a run that stays has its files" {
 
 test "an image that's still arriving when its run is withdrawn leaves no file" {
   with_server(() => {
-    list_xyz(["12345"])
+    list_runs(["12345"])
     connect(["image"])
     expect send("image", image_line("x 3 3", "x3") + "x") == ""
     expect send("ann", "WITHDRAW r x\n") == "OK"
@@ -998,7 +978,7 @@ test "an image that's still arriving when its run is withdrawn leaves no file" {
 
 test "an image that's being written when its frame is taken out leaves no file" {
   with_server(() => {
-    list_xyz(["12345"])
+    list_runs(["12345"])
     connect(["image"])
     set_disk_fault(:slow(1s))
     begin("ann", each("WITHDRAW r x\n", "AMEND r x 2 4 0\n"))
@@ -1025,7 +1005,7 @@ test "an image that's outdone while it's being written leaves no file, unless it
 
 test "an image whose record may have been saved keeps its file" {
   with_server(() => {
-    list_xyz(["1"])
+    list_runs(["1"])
     scenarios.main_host().edit_disk(disk => { disk.false_sync_failures = 1 })
     set_disk_fault(:error_after(2))  // The file and its name are synced, and then the record fails.
     expect send_image("ann", "x 1 1", "x1") == "ERR down"
@@ -1066,11 +1046,11 @@ test "an image that's still arriving is saved if its run is only repeated" {
 
 test "an amendment that's still arriving doesn't change a new run of that name" {
   with_server(() => {
-    list_xyz(["12f45"])
+    list_runs(["12f45"])
     connect(["late"])
     expect send("late", "AMEND r x 2 4 1\n3 50") == ""
     expect send("ann", "WITHDRAW r x\n") == "OK"
-    list_xyz(["abcde"])
+    list_runs(["abcde"])
     expect send_image("ann", "x 3 c", "x3") == "OK saved"
 
     expect send("late", "\n") == "ERR missing"
@@ -1104,7 +1084,7 @@ test "a request is carried out just if the run that it began with is still there
   set_time_limit(120s)
   with_server(() => {
     var rng = random.new(seed), is_there = rng.chance(0.8)
-    if is_there { list_xyz(["12345"]) }
+    if is_there { list_runs(["12345"]) }
     if rng.chance(0.2) { restart() }
     connect(["late"])
     request = each_long_request()
@@ -1128,7 +1108,7 @@ test "a request is carried out just if the run that it began with is still there
 
 test "a request that's waiting for the disk or its turn doesn't reach a new run of that name" {
   with_server(() => {
-    list_xyz(["12345"])
+    list_runs(["12345"])
     untouched = all_about_x()
     connect(["rescan", "late"])
     set_disk_fault(:slow(1s))
@@ -1165,7 +1145,7 @@ test "a file that's damaged or gone is restored by sending its image again" {
     }
 
     expect send_image("ann", "x 3 3", "x3") == "OK unneeded"
-    expect files() == names("x", [1, 2, 3, 4, 5])
+    expect files() == images_of("x", [1, 2, 3, 4, 5])
     expect send("bob", reads) == before
   })
 }
@@ -1246,8 +1226,8 @@ test "a file that's being restored when its frame is taken out doesn't stay" {
 
 test "whatever fails, a file is restored whole or not at all, and a confirmed one stays" {
   with_server(() => {
-    list_xyz(["1"])
-    send_named_images("x", "1")
+    list_runs(["1"])
+    send_all_images("x", "1")
     scenarios.write_file(path_of("x1"), "zz")
     reply = simulate(() => send_image("ann", "x 1 1", "x1"))
 
@@ -1282,7 +1262,7 @@ test "on a full disk, frames and a run can be taken out of a reel that's near it
 
     set_free_bytes(0)
     expect amend("x 3 0", "") == "OK 0"
-    expect files() == names("x", [1, 2, 3])
+    expect files() == images_of("x", [1, 2, 3])
     set_free_bytes(0)
     expect send("ann", "WITHDRAW r x\n") == "OK"
     expect files() == []
@@ -1427,7 +1407,7 @@ test "a disk that takes no writes, whatever is freed, refuses a removal and lose
     add_five_images()
     set_disk_fault(:full)
     expect send("ann", "WITHDRAW r x\n") == "ERR down"
-    expect files() == names("x", [1, 2, 3, 4, 5])
+    expect files() == images_of("x", [1, 2, 3, 4, 5])
   })
 }
 
@@ -1443,7 +1423,7 @@ test "a row gives a line at each end where both runs go on, if it has three mark
     )
 
     expect slips("x") == "ERR missing"
-    list_xyz([x, y])
+    list_runs([x, y])
     expect slips("x") == reply
     expect slips("z") == "ERR missing"
   })
@@ -1464,7 +1444,7 @@ test "slips name frames by number, in the order of their places and of the runs'
 
 test "slips leave out the runs of the same stretch" {
   with_server(() => {
-    list_xyz(["a123b456", "456789c123d"])
+    list_runs(["a123b456", "456789c123d"])
     expect stretch_films().size == 1
     expect slips("x") == "OK 0"
   })
