@@ -1,74 +1,20 @@
 // These tests run the real main on a simulated network, disk and clock.
-import codec
 import random
 import runtime
-import sha256
 import tasks
 import server/scenarios {
   checkpoint, close, power_loss, send_sigterm, set_disk_fault, start, write_bytes,
 }
 import ./films
 import ./repeats { Span }
+import ./scenes/steps {
+  add_first_run, add_five_images, amend, begin, checksum_of, connect, fetch_reply, files,
+  frame_lines, gaps, image_line, images_of, list_run, list_runs, listing, path_of, reconnect,
+  reel_lines, restart, send, send_all_images, send_image, set_free_bytes, slips, stretch_films,
+  with_server,
+}
 
 with scenarios
-
-const tokens = "TOKENS=ann:token-of-volunteer-ann,bob:token-of-volunteer-bob"
-
-// Runs `scenario` with two volunteers signed in, each on a connection that has their name.
-fn with_server(scenario: fn()) {
-  scenarios.run(main, settings: ["--listen", "127.0.0.1:8090", tokens], () => {
-    for volunteer in ["ann", "bob"] { sign_in(volunteer) }
-    scenario()
-  })
-}
-
-// Cuts the power, and starts the server again.
-fn restart() {
-  power_loss()
-  start([])
-  for volunteer in ["ann", "bob"] { reconnect(volunteer) }
-}
-
-fn reconnect(volunteer: Str) {
-  close(volunteer)
-  sign_in(volunteer)
-}
-
-fn sign_in(volunteer: Str) {
-  expect send(volunteer, "HELLO token-of-volunteer-{volunteer}\n") == "OK {volunteer}"
-}
-
-// Sends text on the named connection, which stays open. Returns the reply, which is empty if there
-// wasn't one.
-fn send(connection: Str, text: Str) -> Text {
-  write_bytes(connection, text, 10s).bytes().utf8_lossy().trim_end()
-}
-
-// Each character of `film` is a frame's signature, or _ for a blank.
-fn frame_lines(film: Str, sharpness: Int = 50) -> Text {
-  film.char_list().map(c => if c == '_' { "blank\n" } else { "{c} {sharpness}\n" }).join("")
-}
-
-// Lists a run of the reel "r".
-fn list_run(connection: Str, run: Str, film: Str, sharpness: Int = 50) -> Text {
-  send(connection, "RUN r {run} {film.size}\n{frame_lines(film, sharpness)}")
-}
-
-// `frame` is the run's name, the frame's number and its signature.
-fn image_line(frame: Str, image: Str) -> Text {
-  "IMAGE r {frame} {image.size} {checksum_of(image)}\n"
-}
-
-fn checksum_of(image: Str) -> Text { codec.hex(sha256.sha256(image)) }
-
-fn send_image(connection: Str, frame: Str, image: Str) -> Text {
-  send(connection, image_line(frame, image) + image)
-}
-
-// The lines of the reel "r" that begin with `word`, without that word.
-fn reel_lines(word: Str) -> List<Text> {
-  send("bob", "REEL r\n").lines().filter_map(line => copy try line.strip_prefix("{word} "))
-}
 
 test "the reel lists each stretch's runs and positions" {
   with_server(() => {
@@ -207,14 +153,6 @@ test "a shutdown doesn't wait for an idle client" {
 
 // ## Images
 
-// Ann scans a, b and c at sharpness 50, and sends the images.
-fn add_first_run() {
-  expect list_run("ann", "one", "ab_c") == "OK 3\n1\n2\n4"
-  for frame in ["1 a", "2 b", "4 c"] {
-    expect send_image("ann", "one {frame}", frame) == "OK saved"
-  }
-}
-
 test "only new or sharper frames are requested" {
   with_server(() => {
     add_first_run()
@@ -350,23 +288,6 @@ test "an image that arrives as its run is withdrawn doesn't outlast it" {
 
 // ## Loops
 
-fn gaps() -> Text { send("bob", "GAPS r\n") }
-
-// The frames of each stretch that REEL lists.
-fn stretch_films() -> List<Text> {
-  var stretches = List<Text>()
-  for line in send("bob", "REEL r\n").lines() {
-    match line.words().list() {
-      ["STRETCH", ..] => stretches.push("")
-      ["MISSING" | "IMAGE", _, mark, ..] => stretches[stretches.size - 1].add(mark)
-      ["BLANK", _] => stretches[stretches.size - 1].add("_")
-      else => {}
-    }
-  }
-
-  stretches
-}
-
 test "the gaps warn of a reel whose end is joined to its start, even after a power failure" {
   with_server(() => {
     list_runs(["123abcd", "6789123", "bcd5678"])
@@ -448,8 +369,6 @@ test "the warning changes no position, and no request for an image" {
 
 // ## Fetching
 
-fn fetch_reply(image: Str) -> Text { "OK {image.size} {checksum_of(image)}\n{image}" }
-
 test "any volunteer can fetch an image, exactly as it was sent" {
   with_server(() => {
     _ = list_run("ann", "one", "ab")
@@ -501,24 +420,6 @@ test "whatever fails, a run is joined or absent, and a confirmed one is kept" {
 }
 
 // ## Amending
-
-// Ann sends these runs, which are named x, y and z.
-fn list_runs(runs: [Str]) {
-  for i, run in runs {
-    expect list_run("ann", "xyz"[i..i + 1], run).starts_with("OK")
-  }
-}
-
-// `between` is the run's name, and the left and right frames.
-fn amend(between: Str, film: Str, sharpness: Int = 50) -> Text {
-  send("ann", "AMEND r {between} {film.size}\n{frame_lines(film, sharpness)}")
-}
-
-fn listing<T: Shown>(lines: [T]) -> Text {
-  "OK {lines.size}{lines.map(line => "\n{line}").join("")}"
-}
-
-fn slips(run: Str) -> Text { send("bob", "SLIPS r {run}\n") }
 
 fn mend_misread_frame() {
   list_runs(["123456789", "345f789ab"])
@@ -713,45 +614,6 @@ test "whatever fails, an amendment is saved whole or not at all, and a confirmed
 }
 
 // ## Deleting files
-
-fn path_of(image: Str) -> Text { "data/images/{checksum_of(image)}" }
-
-// What each file in the images folder holds, in sorted order.
-fn files() -> List<Text> {
-  scenarios.main_host().edit_disk(disk => {
-    disk.files
-      .filter_map((path, bytes) => {
-        if path.contains("data/images/") { bytes.utf8_lossy() } else { none }
-      })
-      .sorted()
-  })
-}
-
-// Signs Ann in on more connections.
-fn connect(connections: [Str]) {
-  for connection in connections {
-    expect send(connection, "HELLO token-of-volunteer-ann\n") == "OK ann"
-  }
-}
-
-// Sends text, and doesn't wait for the server to carry it out.
-fn begin(connection: Str, text: Str) { expect write_bytes(connection, text, 1ms).bytes() == "" }
-
-// The images that `send_all_images` sends for these frames.
-fn images_of(run: Str, numbers: [Int]) -> List<Text> { numbers.map(number => "{run}{number}") }
-
-// The image of x's frame 3 is "x3", and so on.
-fn send_all_images(run: Str, film: Str) {
-  for i, c in film.char_list() {
-    expect send_image("ann", "{run} {i + 1} {c}", "{run}{i + 1}") == "OK saved"
-  }
-}
-
-fn add_five_images() {
-  list_runs(["12345"])
-  send_all_images("x", "12345")
-  expect files() == images_of("x", [1, 2, 3, 4, 5])
-}
 
 test "a withdrawn run's files are gone by the reply, and stay gone after a power failure" {
   with_server(() => {
@@ -1239,10 +1101,6 @@ test "whatever fails, a file is restored whole or not at all, and a confirmed on
 }
 
 // ## A full disk
-
-fn set_free_bytes(count: Int) {
-  scenarios.main_host().edit_disk(disk => { disk.free_bytes = count })
-}
 
 // Its signatures have 16 digits, and count up from `start`.
 fn list_long_run(reel: Str, run: Str, start: Int, size: Size) -> Text {
