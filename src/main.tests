@@ -1,12 +1,9 @@
-// These tests run the real main on a simulated network, disk and clock.
+// Scenes of sending and listing runs, and of connections. Each runs the real main on a simulated
+// network, disk and clock. The other scenes are in scenes/, with a file for each subject.
 import random
 import runtime
 import tasks
-import server/scenarios {
-  checkpoint, close, power_loss, send_sigterm, set_disk_fault, start, write_bytes,
-}
-import ./films
-import ./repeats { Span }
+import server/scenarios { checkpoint, power_loss, send_sigterm, set_disk_fault, start, write_bytes }
 import ./scenes/steps {
   add_first_run, add_five_images, amend, begin, checksum_of, connect, fetch_reply, files,
   frame_lines, gaps, image_line, images_of, list_run, list_runs, listing, path_of, reconnect,
@@ -1305,291 +1302,5 @@ test "slips leave out the runs of the same stretch" {
     list_runs(["a123b456", "456789c123d"])
     expect stretch_films().size == 1
     expect slips("x") == "OK 0"
-  })
-}
-
-// ## Against a model
-// The model knows where each run really is on a reel with no repeats, and never lines frames up.
-
-// `sharpness` and `received` go by true position.
-data ModelRun { name: Text, span: Span, sharpness: List<Int>, received: Set<Int> = Set() }
-
-// The true positions of the run's frames, in the order that they were scanned.
-fn ModelRun.positions(self) -> List<Int> {
-  upward = List.filled_by(@span.to - @span.from, i => @span.from + i)
-  if @span.is_backward { upward.reversed() } else { upward }
-}
-
-fn mark_at(position: Int) -> Text { films.reel[position..position + 1] }
-
-fn image_at(position: Int, sharpness: Int) -> Text { "{mark_at(position)} at {sharpness}" }
-
-// The runs that should be in one stretch with `run`.
-fn joined_with(runs: [ModelRun], run: ModelRun) -> List<ModelRun> {
-  var group: List<ModelRun> = [run], from = run.span.from, to = run.span.to
-  for _ in runs {
-    for other in runs {
-      start = max(from, other.span.from)
-      shared = films.reel[start..max(start, min(to, other.span.to))]
-      if group.has(other) or not repeats.has_three_marks(shared) { continue }
-      group.push(other)
-      from = min(from, other.span.from)
-      to = max(to, other.span.to)
-    }
-  }
-
-  group
-}
-
-fn best_received(group: [ModelRun], position: Int) -> Int? {
-  group.filter(run => run.received.has(position)).map(run => run.sharpness[position]).max()
-}
-
-fn is_wanted(runs: [ModelRun], run: ModelRun, position: Int) -> Bool {
-  best = best_received(joined_with(runs, run), position)
-  mark_at(position) != "_" and run.sharpness[position] > (best else -1)
-}
-
-fn wanted_reply(runs: [ModelRun], run: ModelRun) -> Text {
-  var numbers = List<Text>()
-  for index, position in run.positions() {
-    if is_wanted(runs, run, position) { numbers.push("\n{index + 1}") }
-  }
-
-  "OK {numbers.size}{numbers.join("")}"
-}
-
-fn add_drawn_run(edit runs: List<ModelRun>, name: Str, edit rng: random.Rng) {
-  from = rng.between(2, 12)
-  span = Span { from, to: from + rng.between(1, 12), is_backward: rng.chance(0.5) }
-  var sharpness = List<Int>()
-  for _ in 0..films.reel.size { sharpness.push(rng.below(3)) }
-  run = ModelRun { name, span, sharpness }
-  runs.push(run)
-  lines = run.positions().map(at => {
-    if mark_at(at) == "_" { "blank\n" } else { "{mark_at(at)} {run.sharpness[at]}\n" }
-  })
-
-  expect send("ann", "RUN r {name} {lines.size}\n{lines.join("")}") == wanted_reply(runs, run)
-}
-
-// Sends about half of a run's images, whether or not they're wanted, and damages some.
-fn send_drawn_images(edit runs: List<ModelRun>, at: Size, edit rng: random.Rng) {
-  for index, position in runs[at].positions() {
-    if mark_at(position) == "_" or rng.chance(0.5) { continue }
-    image = image_at(position, runs[at].sharpness[position])
-    sent = if rng.chance(0.2) { "x".repeat(image.size) } else { image }
-    reply = send("ann", image_line("{runs[at].name} {index + 1} {mark_at(position)}", image) + sent)
-    if not is_wanted(runs, runs[at], position) {
-      expect reply == "OK unneeded"
-    } else if sent != image {
-      expect reply == "ERR checksum"
-    } else {
-      expect reply == "OK saved"
-      runs[at].received.add(position)
-    }
-  }
-}
-
-// What REEL says of each of a run's frames, in the run's order, with each image fetched.
-fn listed_frames(name: Str) -> List<Text> {
-  stretch = send("bob", "REEL r\n")
-      .split_text("STRETCH")
-      .first_where(it => it.contains("RUN {name} "))
-    else panic("{name} isn't listed")
-  lines = stretch.lines()[1..].map(line => line.words().list())
-  shown = lines.filter(words => words[0] != "RUN")
-  ends = lines.first_where(words => words[1] == name) else panic("{name} isn't listed")
-  first = ends[2].to_int() else panic("it's a number")
-  last = ends[3].to_int() else panic("it's a number")
-  upward = shown[min(first, last) - 1..max(first, last)].map(words => match words {
-    ["IMAGE", _, mark, run, frame, sharpness] =>
-      "{mark} {sharpness} {send("bob", "FETCH r {run} {frame}\n")}"
-    ["MISSING", _, mark] => copy mark
-    else => "_"
-  })
-
-  if first <= last { upward } else { upward.reversed() }
-}
-
-fn expected_frames(runs: [ModelRun], run: ModelRun) -> List<Text> {
-  run.positions().map(position => {
-    best = best_received(joined_with(runs, run), position) else return mark_at(position)
-    "{mark_at(position)} {best} {fetch_reply(image_at(position, best))}"
-  })
-}
-
-test "WANT, IMAGE, REEL and FETCH go by true positions, as runs come and go" (seed: u64) {
-  set_time_limit(120s)
-  with_server(() => {
-    var rng = random.new(seed), runs = List<ModelRun>()
-    for step in 0..12 {
-      match if runs.size < 2 { 0 } else { rng.below(8) } {
-        0 | 1 => add_drawn_run(edit runs, "run{step}", edit rng)
-        2 => expect send("ann", "WITHDRAW r {runs.remove(rng.below(runs.size)).name}\n") == "OK"
-        3 => restart()
-        else => send_drawn_images(edit runs, rng.below(runs.size), edit rng)
-      }
-
-      for run in runs {
-        expect send("bob", "WANT r {run.name}\n") == wanted_reply(runs, run)
-      }
-    }
-
-    for run in runs { expect listed_frames(run.name) == expected_frames(runs, run) }
-
-    // Runs that scanned a position as sharply have the same image, and so share its file.
-    kept = runs.flat_map(run => run.received.map(at => image_at(at, run.sharpness[at])))
-    expect files() == Set.of(kept).keys().sorted()
-  })
-}
-
-// ## Amending, against a model
-// The model keeps each frame's number and image with the frame. To learn where its frames lie, it
-// sends its runs as they stand to a new reel.
-
-data KeptFrame { number: Int, mark: Char, sharpness: Int, image: Text? = none }
-data KeptRun { name: Text, frames: List<KeptFrame> = [], highest: Int = 0 }
-
-fn lines_of(frames: [KeptFrame]) -> Text {
-  frames.map(frame => frame_lines("{frame.mark}", frame.sharpness)).join("")
-}
-
-// The frames of `film`, numbered as the run's next ones.
-fn KeptRun.draw_frames(self, film: Str, edit rng: random.Rng) -> List<KeptFrame> {
-  var frames = List<KeptFrame>()
-  for i, mark in film.char_list() {
-    frames.push(KeptFrame { number: @highest + 1 + i, mark, sharpness: rng.below(2) })
-  }
-
-  frames
-}
-
-// It has repeats, so an amendment can put other runs' joins in doubt.
-const repeating_film = "12345_6123789a987"
-
-fn draw_film(edit rng: random.Rng, low: Int, high: Int) -> Text {
-  film = repeating_film[rng.below(repeating_film.size)..].first_bytes(rng.between(low, high))
-  if rng.chance(0.3) { films.backward(film) } else { film }
-}
-
-fn KeptRun.amend_somehow(edit self, edit rng: random.Rng) {
-  from = rng.between(0, @frames.size)
-  to = min(from + rng.below(3), @frames.size)
-  frames = @draw_frames(draw_film(edit rng, 0, 2), edit rng)
-  left = if from == 0 { 0 } else { @frames[from - 1].number }
-  right = if to == @frames.size { 0 } else { @frames[to].number }
-  reply = send("ann", "AMEND r {@name} {left} {right} {frames.size}\n{lines_of(frames)}")
-  if to - from == @frames.size and frames.is_empty() {
-    expect reply == "ERR empty"
-    return
-  }
-
-  expect reply == send("bob", "WANT r {@name}\n")
-  if lines_of(frames) == lines_of(@frames[from..to]) { return }
-  @frames = @frames[..from] + frames + @frames[to..]
-  @highest += frames.size
-}
-
-// Sends about half of the images that are wanted. No two are alike.
-fn KeptRun.send_some_images(edit self, edit rng: random.Rng) {
-  wanted = send("ann", "WANT r {@name}\n")
-  name = copy @name
-  for edit frame in @frames {
-    if not wanted.lines().has("{frame.number}") or rng.chance(0.5) { continue }
-    image = "scan of {name} {frame.number}"
-    expect send_image("ann", "{name} {frame.number} {frame.mark}", image) == "OK saved"
-    frame.image = image
-  }
-}
-
-// Each run that has a frame at a position, with that frame. `layout` has the stretch's RUN lines.
-fn frames_at(runs: [KeptRun], layout: [Text], position: Int) -> List<(Text, KeptFrame)> {
-  layout.filter_map(line => {
-    ["RUN", name, first, last] = line.words().list() else return none
-    run = try runs.first_where(run => run.name == name)
-    (from, to) = (try first.to_int(), try last.to_int())
-    (
-      copy run.name,
-      copy try run.frames.get(if from <= to { position - from } else { from - position }),
-    )
-  })
-}
-
-// REEL has the stretches of a new reel, and each position has the sharpest image of a frame there.
-fn check_reel(runs: [KeptRun], new_reel: Str) {
-  for run in runs {
-    _ = send("bob", "RUN {new_reel} {run.name} {run.frames.size}\n{lines_of(run.frames)}")
-  }
-
-  lines = send("bob", "REEL r\n").lines().map(line => copy line)
-  fresh = send("bob", "REEL {new_reel}\n").lines().map(line => copy line)
-  expect lines.size == fresh.size
-  var layout = List<Text>(), wanted = Set<(Text, Int)>()
-  for i, line in fresh {
-    if line.starts_with("STRETCH") { layout.clear() }
-    ["MISSING", position, mark] = line.words().list() else {
-      expect lines[i] == line
-      layout.push(line)
-      continue
-    }
-
-    here = frames_at(runs, layout, position.to_int() else panic("it's a number"))
-    received = here.filter(((_, frame)) => frame.image is not none)
-    best = received.map(((_, frame)) => frame.sharpness).max() else -1
-    choices = received.map(((name, frame)) => {
-      "IMAGE {position} {mark} {name} {frame.number} {frame.sharpness}"
-    })
-
-    expect if best < 0 {
-      lines[i] == line
-    } else {
-      choices.has(lines[i]) and lines[i].ends_with(" {best}")
-    }
-
-    for (name, frame) in here {
-      if frame.sharpness > best { wanted.add((name, frame.number)) }
-    }
-  }
-
-  for run in runs {
-    numbers = run.frames.map(frame => frame.number).filter(number => wanted.has((run.name, number)))
-    expect send("bob", "WANT r {run.name}\n") == listing(numbers)
-  }
-}
-
-fn KeptRun.check_frames(self) {
-  lines = @frames.map(frame => "{frame.number} {lines_of([frame]).trim_end()}")
-  expect send("bob", "FRAMES r {@name}\n") == listing(lines)
-  for number in 1..=@highest + 1 {
-    image = @frames.first_where(frame => frame.number == number)?.image
-    expect send("bob", "FETCH r {@name} {number}\n")
-      == (image.map(it => fetch_reply(it)) else "ERR missing")
-  }
-}
-
-test "an amended reel is as if it had been sent that way, and each frame has its own image" (
-  seed: u64,
-) {
-  set_time_limit(120s)
-  with_server(() => {
-    var rng = random.new(seed), runs = List<KeptRun>()
-    for name in ["z", "x", "y"] {
-      frames = KeptRun { name }.draw_frames(draw_film(edit rng, 4, 10), edit rng)
-      _ = send("ann", "RUN r {name} {frames.size}\n{lines_of(frames)}")
-      runs.push(KeptRun { name, frames, highest: frames.size })
-    }
-
-    for step in 0..6 {
-      at = rng.below(runs.size)
-      runs[at].send_some_images(edit rng)
-      runs[at].amend_somehow(edit rng)
-      if rng.chance(0.1) { restart() }
-      check_reel(runs, "new{step}")
-      kept = runs.flat_map(run => run.frames.filter_map(frame => frame.image))
-      expect files() == kept.sorted()
-    }
-
-    for run in runs { run.check_frames() }
   })
 }
