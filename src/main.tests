@@ -1,14 +1,12 @@
 // Scenes of sending and listing runs, and of connections. Each runs the real main on a simulated
 // network, disk and clock. The other scenes are in scenes/, with a file for each subject.
 import random
-import runtime
 import tasks
-import server/scenarios { checkpoint, power_loss, send_sigterm, set_disk_fault, start, write_bytes }
+import server/scenarios { checkpoint, send_sigterm, set_disk_fault, write_bytes }
 import ./scenes/steps {
-  add_first_run, add_five_images, amend, begin, checksum_of, connect, fetch_reply, files,
-  frame_lines, gaps, image_line, images_of, list_run, list_runs, listing, path_of, reconnect,
-  reel_lines, restart, send, send_all_images, send_image, set_free_bytes, slips, stretch_films,
-  with_server,
+  add_first_run, amend, begin, connect, fetch_reply, files, frame_lines, gaps, image_line, list_run,
+  list_runs, listing, path_of, reconnect, reel_lines, restart, send, send_all_images, send_image,
+  slips, stretch_films, with_server,
 }
 
 with scenarios
@@ -227,17 +225,6 @@ test "an image that can't be saved is still wanted" {
     set_disk_fault(each(:full, :error))
     expect send_image("ann", "one 1 a", "x") == "ERR down"
     expect send("bob", "WANT r one\n") == "OK 1\n1"
-  })
-}
-
-test "once the disk is full, a new run is refused, and the reel can still be read" {
-  with_server(() => {
-    add_first_run()
-    reads = "REEL r\nGAPS r\nWANT r one\nFETCH r one 1\n"
-    before = send("bob", reads)
-    set_disk_fault(:full)
-    expect list_run("ann", "two", "123") == "ERR down"
-    expect send("bob", reads) == before
   })
 }
 
@@ -610,271 +597,6 @@ test "whatever fails, an amendment is saved whole or not at all, and a confirmed
   })
 }
 
-// ## Deleting files
-
-test "a withdrawn run's files are gone by the reply, and stay gone after a power failure" {
-  with_server(() => {
-    add_five_images()
-    expect send("ann", "WITHDRAW r x\n") == "OK"
-    expect files() == []
-    expect send("bob", "FETCH r x 1\n") == "ERR missing"
-    restart()
-    expect files() == []
-    expect send("bob", "REEL r\n") == "OK 0"
-  })
-}
-
-test "only the files of frames that go are deleted, and none by a request that changes nothing" {
-  with_server(() => {
-    list_runs(["123456789", "345f789ab"])
-    send_all_images("x", "123456789")
-    send_all_images("y", "345f789ab")
-    of_x = images_of("x", [1, 2, 3, 4, 5, 6, 7, 8, 9])
-    expect amend("y 3 5", "6", 60) == listing([10])
-    expect files() == of_x + images_of("y", [1, 2, 3, 5, 6, 7, 8, 9])
-
-    // x6 is outdone, and stays.
-    expect send_image("ann", "y 10 6", "y10") == "OK saved"
-    all_18 = of_x + images_of("y", [1, 10, 2, 3, 5, 6, 7, 8, 9])
-    expect files() == all_18
-    expect reel_lines("IMAGE")[5] == "6 6 y 10 60"
-    expect send("bob", "FETCH r x 6\n") == fetch_reply("x6")
-
-    expect amend("y 3 5", "6", 60) == "OK 0"
-    expect amend("y 5 3", "") == "ERR order"
-    expect amend("y 0 0", "") == "ERR empty"
-    expect send("bob", "WITHDRAW r y\n") == "ERR not_yours"
-    expect files() == all_18
-
-    expect send("ann", "WITHDRAW r y\n") == "OK"
-    expect files() == of_x
-    expect reel_lines("IMAGE")[5] == "6 6 x 6 50"
-  })
-}
-
-test "an amendment deletes the files of images that were saved before the server started" {
-  with_server(() => {
-    add_five_images()
-    restart()
-    expect amend("x 0 3", "") == "OK 0"
-    expect files() == ["x3", "x4", "x5"]
-  })
-}
-
-test "a file that has already gone doesn't stop a withdrawal, and isn't logged" {
-  with_server(() => {
-    add_five_images()
-    scenarios.remove_file(path_of("x2"))
-    since = checkpoint()
-    expect send("ann", "WITHDRAW r x\n") == "OK"
-    expect files() == []
-    expect since.log_lines() == []
-  })
-}
-
-test "a file that can't be deleted is logged, and the others still go" {
-  with_server(() => {
-    add_five_images()
-    scenarios.main_host().edit_disk(disk => disk.denied.push(path_of("x2")))
-    since = checkpoint()
-    (request, reply, left) =
-      each(("WITHDRAW r x\n", "OK", "x2"), ("AMEND r x 0 5 0\n", "OK 0", "x2 x5"))
-    expect send("ann", request) == reply
-    expect files().join(" ") == left
-    expect since.log_lines().size == 1 and since.was_logged(checksum_of("x2"))
-  })
-}
-
-test "a withdrawal makes room on a full disk, while others' writes are being refused" {
-  with_server(() => {
-    add_five_images()
-    connect(["other"])
-    set_free_bytes(0)
-    large_run = "RUN s x 2000\n{frame_lines("a".repeat(2000))}"
-    expect send("bob", large_run) == "ERR down"
-    (reply, _) = simulate(only: [], () => {
-      tasks.all(() => send("ann", "WITHDRAW r x\n"), () => send("other", large_run))
-    })
-
-    expect reply == "OK"
-    expect files() == []
-  })
-}
-
-test "when memory is short, additions are refused, but not removals, repeats or restores" {
-  with_server(() => {
-    add_five_images()
-    _ = list_run("ann", "y", "a")
-    scenarios.remove_file(path_of("x1"))
-    runtime.simulate_memory_shortage(true)
-    expect send(
-      "ann",
-      each("RUN r z 1\nb 50\n", "AMEND r y 1 0 1\nb 50\n", image_line("y 1 a", "y1") + "y1"),
-    ) == "ERR down"
-
-    reconnect("ann")
-    expect list_run("ann", "y", "a") == listing([1])
-    expect send_image("ann", "x 1 1", "x1") == "OK saved"
-    expect amend("x 4 0", "") == "OK 0"
-    expect send("ann", "WITHDRAW r x\n") == "OK"
-    expect files() == []
-  })
-}
-
-// The reel is named as the file is, in case their slots could be confused.
-test "a file that's shared stays until its last image goes, in whichever run or reel" {
-  with_server(() => {
-    list_runs(["123", "a"])
-    for frame in ["x 1 1", "x 2 2", "x 3 3", "y 1 a"] {
-      expect send_image("ann", frame, "same") == "OK saved"
-    }
-
-    other = checksum_of("same")
-    expect send("bob", "RUN {other} x 1\nf 50\n") == listing([1])
-    expect send("bob", "IMAGE {other} x 1 f 4 {checksum_of("same")}\nsame") == "OK saved"
-    if each(false, true) { restart() }
-
-    expect amend("x 0 2", "") == "OK 0"
-    expect send("bob", "FETCH r x 2\n") == fetch_reply("same")
-    expect send("ann", "WITHDRAW r x\n") == "OK"
-    expect send("bob", "FETCH r y 1\n") == fetch_reply("same")
-    expect send("ann", "WITHDRAW r y\n") == "OK"
-    expect send("bob", "FETCH {other} x 1\n") == fetch_reply("same")
-    expect send("bob", "WITHDRAW {other} x\n") == "OK"
-    expect files() == []
-  })
-}
-
-test "an image that's saved as its twin is taken out keeps its file" {
-  with_server(() => {
-    list_runs(["1"])
-    expect send_image("ann", "x 1 1", "same") == "OK saved"
-    _ = list_run("bob", "y", "a")
-
-    // Each delay has the withdrawal meet another step of the save.
-    set_disk_fault(:slow(1s))
-    delay = 500ms * each(0..8)
-    replies = tasks.all(
-      () => send_image("bob", "y 1 a", "same"),
-      () => {
-        _ = tasks.sleep(delay)
-        send("ann", "WITHDRAW r x\n")
-      },
-    )
-
-    expect replies == ("OK saved", "OK")
-    expect send("bob", "FETCH r y 1\n") == fetch_reply("same")
-  })
-}
-
-test "as two runs that share files are withdrawn and a third is sent, just the third's stay" {
-  with_server(() => {
-    connect(["other"])
-    for reel in ["r", "s"] {
-      _ = send("ann", "RUN {reel} x 2\n1 50\n2 50\n")
-      for image in ["1", "2"] {
-        request = "IMAGE {reel} x {image} {image} 1 {checksum_of(image)}\n{image}"
-        expect send("ann", request) == "OK saved"
-      }
-    }
-
-    _ = list_run("bob", "y", "a")
-    replies = simulate(
-      only: [],
-      () => tasks.all(
-        () => send("ann", "WITHDRAW r x\n"),
-        () => send("other", "WITHDRAW s x\n"),
-        () => send_image("bob", "y 1 a", "2"),
-      ),
-    )
-
-    expect replies == ("OK", "OK", "OK saved")
-    expect files() == ["2"]
-  })
-}
-
-test "a fetch that meets its frame's removal gets the image or is told that it's missing" {
-  with_server(() => {
-    add_five_images()
-    request = each("WITHDRAW r x\n", "AMEND r x 2 4 0\n")
-    since = checkpoint()
-    (_, reply) = simulate(only: [], () => {
-      tasks.all(() => send("ann", request), () => send("bob", "FETCH r x 3\n"))
-    })
-
-    expect reply == fetch_reply("x3") or reply == "ERR missing"
-    expect since.log_lines() == [] and not files().has("x3")
-  })
-}
-
-test "whatever fails, a run that stays has its files" {
-  with_server(() => {
-    list_runs(["12", "a"])
-    send_all_images("x", "12")
-    expect send_image("ann", "y 1 a", "x1") == "OK saved"
-    since = checkpoint()
-    reply = simulate(() => send("ann", "WITHDRAW r x\n"))
-    was_logged = since.was_logged("can't delete") or since.was_logged("may come back")
-
-    restart()
-    expect send("bob", "FETCH r y 1\n") == fetch_reply("x1")
-    fetched = send("bob", "FETCH r x 2\n")
-    expect fetched == "ERR missing" or (fetched == fetch_reply("x2") and reply != "OK")
-    if reply == "OK" and not was_logged { expect files() == ["x1"] }
-  })
-}
-
-test "an image that's still arriving when its run is withdrawn leaves no file" {
-  with_server(() => {
-    list_runs(["12345"])
-    connect(["image"])
-    expect send("image", image_line("x 3 3", "x3") + "x") == ""
-    expect send("ann", "WITHDRAW r x\n") == "OK"
-    expect send("image", "3") == "ERR missing"
-    expect files() == []
-  })
-}
-
-test "an image that's being written when its frame is taken out leaves no file" {
-  with_server(() => {
-    list_runs(["12345"])
-    connect(["image"])
-    set_disk_fault(:slow(1s))
-    begin("ann", each("WITHDRAW r x\n", "AMEND r x 2 4 0\n"))
-    expect send_image("image", "x 3 3", "x3") == "ERR missing"
-    expect scenarios.count_writes_containing("x3") > 0
-    set_disk_fault(:ok)
-    restart()
-    expect files() == []
-  })
-}
-
-test "an image that's outdone while it's being written leaves no file, unless it's the same one" {
-  with_server(() => {
-    _ = list_run("ann", "dull", "abc", 10)
-    _ = list_run("bob", "sharp", "abc", 90)
-    dull = each("dull", "sharp")
-    set_disk_fault(:slow(1s))
-    begin("bob", image_line("sharp 1 a", "sharp") + "sharp")
-    expect send_image("ann", "dull 1 a", dull) == "OK unneeded"
-    expect send("bob", "") == "OK saved"
-    expect files() == ["sharp"]
-  })
-}
-
-test "an image whose record may have been saved keeps its file" {
-  with_server(() => {
-    list_runs(["1"])
-    scenarios.main_host().edit_disk(disk => { disk.false_sync_failures = 1 })
-    set_disk_fault(:error_after(2))  // The file and its name are synced, and then the record fails.
-    expect send_image("ann", "x 1 1", "x1") == "ERR down"
-    expect files() == ["x1"]
-    set_disk_fault(:ok)
-    restart()
-    expect send("bob", "FETCH r x 1\n") == fetch_reply("x1")
-  })
-}
-
 // ## A name that's used again
 
 test "an image that's still arriving isn't given to a new run of that name" {
@@ -975,294 +697,6 @@ test "a request that's waiting for the disk or its turn doesn't reach a new run 
     begin("rescan", "RUN r x 5\n{frame_lines("12345")}")
     expect send("late", each_long_request()) == "ERR missing"
     expect all_about_x() == untouched
-  })
-}
-
-// ## Restoring files
-
-test "a file that's damaged or gone is restored by sending its image again" {
-  with_server(() => {
-    add_five_images()
-    reads = "WANT r x\nREEL r\n"
-    before = send("bob", reads)
-    scenarios.write_file(path_of("x3"), "zz")
-    scenarios.remove_file(path_of("x4"))
-
-    expect send("ann", image_line("x 3 3", "x3") + "zz") == "ERR checksum"
-    expect send_image("ann", "x 3 3", "other") == "OK unneeded"
-    expect send_image("bob", "x 3 3", "x3") == "ERR not_yours"
-    expect send("bob", "FETCH r x 3\n") == "ERR damaged"
-    expect before.starts_with("OK 0\n") and send("bob", reads) == before
-
-    for number in [3, 4] {
-      expect send_image("ann", "x {number} {number}", "x{number}") == "OK saved"
-    }
-
-    if each(false, true) { restart() }
-    for number in [3, 4] {
-      expect send("bob", "FETCH r x {number}\n") == fetch_reply("x{number}")
-    }
-
-    expect send_image("ann", "x 3 3", "x3") == "OK unneeded"
-    expect files() == images_of("x", [1, 2, 3, 4, 5])
-    expect send("bob", reads) == before
-  })
-}
-
-// x's first two frames share a file, and y's sharper image has outdone its third.
-const confirmed_images: List<(Text, Int, Text)> = [
-  ("x", 1, "aa"),
-  ("x", 2, "aa"),
-  ("x", 3, "bb"),
-  ("y", 3, "cc"),
-]
-
-test "a file only changes when a frame's own image is sent, and that always mends it" (seed: u64) {
-  set_time_limit(120s)
-  with_server(() => {
-    _ = list_run("ann", "x", "123", 10)
-    _ = list_run("ann", "y", "123", 90)
-    var rng = random.new(seed), on_disk = Map<Text, Text>()
-    for (run, number, image) in confirmed_images {
-      expect send_image("ann", "{run} {number} {number}", image) == "OK saved"
-      on_disk[image] = image
-    }
-
-    for _ in 0..12 {
-      (run, number, image) = confirmed_images[rng.below(confirmed_images.size)]
-      other = ["aa", "bb", "cc", "a", "aaa"][rng.below(5)]
-      match rng.below(6) {
-        0 => {
-          if on_disk.swap_remove(image) is not none { scenarios.remove_file(path_of(image)) }
-        }
-        1 | 2 => {
-          damage = if rng.chance(0.2) { "" } else { other }
-          scenarios.write_file(path_of(image), damage)
-          on_disk[image] = damage
-        }
-        else => {
-          named = if rng.chance(0.7) { image } else { other }
-          sent = if rng.chance(0.7) { named } else { other }
-          reply =
-            send("ann", "IMAGE r {run} {number} {number} {sent.size} {checksum_of(named)}\n{sent}")
-          if named != image or on_disk.get(image) == image {
-            expect reply == "OK unneeded"
-          } else if sent != image {
-            expect reply == "ERR checksum"
-          } else {
-            expect reply == "OK saved"
-            on_disk[image] = image
-          }
-        }
-      }
-
-      expect files() == on_disk.values().sorted()
-      expect send("bob", "FETCH r {run} {number}\n")
-        == if on_disk.get(image) == image { fetch_reply(image) } else { "ERR damaged" }
-    }
-  })
-}
-
-test "a file that's being restored when its frame is taken out doesn't stay" {
-  with_server(() => {
-    add_five_images()
-    scenarios.remove_file(path_of("x3"))
-    connect(["image"])
-    removal = each("WITHDRAW r x\n", "AMEND r x 2 4 0\n")
-    set_disk_fault(:slow(1s))
-    if each(true, false) {
-      begin("ann", removal)
-      expect send_image("image", "x 3 3", "x3") == "ERR missing"
-    } else {
-      begin("image", image_line("x 3 3", "x3") + "x3")
-      expect send("ann", removal).starts_with("OK")
-      expect send("image", "") == "ERR missing"
-    }
-
-    expect not files().has("x3")
-  })
-}
-
-test "whatever fails, a file is restored whole or not at all, and a confirmed one stays" {
-  with_server(() => {
-    list_runs(["1"])
-    send_all_images("x", "1")
-    scenarios.write_file(path_of("x1"), "zz")
-    reply = simulate(() => send_image("ann", "x 1 1", "x1"))
-
-    restart()
-    held = scenarios.read_file(path_of("x1"))
-    expect reply != "OK unneeded"
-    expect held == "x1" or (held == "zz" and reply != "OK saved")
-  })
-}
-
-// ## A full disk
-
-// Its signatures have 16 digits, and count up from `start`.
-fn list_long_run(reel: Str, run: Str, start: Int, size: Size) -> Text {
-  lines = List.filled_by(size, i => "f{(start + i).hex(15)} 50\n")
-  send("ann", "RUN {reel} {run} {size}\n{lines.join("")}")
-}
-
-test "on a full disk, frames and a run can be taken out of a reel that's near its limit" {
-  set_time_limit(120s)
-  with_server(() => {
-    add_five_images()
-    for i in 0..33 {
-      expect list_long_run("r", "run{i}", 2990 * i, 3000).starts_with("OK")
-    }
-
-    scenarios.wait(1m)
-
-    set_free_bytes(0)
-    expect amend("x 3 0", "") == "OK 0"
-    expect files() == images_of("x", [1, 2, 3])
-    set_free_bytes(0)
-    expect send("ann", "WITHDRAW r x\n") == "OK"
-    expect files() == []
-
-    set_free_bytes(1 << 30)
-    restart()
-    reel = send("bob", "REEL r\n")
-    expect reel.count("STRETCH") == 1 and reel.contains("STRETCH 1 98680\n")
-    expect not reel.contains("RUN x")
-  })
-}
-
-// Something else takes every byte that's freed. Runs that overlap come apart as they're amended, so
-// those removals leave more to be saved than there was.
-test "once runs have filled the disk, they can all be amended and withdrawn while it stays full" {
-  set_time_limit(120s)
-  with_server(() => {
-    (reel_count, step) = each((1, 4990), (1, 0), (4, 0))
-    set_free_bytes(8 << 20)
-    var runs = List<(Text, Text)>()
-    loop {
-      (reel, run) = ("r{runs.size % reel_count}", "run{runs.size}")
-      reply = list_long_run(reel, run, step * runs.size, 5000)
-      if reply == "ERR down" { break }
-      expect reply.starts_with("OK 5000\n")
-      runs.push((reel, run))
-    }
-
-    expect runs.size >= 8
-    reconnect("ann")
-    since = checkpoint()
-    for i, (reel, run) in runs {
-      set_free_bytes(0)
-      expect send("ann", "AMEND {reel} {run} {10 + i} {12 + i} 0\n").starts_with("OK 4999\n")
-    }
-
-    for (reel, run) in runs {
-      set_free_bytes(0)
-      expect send("ann", "WITHDRAW {reel} {run}\n") == "OK"
-    }
-
-    expect not since.was_logged("can't shorten")
-    set_free_bytes(1 << 30)
-    restart()
-    for (reel, _) in runs { expect send("bob", "REEL {reel}\n") == "OK 0" }
-  })
-}
-
-test "the room that's kept doesn't wear away, however many removals use it" {
-  set_time_limit(120s)
-  with_server(() => {
-    _ = list_long_run("r", "x", 0, 1000)
-    for right in 2..400 {
-      set_free_bytes(0)
-      expect amend("x 0 {right}", "").starts_with("OK {1001 - right}\n")
-    }
-  })
-}
-
-// Taking x out of this reel writes more than the store's own reserve has room for.
-fn add_large_reel() {
-  add_five_images()
-  for i in 0..2 {
-    expect list_long_run("r", "run{i}", 19_990 * i, 20_000).starts_with("OK")
-  }
-}
-
-test "the room that's kept for a removal isn't taken by others' runs and images" {
-  set_time_limit(120s)
-  with_server(() => {
-    add_large_reel()
-    _ = send("bob", "RUN s y 1\na 50\n")
-    connect(["other"])
-    image = "i".repeat(4 << 20)
-    set_free_bytes(0)
-    set_disk_fault(:slow(100ms))
-    delay = each(0ms, 150ms, 400ms)
-    since = checkpoint()
-    replies = tasks.all(
-      () => send("ann", "WITHDRAW r x\n"),
-      () => {
-        _ = tasks.sleep(delay)
-        tasks.all(
-          () => send("bob", "IMAGE s y 1 a {image.size} {checksum_of(image)}\n{image}"),
-          () => send("other", "RUN t x 20000\n{frame_lines("_".repeat(20_000))}"),
-        )
-      },
-    )
-
-    // The others may have whatever the removal freed.
-    expect replies.0 == "OK"
-    expect not since.was_logged("can't keep room") and not since.was_logged("can't shorten")
-  })
-}
-
-test "a removal works after a start on a full disk, and gives its room back" {
-  set_time_limit(120s)
-  with_server(() => {
-    add_large_reel()
-    has_crashed = each(false, true)
-    if has_crashed { power_loss() } else { send_sigterm() }
-    set_free_bytes(0)
-    start([])
-    reconnect("ann")
-
-    // The store has no room to recover in, so the operator does as README.md says.
-    if has_crashed {
-      expect send("ann", "WITHDRAW r run0\n") == "ERR down"
-      send_sigterm()
-      set_free_bytes(scenarios.read_file_bytes("data/reserve")?.size else 0)
-      scenarios.remove_file("data/reserve")
-      start([])
-      reconnect("ann")
-    }
-
-    expect send("ann", "WITHDRAW r run0\n") == "OK"
-    expect list_long_run("r", "run0", 0, 3000).starts_with("OK")
-  })
-}
-
-test "a removal works however long the disk has been refusing additions" {
-  set_time_limit(120s)
-  with_server(() => {
-    add_large_reel()
-    set_free_bytes(0)
-    for _ in 0..8 {
-      expect list_run("bob", "y", "a") == "ERR down"
-      reconnect("bob")
-    }
-
-    scenarios.wait(each(0s, 24h))
-    for run in ["x", "run0", "run1"] {
-      reconnect("ann")
-      set_free_bytes(0)
-      expect send("ann", "WITHDRAW r {run}\n") == "OK"
-    }
-  })
-}
-
-test "a disk that takes no writes, whatever is freed, refuses a removal and loses no file" {
-  with_server(() => {
-    add_five_images()
-    set_disk_fault(:full)
-    expect send("ann", "WITHDRAW r x\n") == "ERR down"
-    expect files() == images_of("x", [1, 2, 3, 4, 5])
   })
 }
 
