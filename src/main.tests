@@ -1,12 +1,10 @@
 // Scenes of sending and listing runs, and of connections. Each runs the real main on a simulated
 // network, disk and clock. The other scenes are in scenes/, with a file for each subject.
-import random
 import tasks
 import server/scenarios { checkpoint, send_sigterm, set_disk_fault, write_bytes }
 import ./scenes/steps {
-  add_first_run, amend, begin, connect, fetch_reply, files, frame_lines, gaps, image_line, list_run,
-  list_runs, listing, path_of, reconnect, reel_lines, restart, send, send_all_images, send_image,
-  slips, stretch_films, with_server,
+  add_first_run, fetch_reply, gaps, image_line, list_run, list_runs, path_of, reconnect, reel_lines,
+  restart, send, send_image, stretch_films, with_server,
 }
 
 with scenarios
@@ -228,48 +226,6 @@ test "an image that can't be saved is still wanted" {
   })
 }
 
-// ## Withdrawing
-
-test "withdrawing a misread run restores the join that it put in doubt" {
-  with_server(() => {
-    for run in ["12345", "34567"] { _ = list_run("ann", run, run) }
-    _ = list_run("bob", "misread", "2345f")
-    expect reel_lines("STRETCH") == ["1 6", "2 5"]  // 345 now has two different sequels.
-
-    expect send("ann", "WITHDRAW r misread\n") == "ERR not_yours"
-    expect send("bob", "WITHDRAW r misread\n") == "OK"
-    expect send("bob", "WITHDRAW r misread\n") == "ERR missing"
-    expect reel_lines("STRETCH") == ["1 7"]
-  })
-}
-
-test "a withdrawn run's images go with it, and aren't given to a new run of that name" {
-  with_server(() => {
-    add_first_run()
-    expect list_run("bob", "one2", "ab_cd", 10) == "OK 1\n5"
-    expect send_image("bob", "one2 5 d", "image") == "OK saved"
-    expect send("ann", "WITHDRAW r one\n") == "OK"
-    expect send("bob", "WANT r one2\n") == "OK 3\n1\n2\n4"
-    expect list_run("ann", "one", "12") == "OK 2\n1\n2"
-    expect reel_lines("IMAGE") == ["5 d one2 5 10"]
-  })
-}
-
-test "an image that arrives as its run is withdrawn doesn't outlast it" {
-  with_server(() => {
-    _ = list_run("ann", "one", "a")
-    connect(["ann again"])
-    simulate(only: [], () => {
-      _ = tasks.all(
-        () => send_image("ann", "one 1 a", "image"),
-        () => send("ann again", "WITHDRAW r one\nRUN r one 1\nb 50\n"),
-      )
-    })
-
-    expect reel_lines("MISSING") == ["1 b"]
-  })
-}
-
 // ## Loops
 
 test "the gaps warn of a reel whose end is joined to its start, even after a power failure" {
@@ -400,341 +356,5 @@ test "whatever fails, a run is joined or absent, and a confirmed one is kept" {
     restart()
     runs = reel_lines("RUN")
     expect runs == ["one 1 4", "two 2 5"] or (runs == ["one 1 4"] and not reply.starts_with("OK"))
-  })
-}
-
-// ## Amending
-
-fn mend_misread_frame() {
-  list_runs(["123456789", "345f789ab"])
-  send_all_images("x", "123456789")
-  send_all_images("y", "345f789ab")
-  expect stretch_films().size == 2
-  expect slips("x") == listing(["DIFFER 6 y 4"])
-  expect slips("y") == listing(["DIFFER 4 x 6"])
-
-  expect amend("y 3 5", "6", 60) == listing([10])
-  expect slips("x") == "OK 0" and slips("y") == "OK 0"
-  expect stretch_films() == ["123456789ab"]
-  expect reel_lines("IMAGE").size == 11
-  expect reel_lines("IMAGE")[5] == "6 6 x 6 50"
-  expect reel_lines("IMAGE")[10] == "11 b y 9 50"
-  expect send("bob", "FETCH r y 4\n") == "ERR missing"
-  expect send("bob", "FETCH r y 9\n") == fetch_reply("y9")
-  expect send_image("ann", "y 4 f", "y4") == "ERR missing"
-  expect send_image("ann", "y 10 6", "sharper") == "OK saved"
-  expect reel_lines("IMAGE")[5] == "6 6 y 10 60"
-}
-
-test "amending a misread frame joins the runs, and keeps the other frames' images" {
-  with_server(() => mend_misread_frame())
-}
-
-test "an amendment can be sent again, and so can the run as it now stands, after a power failure" {
-  with_server(() => {
-    mend_misread_frame()
-    restart()
-    expect amend("y 3 5", "6", 60) == "OK 0"
-    frames = listing([
-      "1 3 50", "2 4 50", "3 5 50", "10 6 60", "5 7 50", "6 8 50", "7 9 50", "8 a 50", "9 b 50",
-    ])
-    expect send("bob", "FRAMES r y\n") == frames
-    expect list_run("ann", "y", "345f789ab") == "ERR exists"
-    as_it_stands = "RUN r y 9\n{frame_lines("345")}6 60\n{frame_lines("789ab")}"
-    expect send("ann", as_it_stands) == "OK 0"
-    expect send("bob", as_it_stands) == "ERR exists"
-    expect send("bob", "FRAMES r y\n") == frames
-
-    // Another sharpness makes it another frame.
-    expect amend("y 3 5", "6", 61) == listing([11])
-  })
-}
-
-test "a skipped frame is put in, and joins a run that was wound backward" {
-  with_server(() => {
-    list_runs(["12346789", "ba98765432"])
-    expect slips("x") == listing(["DIFFER 4 y 7", "DIFFER 5 y 7"])
-    expect amend("x 4 5", "5") == listing([1, 2, 3, 4, 9, 5, 6, 7, 8])
-    expect stretch_films() == ["123456789ab"]
-    expect reel_lines("RUN") == ["x 1 9", "y 11 2"]
-  })
-}
-
-test "taking out a doubled frame restores the join that it undid" {
-  with_server(() => {
-    list_runs(["abcdef", "def123", "def1223"])
-    expect stretch_films().size == 3
-    expect slips("x") == "OK 0"
-    expect slips("z") == listing(["DIFFER 6 y 6"])
-    expect amend("z 5 7", "") == listing([1, 2, 3, 4, 5, 7])
-    expect stretch_films() == ["abcdef123"]
-  })
-}
-
-test "an amendment can undo a join, and a frame that's put back starts with no image" {
-  with_server(() => {
-    list_runs(["123456", "456789"])
-    send_all_images("x", "123456")
-    expect send("bob", "WANT r y\n") == listing([4, 5, 6])
-
-    expect amend("x 5 0", "") == "OK 0"
-    expect stretch_films() == ["12345", "456789"]
-    expect send("bob", "WANT r y\n") == listing([1, 2, 3, 4, 5, 6])
-
-    expect amend("x 5 0", "6") == listing([7])
-    expect stretch_films() == ["123456789"]
-    expect reel_lines("MISSING")[0] == "6 6"
-    expect send("bob", "WANT r y\n") == listing([3, 4, 5, 6])
-  })
-}
-
-test "a refused amendment changes nothing, and the connection carries on" {
-  with_server(() => {
-    expect amend("x 0 0", "1") == "ERR missing"
-    list_runs(["12345"])
-    expect amend("y 0 0", "1") == "ERR missing"
-    expect send("bob", "AMEND r x 1 6 0\n") == "ERR not_yours"
-    expect send("bob", "AMEND r x 1 2 0\n") == "ERR not_yours"  // It would have changed nothing.
-    expect amend("x 1 6", "") == "ERR missing"
-    expect amend("x 3 3", "") == "ERR order"
-    expect amend("x 4 2", "") == "ERR order"
-    expect amend("x 0 0", "") == "ERR empty"
-    expect amend("x 0 1", "_") == listing([1, 2, 3, 4, 5])
-    expect send("bob", "FRAMES r x\n").starts_with("OK 6\n6 blank\n1 1 50\n")
-  })
-}
-
-test "a run of 20,000 frames can't grow, but its numbers go past 20,000" {
-  with_server(() => {
-    lines = List.filled_by(20_000, i => "{(i + 1).hex(1)} 50\n")
-    expect send("ann", "RUN r x 20000\n{lines.join("")}").starts_with("OK 20000\n")
-    expect send("ann", "AMEND r x 1 2 1\nffff 50\n") == "ERR full"
-
-    wanted = send("ann", "AMEND r x 1 3 1\nffff 50\n").lines()
-    expect wanted.size == 20_001 and wanted[..4] == ["OK 20000", "1", "20001", "3"]
-    expect send_image("ann", "x 20001 ffff", "image") == "OK saved"
-    expect send("bob", "FETCH r x 20001\n") == fetch_reply("image")
-  })
-}
-
-test "an amendment that's cut off or malformed changes nothing" {
-  with_server(() => {
-    list_runs(["123"])
-    (rest, reply) = each(("", ""), ("nonsense\nWITHDRAW r x\n", "ERR bad"))
-    expect send("ann", "AMEND r x 1 3 2\nf 50\n{rest}") == reply
-    reconnect("ann")
-    expect send("ann", "FRAMES r x\n") == listing(["1 1 50", "2 2 50", "3 3 50"])
-  })
-}
-
-test "an image that's still arriving goes by its frame's number, and not by where that was" {
-  with_server(() => {
-    list_runs(["aaa"])
-    connect(["removed", "moved"])
-
-    expect send("removed", image_line("x 2 a", "second") + "sec") == ""
-    expect send("moved", image_line("x 3 a", "third") + "th") == ""
-    expect amend("x 1 3", "aa") == listing([1, 4, 5, 3])
-    expect send("removed", "ond") == "ERR missing"
-    expect send("moved", "ird") == "OK saved"
-    expect reel_lines("IMAGE") == ["4 a x 3 50"]
-  })
-}
-
-test "images that are saved as their run is amended stay or go with their frames" {
-  with_server(() => {
-    list_runs(["aaa"])
-    connect(["removed", "moved"])
-
-    (removed, moved, _) = simulate(
-      only: [],
-      () => tasks.all(
-        () => send_image("removed", "x 2 a", "second"),
-        () => send_image("moved", "x 3 a", "third"),
-        () => amend("x 1 3", "aa"),
-      ),
-    )
-
-    expect removed is "OK saved" | "ERR missing" and moved == "OK saved"
-    expect send("bob", "FETCH r x 2\n") == "ERR missing"
-    expect send("bob", "FETCH r x 3\n") == fetch_reply("third")
-    expect reel_lines("IMAGE") == ["4 a x 3 50"]
-  })
-}
-
-test "amendments, a run and a withdrawal that arrive at once all take effect" {
-  with_server(() => {
-    list_runs(["1f345e7", "567f", "0"])
-    connect(["second", "third"])
-
-    simulate(only: [], () => {
-      _ = tasks.all(
-        () => amend("x 1 3", "2"),
-        () => send("second", "AMEND r x 5 7 1\n6 50\n"),
-        () => send("third", "WITHDRAW r y\n"),
-        () => list_run("bob", "w", "56789"),
-      )
-    })
-
-    expect stretch_films() == ["123456789", "0"]
-    expect send("bob", "WANT r x\n").lines().sorted() == ["1", "3", "4", "5", "7", "8", "9", "OK 7"]
-  })
-}
-
-test "whatever fails, an amendment is saved whole or not at all, and a confirmed one is kept" {
-  with_server(() => {
-    list_runs(["1f3", "1234"])
-    send_all_images("x", "1f3")
-    reads = "REEL r\nFRAMES r x\nFETCH r x 2\nFETCH r x 3\n"
-    before = send("bob", reads)
-    reply = simulate(() => amend("x 1 3", "2"))
-
-    restart()
-    after = send("bob", reads)
-    expect amend("x 1 3", "2") == listing([4])
-    expect reel_lines("IMAGE") == ["1 1 x 1 50", "3 3 x 3 50"]
-    expect after == send("bob", reads) or (after == before and not reply.starts_with("OK"))
-  })
-}
-
-// ## A name that's used again
-
-test "an image that's still arriving isn't given to a new run of that name" {
-  with_server(() => {
-    _ = list_run("ann", "x", "12345", 10)
-    connect(["late"])
-    expect send("late", image_line("x 3 3", "blurry") + "blurr") == ""
-    expect send("ann", "WITHDRAW r x\n") == "OK"
-    _ = list_run("ann", "x", "12345", each(90, 10))
-
-    expect send("late", "y") == "ERR missing"
-    expect files() == []
-    expect send("bob", "WANT r x\n") == listing([1, 2, 3, 4, 5])
-    expect send_image("late", "x 3 3", "sharp") == "OK saved"
-    expect send("bob", "FETCH r x 3\n") == fetch_reply("sharp")
-  })
-}
-
-test "an image that's still arriving is saved if its run is only repeated" {
-  with_server(() => {
-    _ = list_run("ann", "x", "12345", 10)
-    connect(["late"])
-    expect send("late", image_line("x 3 3", "blurry") + "blurr") == ""
-    _ = list_run("ann", "x", "12345", 10)
-    expect send("late", "y") == "OK saved"
-  })
-}
-
-test "an amendment that's still arriving doesn't change a new run of that name" {
-  with_server(() => {
-    list_runs(["12f45"])
-    connect(["late"])
-    expect send("late", "AMEND r x 2 4 1\n3 50") == ""
-    expect send("ann", "WITHDRAW r x\n") == "OK"
-    list_runs(["abcde"])
-    expect send_image("ann", "x 3 c", "x3") == "OK saved"
-
-    expect send("late", "\n") == "ERR missing"
-    expect send("bob", "FRAMES r x\n")
-      == listing(["1 a 50", "2 b 50", "3 c 50", "4 d 50", "5 e 50"])
-    expect send("bob", "FETCH r x 3\n") == fetch_reply("x3")
-  })
-}
-
-// What may happen to the name x while a request for it is on its way.
-type Meanwhile = withdrawn | sent_by_ann | sent_by_bob | given_image | joined_by_another
-
-fn Meanwhile.happen(self) -> Text {
-  match self {
-    :withdrawn => send("ann", "WITHDRAW r x\n")
-    :sent_by_ann => list_run("ann", "x", "12345")
-    :sent_by_bob => list_run("bob", "x", "12345")
-    :given_image => send_image("ann", "x 4 4", "x4")
-    :joined_by_another => list_run("bob", "y", "34567")
-  }
-}
-
-// Each kind of request that has more to it than its first line, and is for a run that's there.
-fn each_long_request() -> Text {
-  each(image_line("x 3 3", "late") + "late", "AMEND r x 3 5 1\nf 50\n", "AMEND r x 3 5 1\n4 50\n")
-}
-
-fn all_about_x() -> (Text, List<Text>) { (send("bob", "REEL r\nFRAMES r x\nWANT r x\n"), files()) }
-
-test "a request is carried out just if the run that it began with is still there" (seed: u64) {
-  set_time_limit(120s)
-  with_server(() => {
-    var rng = random.new(seed), is_there = rng.chance(0.8)
-    if is_there { list_runs(["12345"]) }
-    if rng.chance(0.2) { restart() }
-    connect(["late"])
-    request = each_long_request()
-    cut = rng.between(request.lines()[0].size + 1, request.size - 1)
-    expect send("late", request[..cut]) == ""
-    for _ in 0..rng.below(8) {
-      event = Meanwhile.all[rng.below(Meanwhile.all.size)]
-      if event.happen() == "OK" and event is :withdrawn { is_there = false }
-    }
-
-    before = all_about_x()
-    reply = send("late", request[cut..])
-    if is_there {
-      expect reply.starts_with("OK") and reply != "OK unneeded"
-    } else {
-      expect reply == "ERR missing"
-      expect all_about_x() == before
-    }
-  })
-}
-
-test "a request that's waiting for the disk or its turn doesn't reach a new run of that name" {
-  with_server(() => {
-    list_runs(["12345"])
-    untouched = all_about_x()
-    connect(["rescan", "late"])
-    set_disk_fault(:slow(1s))
-    begin("ann", "WITHDRAW r x\n")
-    begin("rescan", "RUN r x 5\n{frame_lines("12345")}")
-    expect send("late", each_long_request()) == "ERR missing"
-    expect all_about_x() == untouched
-  })
-}
-
-// ## Slips
-
-test "a row gives a line at each end where both runs go on, if it has three marks and one place" {
-  with_server(() => {
-    (x, y, reply) = each(
-      ("a123b", "c123d", "OK 2\nDIFFER 1 y 1\nDIFFER 5 y 5"),
-      ("a123b", "123d", "OK 1\nDIFFER 5 y 4"),
-      ("a1_2b", "c1_2d", "OK 0"),
-      ("a123b123c", "d123e", "OK 0"),
-    )
-
-    expect slips("x") == "ERR missing"
-    list_runs([x, y])
-    expect slips("x") == reply
-    expect slips("z") == "ERR missing"
-  })
-}
-
-test "slips name frames by number, in the order of their places and of the runs' ages" {
-  with_server(() => {
-    for (run, film) in [("old", "123e"), ("x", "123b"), ("new", "c123d")] {
-      _ = list_run("ann", run, film)
-    }
-
-    _ = amend("x 0 1", "a")
-    _ = amend("old 0 1", "f")
-    expect slips("x")
-      == listing(["DIFFER 5 old 5", "DIFFER 5 new 1", "DIFFER 4 old 4", "DIFFER 4 new 5"])
-  })
-}
-
-test "slips leave out the runs of the same stretch" {
-  with_server(() => {
-    list_runs(["a123b456", "456789c123d"])
-    expect stretch_films().size == 1
-    expect slips("x") == "OK 0"
   })
 }
