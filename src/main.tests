@@ -2,7 +2,9 @@
 // network, disk and clock. The other scenes are in scenes/, with a file for each subject.
 import tasks
 import server/scenarios { checkpoint, send_sigterm, write_bytes }
-import ./scenes/steps { list_run, reconnect, reel_lines, restart, send, with_server }
+import ./scenes/steps {
+  checksum_of, fetch_reply, list_run, reconnect, reel_lines, restart, send, with_server,
+}
 
 with scenarios
 
@@ -123,6 +125,16 @@ test "a run that's cut off isn't kept" {
 }
 
 // ## Connections
+
+test "requests can come in one write, with lines that end in CR LF" {
+  with_server(() => {
+    run = "RUN r x 1\r\n1 50\r\n"
+    image = "IMAGE r x 1 1 2 {checksum_of("x1")}\r\nx1"
+    amendment = "AMEND r x 1 0 1\r\n2 50\r\n"
+    expect send("ann", run + image + amendment) == "OK 1\n1\nOK saved\nOK 1\n2"
+    expect send("ann", "FETCH r x 1\n") == fetch_reply("x1")
+  })
+}
 
 test "a malformed request closes the connection, and what follows it isn't run" {
   with_server(() => {

@@ -2,8 +2,9 @@
 import tasks
 import server/scenarios
 import ./steps {
-  amend, connect, fetch_reply, frame_lines, image_line, list_run, list_runs, listing, reconnect,
-  reel_lines, restart, send, send_all_images, send_image, slips, stretch_films, with_server,
+  amend, connect, fetch_reply, frame_lines, gaps, image_line, list_run, list_runs, listing,
+  reconnect, reel_lines, restart, send, send_all_images, send_image, slips, stretch_films,
+  with_server,
 }
 
 with scenarios
@@ -112,6 +113,23 @@ test "taking out a doubled frame restores the join that it undid" {
     expect slips("z") == listing(["DIFFER 6 y 6"])
     expect amend("z 5 7", "") == listing([1, 2, 3, 4, 5, 7])
     expect stretch_films() == ["abcdef123"]
+  })
+}
+
+test "one misread in a second long run makes a good run inside it loose, until it's amended" {
+  with_server(() => {
+    list_runs(["123456789", "2345"])
+    expect stretch_films() == ["123456789"]
+
+    expect list_run("ann", "z", "1234567f9").starts_with("OK")
+    expect stretch_films() == ["123456789", "2345", "1234567f9"]
+    expect gaps().lines().filter(line => line.starts_with("LOOSE"))
+      == ["LOOSE 2 BEFORE", "LOOSE 2 AFTER"]
+    expect slips("y") == "OK 0"
+    expect slips("z") == listing(["DIFFER 8 x 8"])
+
+    expect amend("z 7 9", "8").starts_with("OK")
+    expect stretch_films() == ["123456789"]
   })
 }
 

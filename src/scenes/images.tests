@@ -115,7 +115,7 @@ test "an image whose file has been damaged isn't sent" {
   })
 }
 
-// These two run many times, each with a different crash, power loss or disk fault in `simulate`.
+// This runs many times, each with a different crash, power loss or disk fault in `simulate`.
 test "whatever fails, an image is whole or still wanted, and a confirmed one is kept" {
   with_server(() => {
     _ = list_run("ann", "one", "a")

@@ -1,8 +1,34 @@
 // Reels on which frames repeat, and the warning of a loop.
 import server/scenarios
-import ./steps { gaps, list_run, list_runs, restart, send, send_image, stretch_films, with_server }
+import ./steps {
+  gaps, list_run, list_runs, listing, restart, send, send_image, slips, stretch_films, with_server,
+}
 
 with scenarios
+
+// ## With no warning
+
+test "cards that repeat in the middle of a reel hide the film between, until a run shows both" {
+  with_server(() => {
+    list_runs(["abcd123", "123789e"])
+    expect stretch_films() == ["abcd123789e"]
+    expect gaps() == listing(["SCAN 1 BEFORE 3 1", "SCAN 1 AFTER 9 11"])
+
+    expect list_run("ann", "z", "d1234561237").starts_with("OK")
+    expect stretch_films() == ["abcd123456123789e"]
+  })
+}
+
+test "a run that ends in a retake stays apart, and nothing says why" {
+  with_server(() => {
+    list_runs(["1234123456789", "2341234"])
+    expect stretch_films() == ["1234123456789", "2341234"]
+    expect not gaps().contains("LOOSE") and not gaps().contains("LOOP")
+    expect slips("x") == "OK 0" and slips("y") == "OK 0"
+  })
+}
+
+// ## Loops
 
 test "the gaps warn of a reel whose end is joined to its start, even after a power failure" {
   with_server(() => {

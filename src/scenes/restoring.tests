@@ -1,9 +1,9 @@
 // Restoring a damaged file, by sending its image again.
 import random
-import server/scenarios { set_disk_fault }
+import server/scenarios { send_sigterm, set_disk_fault, start }
 import ./steps {
   add_five_images, begin, checksum_of, connect, fetch_reply, files, image_line, images_of, list_run,
-  list_runs, path_of, restart, send, send_all_images, send_image, with_server,
+  list_runs, path_of, reconnect, restart, send, send_all_images, send_image, with_server,
 }
 
 with scenarios
@@ -34,6 +34,32 @@ test "a file that's damaged or gone is restored by sending its image again" {
     expect send_image("ann", "x 3 3", "x3") == "OK unneeded"
     expect files() == images_of("x", [1, 2, 3, 4, 5])
     expect send("bob", reads) == before
+  })
+}
+
+test "with the images folder and the reserve gone, one image restores a file that two reels share" {
+  with_server(() => {
+    list_runs(["1"])
+    expect send("bob", "RUN s y 1\na 50\n") == "OK 1\n1"
+    image_of_y = "IMAGE s y 1 a 4 {checksum_of("same")}\nsame"
+    expect send_image("ann", "x 1 1", "same") == "OK saved"
+    expect send("bob", image_of_y) == "OK saved"
+
+    send_sigterm()
+    scenarios.remove_file(path_of("same"))
+    scenarios.main_host()
+      .edit_disk(disk => { expect disk.folders.swap_remove("data/images") is not none })
+
+    scenarios.remove_file("data/reserve")
+    start([])
+    for volunteer in ["ann", "bob"] { reconnect(volunteer) }
+
+    expect send("ann", "FETCH r x 1\n") == "ERR damaged"
+    expect send("bob", image_of_y) == "OK saved"
+    expect send("ann", "FETCH r x 1\n") == fetch_reply("same")
+    expect send_image("ann", "x 1 1", "same") == "OK unneeded"
+    expect files() == ["same"]
+    expect scenarios.read_file_bytes("data/reserve") is not none
   })
 }
 

@@ -3,8 +3,8 @@ import random
 import tasks
 import server/scenarios { set_disk_fault }
 import ./steps {
-  add_first_run, begin, connect, fetch_reply, files, frame_lines, image_line, list_run, list_runs,
-  listing, reel_lines, restart, send, send_image, with_server,
+  add_first_run, amend, begin, connect, fetch_reply, files, frame_lines, gaps, image_line, list_run,
+  list_runs, listing, reel_lines, restart, send, send_image, stretch_films, with_server,
 }
 
 with scenarios
@@ -50,6 +50,26 @@ test "an image that arrives as its run is withdrawn doesn't outlast it" {
 }
 
 // ## A name that's used again
+
+test "an amended run keeps its age and numbers, but one that's withdrawn and sent again is new" {
+  with_server(() => {
+    list_runs(["123", "abc"])
+    expect amend("x 1 3", "f") == listing([1, 4, 3])
+    expect stretch_films() == ["1f3", "abc"]
+
+    expect send("ann", "WITHDRAW r x\n") == "OK"
+    expect list_run("ann", "x", "1f3") == listing([1, 2, 3])
+    expect stretch_films() == ["abc", "1f3"]
+
+    // The reel outlasts its runs.
+    for run in ["x", "y"] { expect send("ann", "WITHDRAW r {run}\n") == "OK" }
+    restart()
+    expect send("ann", "REEL r\n") == "OK 0"
+    expect gaps() == "OK 0"
+    expect send("ann", "WANT r x\n") == "ERR missing"
+    expect send("ann", "GAPS s\n") == "ERR missing"
+  })
+}
 
 test "an image that's still arriving isn't given to a new run of that name" {
   with_server(() => {
