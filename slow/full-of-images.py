@@ -4,13 +4,14 @@ import os
 import sys
 
 sys.path.insert(0, os.path.join(os.path.dirname(__file__), "..", "test"))
-from full_memory import ask_when_full, marks, on_new_server, send_with_images
+from harness import running_server, timed
+from workloads import ask_when_full, long_marks, send_with_images
 
 
 def full_of_images(count=13):
     run = "x" * 64
     for i in range(count):
-        send_with_images(f"{i:064}", run, marks(0, 20_000))
+        send_with_images(f"{i:064}", run, long_marks(0, 20_000))
     for i in range(count):
         if i % 2:
             assert ask_when_full(f"WITHDRAW {i:064} {run}") == "OK"
@@ -18,4 +19,5 @@ def full_of_images(count=13):
             assert ask_when_full(f"AMEND {i:064} {run} 1 0 0") == "OK 0"
 
 
-on_new_server(full_of_images, "256M")
+with running_server(STET_MEMORY="256M"):
+    timed(full_of_images)

@@ -10,7 +10,7 @@ import sys
 import time
 
 sys.path.insert(0, os.path.join(os.path.dirname(__file__), "..", "test"))
-from run import Client, run_request, start_server
+from harness import Client, run_request, running_server
 
 
 def scan(start, end, misread=None):
@@ -69,10 +69,7 @@ def check(reel, runs):
 
 
 random.seed(1)
-server = start_server()
-try:
+with running_server():
     named = [all_in_doubt, meeting_in_doubt, long_misfit, long_in_doubt]
     for number, make in enumerate(named + [drawn] * 6):
         check(f"{make.__name__}{number}", make())
-finally:
-    server.kill()

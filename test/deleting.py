@@ -7,24 +7,12 @@ import threading
 import time
 from concurrent.futures import ThreadPoolExecutor
 
-from run import Client, amend_request, run_request, start_server, timed
+from harness import Client, amend_request, run_request, running_server, timed
+from workloads import image_of, send_with_images
 
 
 def files():
     return os.listdir("data/images")
-
-
-def send_longest_run(reel, image_of, connections=32):
-    numbers = range(1, 20_001)
-    Client().listing(run_request(reel, "x", numbers))
-
-    def volunteer(share):
-        client = Client()
-        for number in numbers[share::connections]:
-            assert client.send_image(reel, "x", number, number, image_of(number)) == "OK saved"
-
-    with ThreadPoolExecutor(connections) as pool:
-        list(pool.map(volunteer, range(connections)))
 
 
 def ask_amid_writes(request):
@@ -41,10 +29,10 @@ def ask_amid_writes(request):
 
 
 def longest_run():
-    timed(send_longest_run, "long", lambda number: f"x{number}".encode())
+    timed(send_with_images, "long", "x", range(1, 20_001))
     assert len(files()) == 20_000
     assert timed(ask_amid_writes, amend_request("long", "x", 10_000, 0, [])) == "OK 0"
-    kept = {hashlib.sha256(f"x{number}".encode()).hexdigest() for number in range(1, 10_001)}
+    kept = {hashlib.sha256(image_of("long", number)).hexdigest() for number in range(1, 10_001)}
     assert set(files()) == kept
     assert timed(ask_amid_writes, "WITHDRAW long x") == "OK"
     assert files() == []
@@ -95,10 +83,7 @@ def fetches_that_wait_for_memory(count=24):
         assert "ERR missing" in list(replies)
 
 
-server = start_server(STET_MEMORY="128M")
-try:
+with running_server(STET_MEMORY="128M"):
     timed(longest_run)
     timed(one_image_coming_and_going)
     timed(fetches_that_wait_for_memory)
-finally:
-    server.kill()

@@ -4,7 +4,7 @@ import random
 import time
 from concurrent.futures import ThreadPoolExecutor
 
-from run import Client, run_request, start_server, timed
+from harness import Client, run_request, running_server, timed
 
 
 def fetch_together(readers, number, image):
@@ -28,8 +28,5 @@ def fetches_at_the_edge_of_memory(count=6):
         fetch_together(readers, number, image)
 
 
-server = start_server(STET_MEMORY="64M")
-try:
+with running_server(STET_MEMORY="64M"):
     timed(fetches_at_the_edge_of_memory)
-finally:
-    server.kill()

@@ -1,59 +1,18 @@
 #!/usr/bin/env python3
 """With memory full, a WITHDRAW or an AMEND with no lines works at the first try."""
-import itertools
 import os
-from concurrent.futures import ThreadPoolExecutor
 
-from run import Client, run_request, start_server, timed
-
-fillers = itertools.count()
-
-
-def marks(start, size):
-    """These have 16 digits, so they take the most room."""
-    return range((1 << 63) + start, (1 << 63) + start + size)
-
-
-def adds_run(client, reel, run, size):
-    reply = client.ask(run_request(reel, run, marks(0, size)))
-    if reply == "ERR down":
-        return False
-    assert reply == f"OK {size}", reply
-    for _ in range(size):
-        client.stream.readline()
-    return True
-
-
-def adds_reel(client):
-    return adds_run(client, f"filler{next(fillers)}", "x", 3000)
-
-
-def ask_when_full(request):
-    client = Client()
-    while adds_reel(client):
-        pass
-    return Client().ask(request)
-
-
-def send_with_images(reel, run, film, connections=32):
-    Client().listing(run_request(reel, run, film))
-
-    def volunteer(share):
-        client = Client()
-        for at in range(share, len(film), connections):
-            assert client.send_image(reel, run, at + 1, film[at], f"{reel} {at}".encode()) == "OK saved"
-
-    with ThreadPoolExecutor(connections) as pool:
-        list(pool.map(volunteer, range(connections)))
+from harness import Client, run_request, running_server, timed
+from workloads import adds_reel, adds_run, ask_when_full, long_marks, send_with_images
 
 
 def four_reels():
     client = Client()
     client.listing(run_request("big", "x", [1, 2, 3]))
     for i in range(33):
-        client.listing(run_request("big", f"run{i}", marks(2990 * i, 3000)))
+        client.listing(run_request("big", f"run{i}", long_marks(2990 * i, 3000)))
     for reel, size in ("v", 5000), ("m", 8000), ("w", 20_000):
-        send_with_images(reel, "x", marks(0, size))
+        send_with_images(reel, "x", long_marks(0, size))
 
     assert ask_when_full("WITHDRAW big x") == "OK"
     assert ask_when_full("AMEND m x 1 0 0") == "OK 0"
@@ -66,9 +25,9 @@ def four_reels():
 def largest_removals():
     """The reel, its runs, their images and their names are all as large as they may be."""
     for reel in "a" * 64, "w" * 64:
-        send_with_images(reel, "x" * 64, marks(0, 20_000))
+        send_with_images(reel, "x" * 64, long_marks(0, 20_000))
         for i in range(1, 5):
-            Client().listing(run_request(reel, f"run{i}", marks(19_997 * i, 20_000)))
+            Client().listing(run_request(reel, f"run{i}", long_marks(19_997 * i, 20_000)))
 
     assert ask_when_full(f"AMEND {'a' * 64} run4 19999 0 0") == "OK 19999"
     assert ask_when_full(f"AMEND {'a' * 64} {'x' * 64} 0 19998 0") == "OK 0"
@@ -88,18 +47,9 @@ def removals_that_take_memory():
     assert ask_when_full("WITHDRAW reel0 run0") == "OK"
 
 
-def on_new_server(check, memory="128M"):
-    os.mkdir(check.__name__)
+for check in four_reels, largest_removals, removals_that_take_memory:
+    os.mkdir(check.__name__)  # Each starts with no data.
     os.chdir(check.__name__)
-    server = start_server(STET_MEMORY=memory)
-    try:
+    with running_server(STET_MEMORY="128M"):
         timed(check)
-    finally:
-        server.kill()
-        server.wait()
     os.chdir("..")
-
-
-if __name__ == "__main__":
-    for check in four_reels, largest_removals, removals_that_take_memory:
-        on_new_server(check)

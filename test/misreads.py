@@ -1,6 +1,6 @@
 #!/usr/bin/env python3
 """A few misread frames never get ERR tangled on a reel that has no blanks or repeats."""
-from run import Client, amend_request, marks_of, positions, run_request, start_server, timed
+from harness import Client, amend_request, marks_of, positions, run_request, running_server, timed
 
 FILM = list(range(1, 3001))
 
@@ -41,10 +41,7 @@ def two_misreads(reel, withdraws):
     assert marks_of(positions(client, reel)) == FILM
 
 
-server = start_server()
-try:
+with running_server():
     timed(one_misread)
     timed(two_misreads, "amended", False)
     timed(two_misreads, "withdrawn", True)
-finally:
-    server.kill()

@@ -1,90 +1,16 @@
 #!/usr/bin/env python3
 """Runs the built server on real sockets, with a real-sized reel and at its limits."""
 import hashlib
-import itertools
 import os
 import random
-import socket
-import subprocess
 import sys
 import time
 from concurrent.futures import ThreadPoolExecutor
 
-PORT = int(os.environ["PORT"])
-TOKEN = "token-of-volunteer-ann"
-
-
-def start_server(**settings):
-    server = subprocess.Popen(
-        [os.environ["PROGRAM"], "--listen", f"127.0.0.1:{PORT}"],
-        env={**os.environ, "TOKENS": f"ann:{TOKEN}", **settings},
-        stdout=subprocess.PIPE,
-    )
-    assert server.stdout.readline().startswith(b"listening"), "the server didn't start"
-    return server
-
-
-class Client:
-    def __init__(self):
-        self.stream = socket.create_connection(("127.0.0.1", PORT), timeout=120).makefile("rwb")
-        assert self.ask(f"HELLO {TOKEN}") == "OK ann"
-
-    def read_line(self):
-        return self.stream.readline().decode().rstrip("\n")
-
-    def ask(self, request, body=b""):
-        self.stream.write(request.encode() + b"\n" + body)
-        self.stream.flush()
-        return self.read_line()
-
-    def raw_listing(self, request):
-        reply = self.ask(request)
-        assert reply.startswith("OK "), reply
-        return [self.stream.readline() for _ in range(int(reply[3:]))]
-
-    def listing(self, request):
-        return [line.decode().split() for line in self.raw_listing(request)]
-
-    def send_image(self, reel, run, number, mark, image):
-        checksum = hashlib.sha256(image).hexdigest()
-        return self.ask(f"IMAGE {reel} {run} {number} {mark:x} {len(image)} {checksum}", image)
-
-    def fetch(self, reel, run, number):
-        self.stream.write(f"FETCH {reel} {run} {number}\n".encode())
-        self.stream.flush()
-        return self.read_image()
-
-    def read_image(self):
-        _, size, checksum = self.read_line().split()
-        image = self.stream.read(int(size))
-        assert hashlib.sha256(image).hexdigest() == checksum
-        return image
-
-
-def run_request(reel, run, marks, sharpness=50):
-    """A mark of None is a blank frame."""
-    lines = ["blank" if mark is None else f"{mark:x} {sharpness}" for mark in marks]
-    return "\n".join([f"RUN {reel} {run} {len(marks)}"] + lines)
-
-
-def amend_request(reel, run, left, right, marks):
-    lines = run_request(reel, run, marks).split("\n")[1:]
-    return "\n".join([f"AMEND {reel} {run} {left} {right} {len(marks)}"] + lines)
-
-
-def new_film(size):
-    """Every tenth frame is blank."""
-    return [None if i % 10 == 9 else random.getrandbits(64) for i in range(size)]
-
-
-def positions(client, reel):
-    lines = client.listing(f"REEL {reel}")
-    assert sum(line[0] == "STRETCH" for line in lines) == 1
-    return [line for line in lines if line[0] not in ("STRETCH", "RUN")]
-
-
-def marks_of(lines):
-    return [None if line[0] == "BLANK" else int(line[2], 16) for line in lines]
+from harness import (
+    Client, amend_request, marks_of, new_film, positions, run_request, running_server, timed
+)
+from workloads import many_loops, many_readers
 
 
 def scan_census(film):
@@ -178,17 +104,6 @@ def look_alike_frames(count, size=200):
     assert marks_of(positions(client, "alike")) == film
 
 
-def many_loops(count, size=200):
-    """Every run begins and ends with the same cards, so every two of them form a loop."""
-    client = Client()
-    cards = [1, 2, 3]
-    for i in range(count):
-        client.listing(run_request("loops", f"run{i}", cards + new_film(size - 6) + cards))
-    pairs = itertools.combinations(range(1, count + 1), 2)
-    expected = [["LOOP", str(stretch), str(other)] for stretch, other in pairs]
-    assert client.listing("GAPS loops")[2 * count:] == expected
-
-
 def tangled_runs():
     """Nearly every way of lining these up fits, which is as slow as it gets."""
     client, bystander = Client(), Client()
@@ -217,15 +132,6 @@ def long_blanks():
     assert [line[0] for line in client.listing("GAPS blanks")] == ["LOOSE"] * 10
 
 
-def many_readers(requests, count=100):
-    """Their listings don't all fit in the server's memory at once, so they have to wait for it."""
-    clients = [Client() for _ in range(count)]
-    for request in requests:
-        expected = clients[0].raw_listing(request)
-        with ThreadPoolExecutor(count) as pool:
-            assert all(pool.map(lambda client: client.raw_listing(request) == expected, clients))
-
-
 def full_memory(film):
     """Once there's no memory for more runs, a real-sized reel can still be listed."""
     client = Client()
@@ -236,17 +142,9 @@ def full_memory(film):
     assert marks_of(positions(Client(), "last")) == film
 
 
-def timed(work, *arguments):
-    start = time.monotonic()
-    result = work(*arguments)
-    print(f"{work.__name__}: {time.monotonic() - start:.1f} s", flush=True)
-    return result
-
-
 def main(run_count):
     random.seed(1)
-    server = start_server()
-    try:
+    with running_server():
         film = new_film(1200)
         sharpest = timed(scan_census, film)
         timed(largest_image)
@@ -258,17 +156,12 @@ def main(run_count):
         timed(tangled_runs)
         timed(long_blanks)
 
-        server.kill()
-        server.wait()
-        server = start_server(STET_MEMORY="128M")
+    with running_server(STET_MEMORY="128M") as server:
         timed(check_census, film, sharpest)
         timed(many_readers, ["REEL long", "GAPS long"])
         timed(full_memory, new_film(5000))
         server.terminate()
         assert server.wait(20) == 0
-    finally:
-        server.kill()
 
 
-if __name__ == "__main__":
-    main(run_count=int(sys.argv[1]) if len(sys.argv) > 1 else 100)
+main(run_count=int(sys.argv[1]) if len(sys.argv) > 1 else 100)

@@ -2,9 +2,10 @@
 """SLIPS, AMEND and FRAMES on full reels, and for many volunteers at once."""
 import random
 
-from run import (
-    Client, amend_request, many_readers, marks_of, new_film, positions, run_request, start_server, timed
+from harness import (
+    Client, amend_request, marks_of, new_film, positions, run_request, running_server, timed
 )
+from workloads import many_readers
 
 
 def mend_full_reel():
@@ -51,11 +52,8 @@ def look_alike_frames():
 
 
 random.seed(1)
-server = start_server(STET_MEMORY="128M")
-try:
+with running_server(STET_MEMORY="128M"):
     timed(mend_full_reel)
     timed(few_signatures)
     timed(look_alike_frames)
     timed(many_readers, ["SLIPS chance run0", "FRAMES slips run2"], 50)
-finally:
-    server.kill()
