@@ -8,11 +8,12 @@ import server/slots
 import ./deletion
 import ./frames { FrameNumber }
 import ./image_files { Checksum, ImageFile }
+import ./limits { Name }
 import ./rejection { Rejection }
 import ./reports
 import ./room
 import ./runs { Amendment, Run, Serial }
-import ./state { database, Name, Offer, Plan, State }
+import ./state { database, Offer, Plan, State }
 
 // The images folder, and the file that keeps disk space for removals.
 pub data Paths { images: Path, reserve: Path }

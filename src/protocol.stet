@@ -2,7 +2,7 @@
 import codec
 import ./frames { blank_frame, Frame, FrameNumber, Sharpness, Signature }
 import ./image_files { Checksum, max_image_size }
-import ./state { max_frames_per_run, Name }
+import ./limits { max_frames_per_run, Name }
 
 pub type FrameCount = Int where 0 <= it <= max_frames_per_run
 type RunSize = FrameCount where it >= 1

@@ -4,8 +4,9 @@ import error
 import tasks
 import server/config
 import server/slots
+import ./limits { max_frames_per_reel }
 import ./reserve
-import ./state { database, max_frames_per_reel, Usage }
+import ./state { database, Usage }
 
 // Fails unless there's room to add an image's record, or this many frames. Call it in a `hold`.
 pub fn check(reserve_file: Path, frames: Size = 0) {

@@ -5,22 +5,12 @@ import ./assembly
 import ./frames { Frame, FrameNumber, Signature }
 import ./image_files { Checksum, ImageFile }
 import ./images { Image, Images }
+import ./limits { Name }
 import ./placement { Placement }
 import ./rejection { Rejection }
 import ./runs { Amendment, NamedRun, Run, Runs, Serial, Splice }
 import ./seams
 import ./stretch { PlacedRun, Scan, Stretch }
-
-// A real reel has a few thousand frames, so these leave room to scan one many times over.
-pub const max_frames_per_run = 20_000
-pub const max_frames_per_reel = 100_000
-const max_runs_per_reel = 500
-
-const name_characters =
-  ascii_set_where(c => c is 'a'..='z' | 'A'..='Z' | '0'..='9' | '-' | '_' | '.')
-
-// The name of a reel, or of a run within its reel.
-pub type Name = Text where 1 <= it.size <= 64 and it.bytes.all(c => name_characters.has(c))
 
 // A reel's row stays when its last run goes, so its revision never gives a serial twice.
 data Reel {
@@ -443,7 +433,7 @@ pub fn State.plan_run(self, reel: Name, name: Name, run: Run) -> Plan? {
   }
 
   scans = @scans(reel) + [run.scan(name)]
-  if not is_within_limits(scans) { fail Rejection.full }
+  if not limits.allow(scans) { fail Rejection.full }
   revision = @revision(reel)
   Plan { reel, revision, change: :add(name, Run { ..run, serial: revision + 1 }), scans }
 }
@@ -498,14 +488,8 @@ pub fn State.plan_amendment(
   // The run keeps its place among the others, and so its age.
   amended = run.spliced(splice).scan(name)
   scans = @scans(reel).map(scan => if scan.name == name { amended } else { scan })
-  if not is_within_limits(scans) { fail Rejection.full }
+  if not limits.allow(scans) { fail Rejection.full }
   Plan { reel, revision: @revision(reel), change: :amend(name, splice), scans }
-}
-
-fn is_within_limits(scans: [Scan]) -> Bool {
-  scans.size <= max_runs_per_reel
-    and scans.all(scan => scan.signatures.size <= max_frames_per_run)
-    and scans.sum(scan => scan.signatures.size) <= max_frames_per_reel
 }
 
 pub fn State.plan_withdrawal(self, volunteer: Str, reel: Name, name: Name) -> Plan {

@@ -9,10 +9,11 @@ import server/listener { Connection }
 import ./commands { Paths }
 import ./frames { Frame }
 import ./image_files
+import ./limits { Name }
 import ./protocol { FrameCount, Request }
 import ./rejection { Rejection }
 import ./runs { Amendment, Run }
-import ./state { Name, Offer }
+import ./state { Offer }
 
 const max_line_size = 512
 
