@@ -13,7 +13,7 @@ import ./rejection { Rejection }
 import ./reports
 import ./room
 import ./runs { Amendment, Run, Serial }
-import ./state { database, Offer, Plan, State }
+import ./state { database, Offer, Outcome, Plan, State }
 
 // The images folder, and the file that keeps disk space for removals.
 pub data Paths { images: Path, reserve: Path }
@@ -36,14 +36,16 @@ spec fn is_latest(saved: State) -> Bool {
   last saved_state.Database<State>.state(_) returned latest and identical(latest.value, saved)
 }
 
-// Whether the last change to a reel's runs was made, and is on disk.
+// Whether the last change to a reel's runs was made, and is on disk. A claim can't see which
+// closure `change` was given, so this picks out the changes that call `State.apply` by their
+// result's type.
 spec fn was_saved() -> Bool {
-  last saved_state.Database<State>.change<List<Checksum>?>(_, _, _) returned some(_)
+  last saved_state.Database<State>.change<Outcome>(_, _, _) returned :applied(_)
 }
 
-// Whether the last change took out these images.
+// Whether that change took out these images.
 spec fn took_out(checksums: [Checksum]) -> Bool {
-  last saved_state.Database<State>.change<List<Checksum>?>(_, _, _) returned some(taken_out)
+  last saved_state.Database<State>.change<Outcome>(_, _, _) returned :applied(taken_out)
     and taken_out == checksums
 }
 
@@ -57,7 +59,7 @@ pub fn add_run(paths: Paths, reel: Name, name: Name, run: Run) {
 
   in_turn(reel, () => {
     while database.state().plan_run(reel, name, run) is some(plan) {
-      if carry_out(paths, plan) is not none { return }
+      if carry_out(paths, plan) is :applied(_) { return }
     }
   })
 }
@@ -92,7 +94,7 @@ pub fn amend_run(
 
   in_turn(reel, () => {
     while database.state().plan_amendment(volunteer, reel, name, serial, amendment) is some(plan) {
-      if carry_out(paths, plan) is some(taken_out) {
+      if carry_out(paths, plan) is :applied(taken_out) {
         return deletion.delete_unneeded(paths.images, taken_out)
       }
     }
@@ -112,7 +114,7 @@ pub fn withdraw_run(paths: Paths, volunteer: Str, reel: Name, name: Name) {
   in_turn(reel, () => {
     loop {
       plan = database.state().plan_withdrawal(volunteer, reel, name)
-      if carry_out(paths, plan) is some(taken_out) {
+      if carry_out(paths, plan) is :applied(taken_out) {
         return deletion.delete_unneeded(paths.images, taken_out)
       }
     }
@@ -126,15 +128,14 @@ inline fn in_turn<E>(reel: Name, change: fn() fails E) {
     else fail error.other("a wait for the reel was canceled")
 }
 
-// Returns the checksums of the images that were taken out, or none if another change to the reel's
-// runs got in first. That can still happen in turn, if the request before this one was stopped
-// while its change was being saved.
-fn carry_out(paths: Paths, plan: Plan) -> List<Checksum>? {
+// Assembles the reel and saves it. Even in turn, the plan is stale if the request before this one
+// was stopped while its change was being saved. The caller then plans again.
+fn carry_out(paths: Paths, plan: Plan) -> Outcome {
   // **Rule 16.** Frames are only added once it's known that room is left for removals.
   claim before State.apply { plan.added_frames() == 0 or room.check returned _ }
 
   assembled = compute(() => plan.assembled())
-  if plan.added_frames() == 0 {
+  if plan.is_removal() {
     return room.for_removal(paths.reserve, () => {
       database.change(rules.no_caller(), (state, tx) => {
         tx.allow_when_full()

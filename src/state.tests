@@ -10,7 +10,7 @@ fn run_of(size: Size) -> Run {
 fn State.add(edit self, name: Name, run: Run) {
   plan = @plan_run("r", name, run) else return
   stretches = plan.scans.map(scan => Stretch.of_run(scan.name, scan.signatures))
-  expect @apply(Assembled { plan, stretches }) is some([])
+  expect @apply(Assembled { plan, stretches }) is :applied([])
 }
 
 test "a reel has room for 100,000 frames" {
@@ -30,7 +30,7 @@ test "a plan is refused once another has been applied" {
   var state = State {}
   stale = state.plan_run("r", "one", run_of(1)) else panic("the run is new")
   state.add("two", run_of(1))
-  expect state.apply(stale.assembled()) is none
+  expect state.apply(stale.assembled()) is :stale
 }
 
 test "the stored rule notices a run that's left out, doubled, cut short or altered" {
@@ -41,7 +41,7 @@ test "the stored rule notices a run that's left out, doubled, cut short or alter
   altered = Stretch.of_run("one", [:blank, :mark(1)])
   choices: List<List<Stretch>> = [[good], [], [good, good], [short], [altered]]
   stretches = choices[each(0..choices.size)]
-  expect state.apply(Assembled { plan, stretches }) is some([])
+  expect state.apply(Assembled { plan, stretches }) is :applied([])
   expect state.places_every_run("r") == (stretches == [good])
 }
 
@@ -63,7 +63,7 @@ fn run_from(text: Str) -> Run {
 // Adds a run that's named by its frames, and saves these stretches with it.
 fn State.add_with(edit self, text: Name, stretches: [Stretch]) {
   plan = @plan_run("r", text, run_from(text)) else panic("the run is new")
-  expect @apply(Assembled { plan, stretches }) is some([])
+  expect @apply(Assembled { plan, stretches }) is :applied([])
 }
 
 fn state_with(text: Name) -> State {
@@ -195,10 +195,10 @@ test "images that arrive while an amendment is assembled stay or go with their f
   var state = state_with("123")
   assembled = state.plan_between("123", 1, 3, run_from("f")).assembled()
   for number in 1..=3 { state.images.add("r", "123", number, image_of(50)) }
-  expect rule_broken_by(state, after => { expect after.apply(assembled) is not none }) is none
-  expect state.apply(assembled) == some([sha256.sha256("scan")])
+  expect rule_broken_by(state, after => { expect after.apply(assembled) is :applied(_) }) is none
+  expect state.apply(assembled) == :applied([sha256.sha256("scan")])
   expect [1, 2, 3, 4].filter(number => state.images.file("r", "123", number) is not none) == [1, 3]
-  expect state.apply(assembled) is none
+  expect state.apply(assembled) is :stale
 }
 
 // ## Files

@@ -12,12 +12,20 @@ pub type Plan {
   scans: List<Scan>,  // The runs that the reel will have.
 }
 
-// This is 0 just for a WITHDRAW, or an AMEND with no lines.
 pub fn Plan.added_frames(self) -> Size {
   match @change {
     :add(_, run) => run.frames.size
     :amend(_, splice) => splice.frames.size
     :withdraw(_) => 0
+  }
+}
+
+// A removal is a WITHDRAW, or an AMEND with no lines. It may use the room that room.stet keeps.
+pub fn Plan.is_removal(self) -> Bool {
+  match @change {
+    :add(_, _) => false
+    :amend(_, splice) => splice.frames.is_empty()
+    :withdraw(_) => true
   }
 }
 
@@ -126,18 +134,22 @@ pub fn Plan.assembled(self) -> Assembled {
   Assembled { plan: self, stretches: assembly.assemble(@scans) }
 }
 
-// Returns the checksums of the images that it took out. Returns none, and changes nothing, if the
-// reel's runs have changed since the plan was made.
-pub fn State.apply(edit self, assembled: Assembled) -> List<Checksum>? {
-  claim if result is not none {
+// What came of applying a plan. No other change to the store may return one, since the claims in
+// commands.stet tell this change from the others by that type.
+pub type Outcome =
+  | applied(taken_out: List<Checksum>)  // These are the checksums of the images that went.
+  | stale  // The reel's runs have changed since the plan was made, so nothing was done.
+
+pub fn State.apply(edit self, assembled: Assembled) -> Outcome {
+  claim if result is :applied(_) {
     @reels.row(assembled.plan.reel)?.stretches == some(assembled.stretches)
   }
 
-  claim if result is not none and assembled.plan.change is :add(name, run) {
+  claim if result is :applied(_) and assembled.plan.change is :add(name, run) {
     @saved_run(assembled.plan.reel, name) == run
   }
 
-  claim if result is not none and assembled.plan.change is :amend(name, splice) {
+  claim if result is :applied(_) and assembled.plan.change is :amend(name, splice) {
     @is_amended(old self, assembled.plan.reel, name, splice)
   }
 
@@ -149,7 +161,7 @@ pub fn State.apply(edit self, assembled: Assembled) -> List<Checksum>? {
   }
 
   // **Rule 12.** The file of every image that goes is among those returned.
-  claim if result is some(taken_out) {
+  claim if result is :applied(taken_out) {
     every reel: Text, name: Text, number: FrameNumber {
       if (old @images).received(reel, name, number) is some(image) {
         @images.received(reel, name, number) == image or taken_out.has(image.file.checksum)
@@ -157,10 +169,10 @@ pub fn State.apply(edit self, assembled: Assembled) -> List<Checksum>? {
     }
   }
 
-  claim if result is none { identical(self, old self) }
+  claim if result is :stale { identical(self, old self) }
 
   Assembled { plan, stretches } = assembled
-  if @revision(plan.reel) != plan.revision { return none }
+  if @revision(plan.reel) != plan.revision { return :stale }
   taken_out: List<Checksum> = match plan.change {
     :add(name, run) => {
       @runs.insert((plan.reel, name), run)
@@ -175,7 +187,7 @@ pub fn State.apply(edit self, assembled: Assembled) -> List<Checksum>? {
 
   run_names = plan.scans.map(scan => copy scan.name)
   @reels.put(plan.reel, Reel { revision: plan.revision + 1, run_names, stretches })
-  taken_out
+  :applied(taken_out)
 }
 
 // **Rule 10.** The run has been spliced, and has lost the images of just the frames that went.
