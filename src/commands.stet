@@ -9,6 +9,7 @@ import ./deletion
 import ./frames { FrameNumber }
 import ./image_files { Checksum, ImageFile }
 import ./limits { Name }
+import ./locks
 import ./rejection { Rejection }
 import ./reports
 import ./room
@@ -57,7 +58,7 @@ pub fn add_run(paths: Paths, reel: Name, name: Name, run: Run) {
   claim if succeeds { was_saved() or last State.plan_run(_, _, _, _) returned none }
   claim before slots.run_when_free(key) { key == reel }
 
-  in_turn(reel, () => {
+  locks.in_turn(reel, () => {
     while database.state().plan_run(reel, name, run) is some(plan) {
       if carry_out(paths, plan) is :applied(_) { return }
     }
@@ -92,7 +93,7 @@ pub fn amend_run(
 
   claim before slots.run_when_free(key) { key == reel }
 
-  in_turn(reel, () => {
+  locks.in_turn(reel, () => {
     while database.state().plan_amendment(volunteer, reel, name, serial, amendment) is some(plan) {
       if carry_out(paths, plan) is :applied(taken_out) {
         return deletion.delete_unneeded(paths.images, taken_out)
@@ -111,7 +112,7 @@ pub fn withdraw_run(paths: Paths, volunteer: Str, reel: Name, name: Name) {
   claim never uses image_files.remove except [deletion.delete_unneeded]
   claim before slots.run_when_free(key) { key == reel }
 
-  in_turn(reel, () => {
+  locks.in_turn(reel, () => {
     loop {
       plan = database.state().plan_withdrawal(volunteer, reel, name)
       if carry_out(paths, plan) is :applied(taken_out) {
@@ -119,13 +120,6 @@ pub fn withdraw_run(paths: Paths, volunteer: Str, reel: Name, name: Name) {
       }
     }
   })
-}
-
-// Changes to one reel's runs take turns, since each makes any other's assembly out of date. Files
-// are deleted in the turn too, so an AMEND that's sent again isn't confirmed before they've gone.
-inline fn in_turn<E>(reel: Name, change: fn() fails E) {
-  slots.run_when_free(reel, () => 1, forever, change)
-    else fail error.other("a wait for the reel was canceled")
 }
 
 // Assembles the reel and saves it. Even in turn, the plan is stale if the request before this one
@@ -144,7 +138,7 @@ fn carry_out(paths: Paths, plan: Plan) -> Outcome {
     })
   }
 
-  room.hold(() => {
+  locks.with_reserve(:together, () => {
     room.check(paths.reserve, plan.added_frames())
     database.change(rules.no_caller(), (state, _) => state.apply(assembled))
   })
@@ -191,13 +185,13 @@ pub fn add_image(paths: Paths, offer: Offer, image: [u8], checksum: Checksum) ->
   was_needed
 }
 
-// No frame needs the file until it's recorded, so it's held until then.
+// No frame needs the file until it's recorded, so its lock is held until then.
 fn save_image(paths: Paths, offer: Offer, image: [u8], checksum: Checksum) -> Bool {
   claim if succeeds {
     last saved_state.Database<State>.change<Bool>(_, _, _) returned (result)
   }
 
-  room.hold(() => deletion.hold_off(checksum, () => {
+  locks.with_reserve(:together, () => locks.with_file(checksum, :together, () => {
     file = image_files.save(paths.images, image, checksum)
     room.check(paths.reserve)
 
@@ -207,7 +201,7 @@ fn save_image(paths: Paths, offer: Offer, image: [u8], checksum: Checksum) -> Bo
 }
 
 // Returns false, and writes nothing, unless this is the frame's own image and its file is damaged
-// or gone. A removal's deletion waits for the hold, so the file can't outlast the frame.
+// or gone. A removal's deletion waits for the lock, so the file can't outlast the frame.
 fn restore_image(folder: Path, offer: Offer, image: [u8], checksum: Checksum) -> Bool {
   // **Rule 15.** `save` only writes bytes that have this checksum.
   claim before image_files.save(_, _, sum) {
@@ -220,7 +214,7 @@ fn restore_image(folder: Path, offer: Offer, image: [u8], checksum: Checksum) ->
   claim if succeeds { result == (image_files.save returned _) }
   claim if succeeds { result == (image_files.is_sound returned false) }
 
-  deletion.hold_off(checksum, () => {
+  locks.with_file(checksum, :together, () => {
     file = database.state().file_for(offer) else return false
     if file.checksum != checksum or image_files.is_sound(folder, file) { return false }
     _ = image_files.save(folder, image, checksum)
@@ -246,7 +240,7 @@ pub fn load_image(
   number: FrameNumber,
   file: ImageFile,
 ) -> List<u8> {
-  deletion.hold_off(file.checksum, () => {
+  locks.with_file(file.checksum, :together, () => {
     if find_image(reel, run, number) != file { fail Rejection.missing }
     image_files.load(folder, file)
   })

@@ -13,6 +13,7 @@ import server/slots
 import ./commands { Paths }
 import ./deletion
 import ./image_files
+import ./locks
 import ./room
 import ./state { database }
 import ./talk
@@ -24,18 +25,23 @@ claim before state.State.plan_withdrawal inside slots.run_when_free { true }
 claim before state.Plan.assembled inside slots.run_when_free { true }
 claim before state.State.apply inside slots.run_when_free { true }
 
-// There's one way to delete an image file, and it's only read, written or deleted in a file's slot.
+// There's one way to delete an image file.
 claim never uses image_files.remove except [deletion.delete_if_unneeded]
-claim before image_files.save inside slots.run_when_free_by_size { true }
-claim before state.State.add_image inside slots.run_when_free_by_size { true }
-claim before image_files.load inside slots.run_when_free_by_size { true }
-claim before image_files.remove inside slots.run_when_free_by_size { true }
 
-// The disk's reserve has a slot too, and that one won't do.
-claim before image_files.save inside deletion.with_shares { true }
-claim before state.State.add_image inside deletion.with_shares { true }
-claim before image_files.load inside deletion.with_shares { true }
-claim before image_files.remove inside deletion.with_shares { true }
+// An image is only saved, recorded, loaded or deleted under a file's lock. Each needs two claims:
+// that the lock is a file's, since the reserve's is a slot too, and that its slot has been taken.
+// They don't say which file's lock it is, or whether it's held alone.
+claim before image_files.save inside locks.with_file { true }
+claim before image_files.save inside slots.run_when_free_by_size { true }
+
+claim before state.State.add_image inside locks.with_file { true }
+claim before state.State.add_image inside slots.run_when_free_by_size { true }
+
+claim before image_files.load inside locks.with_file { true }
+claim before image_files.load inside slots.run_when_free_by_size { true }
+
+claim before image_files.remove inside locks.with_file { true }
+claim before image_files.remove inside slots.run_when_free_by_size { true }
 
 data Options is cli.Cli {
   listen: net.Address,  // where volunteers connect

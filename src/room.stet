@@ -3,12 +3,13 @@
 import error
 import tasks
 import server/config
-import server/slots
 import ./limits { max_frames_per_reel }
+import ./locks
 import ./reserve
 import ./state { database, Usage }
 
-// Fails unless there's room to add an image's record, or this many frames. Call it in a `hold`.
+// Fails unless there's room to add an image's record, or this many frames. The caller has to hold
+// the reserve's lock.
 pub fn check(reserve_file: Path, frames: Size = 0) {
   usage = database.state().usage()
   if not config.has_memory_for_growth(memory_to_keep(usage)) {
@@ -26,13 +27,13 @@ pub fn check(reserve_file: Path, frames: Size = 0) {
 
 // Makes a removal's change. If the disk is too full for it, it's given the reserve.
 pub inline fn for_removal<T>(reserve_file: Path, change: fn() -> T fails error.Error) -> T {
-  hold(() => {
+  locks.with_reserve(:together, () => {
     saved = change()
     refit(reserve_file)
     saved
   }) catch e {
     if not is_for_lack_of_disk(e) { fail e }
-    with_shares(all_shares, () => {
+    locks.with_reserve(:alone, () => {
       reserve.shrink(reserve_file, 0)
       saved = once_there_is_room(change) catch failure {
         refit(reserve_file)
@@ -78,19 +79,6 @@ inline fn once_there_is_room<T>(change: fn() -> T fails error.Error) -> T {
 }
 
 fn is_for_lack_of_disk(e: error.Error) -> Bool { e.cause is :full and e.had_no_effect() }
-
-// ## Holding
-// A write takes one share, and a removal that's using the reserve takes them all.
-
-const all_shares = 1 << 30
-
-// Runs `work` while the reserve isn't given up, so that what it writes can't take that space.
-pub inline fn hold<T, E>(work: fn() -> T fails E | error.Error) -> T { with_shares(1, work) }
-
-inline fn with_shares<T, E>(count: Size, work: fn() -> T fails E | error.Error) -> T {
-  slots.run_when_free_by_size("the reserve", count, all_shares, forever, work)
-    else fail error.other("a wait for the disk's reserve was canceled")
-}
 
 // ## How much
 
