@@ -1,6 +1,6 @@
 // Joins a reel's runs into stretches. It always starts from the separate runs, so a join that a
 // later run has put in doubt isn't made again.
-import ./gaps { Side }
+import ./ends { Side }
 import ./overlap
 import ./placement { Placement }
 import ./seams
@@ -111,7 +111,7 @@ fn next_join(stretches: [Stretch], at: Size, edit doubts: [Doubt]) -> Join? {
       return Join { earlier, later, place }
     }
 
-    least = gaps.least_overlap(stretches[owner], side, stretches)
+    least = ends.least_overlap(stretches[owner], side, stretches)
     too_few = if least is some(enough) { enough - 1 } else { stretches[owner].signatures.size }
   }
 

@@ -1,22 +1,9 @@
 // Works out where another scan would join a reel's stretches.
+import ./ends { end_of, Side }
 import ./frames { Signature }
 import ./overlap
 import ./placement { Placement }
 import ./stretch { Stretch }
-
-// The film before a stretch's first position, or after its last.
-pub table Side | word: Str {
-  before       | "BEFORE"
-  after        | "AFTER"
-}
-
-// The `size` frames at one end.
-fn end_of(signatures: [Signature], side: Side, size: Size) -> [Signature] {
-  match side {
-    :before => signatures[..size]
-    :after => signatures[signatures.size - size..]
-  }
-}
 
 // What to do about one end of a stretch. `anchor_size` is how many frames a new run should repeat
 // there, and is none if no part of the stretch will do.
@@ -37,30 +24,12 @@ pub fn advise(stretches: [Stretch], at: Size, side: Side) -> Advice {
 // The fewest frames at one end of `stretch` that a new run has to repeat to be joined there.
 // Returns none if even the whole stretch is too short, or fits in more than one place.
 fn shortest_anchor(stretch: Stretch, side: Side, stretches: [Stretch], longer_than: Size) -> Size? {
-  enough = try least_overlap(stretch, side, stretches)
+  enough = try ends.least_overlap(stretch, side, stretches)
   for size in max(enough, longer_than + 1)..=stretch.signatures.size {
     if not has_rival_fit(stretch.signatures, side, size) { return size }
   }
 
   none
-}
-
-// The fewest frames at one end of `stretch` that are long enough, and are in one place, if any are.
-pub fn least_overlap(stretch: Stretch, side: Side, stretches: [Stretch]) -> Size? {
-  if not is_anchor(stretch.signatures, stretches) { return none }
-
-  // An anchor is still one if it's made longer, so this can search by halves.
-  var too_few: Size = 0, enough = stretch.signatures.size
-  while enough - too_few > 1 {
-    size = (too_few + enough) / 2
-    if is_anchor(end_of(stretch.signatures, side, size), stretches) {
-      enough = size
-    } else {
-      too_few = size
-    }
-  }
-
-  enough
 }
 
 // Whether a run that starts with the `size` frames at one end would also fit the stretch by just
@@ -71,10 +40,6 @@ fn has_rival_fit(signatures: [Signature], side: Side, size: Size) -> Bool {
     not (0 <= place.position_of(outermost) < signatures.size)
       and overlap.is_long_enough(overlap.overlap_of(signatures, place))
   })
-}
-
-fn is_anchor(signatures: [Signature], stretches: [Stretch]) -> Bool {
-  overlap.is_long_enough(signatures) and overlap.is_in_one_place(signatures, stretches)
 }
 
 // An end of the stretch at index `stretch`, which has `shared` frames in common with another's.

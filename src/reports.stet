@@ -1,5 +1,6 @@
 // The lines of the listings that clients get. There, stretches and positions count from 1.
-import ./gaps { Side }
+import ./ends { Side }
+import ./gaps
 import ./images { Choice, Images }
 import ./loops { Loop }
 import ./runs { NamedRun, Run, Runs }
