@@ -1,6 +1,6 @@
 // Joins a reel's runs into stretches. It always starts from the separate runs, so a join that a
 // later run has put in doubt isn't made again.
-import ./ends { Side }
+import ./doubts { Doubts, overlapping_end }
 import ./overlap
 import ./placement { Placement }
 import ./seams
@@ -9,12 +9,6 @@ import ./trios { Candidate }
 
 // The stretch at index `later` goes at `place` along the one at `earlier`.
 data Join { earlier: Size, later: Size, place: Placement }
-
-// How many frames at each end of a stretch have been found to be too few for a join. One misread
-// can put most overlaps in doubt, and without this the whole reel would be searched to refuse each.
-data Doubt { before: Size = 0, after: Size = 0 }
-
-fn Doubt.covers(self, stretch: Stretch) -> Bool { max(@before, @after) == stretch.signatures.size }
 
 // `scans` is in the order that the runs arrived, and the result is in the order of each stretch's
 // earliest run.
@@ -40,7 +34,7 @@ pub fn assemble(scans: [Scan]) -> List<Stretch> {
   }
 
   var stretches = scans.map(scan => Stretch.of_run(scan.name, scan.signatures))
-  var doubts = List.filled(scans.size, Doubt {})
+  var doubts = Doubts(scans.size)
 
   // The stretches before `at` can't be joined to any other. Only growing changes that for a pair,
   // since whatever shows an overlap in two places still does after it has been joined.
@@ -66,8 +60,7 @@ pub fn assemble(scans: [Scan]) -> List<Stretch> {
         before,
         scans,
       )
-      _ = doubts.remove(join.later)
-      doubts[join.earlier] = Doubt {}
+      doubts.forget_joined(join.earlier, join.later)
       at = join.earlier
     } else {
       at += 1
@@ -77,8 +70,9 @@ pub fn assemble(scans: [Scan]) -> List<Stretch> {
   stretches.map(stretch => as_usually_wound(stretch))
 }
 
-// Finds a stretch that may be joined with the one at index `at`.
-fn next_join(stretches: [Stretch], at: Size, edit doubts: [Doubt]) -> Join? {
+// Finds a stretch that may be joined with the one at index `at`. Only `overlap.find_join` allows a
+// join. The trios and the doubts just skip pairs that it would refuse.
+fn next_join(stretches: [Stretch], at: Size, edit doubts: Doubts) -> Join? {
   claim if result is some(join) {
     join.earlier < join.later < stretches.size
       and overlap.may_join(
@@ -89,20 +83,16 @@ fn next_join(stretches: [Stretch], at: Size, edit doubts: [Doubt]) -> Join? {
       )
   }
 
-  if doubts[at].covers(stretches[at]) { return none }
+  if doubts.rule_out_stretch(at) { return none }
   own = stretches[at].signatures
   for Candidate { other, low, high } in trios.worth_lining_up(stretches, at) {
-    if doubts[other].covers(stretches[other]) { continue }
+    if doubts.rule_out_stretch(other) { continue }
     [fit] = overlap.fits_between(own, stretches[other].signatures, low, high)
         .filter(place => overlap.is_long_enough(overlap.overlap_of(own, place)))
       else continue
 
-    // The overlap is all of this stretch, or else one end of the other.
-    shared = overlap.overlap_of(own, fit).size
-    owner = if shared == own.size { at } else { other }
-    side: Side = if 0 <= fit.position_of(0) < own.size { :before } else { :after }
-    edit too_few = if side is :before { doubts[owner].before } else { doubts[owner].after }
-    if shared <= too_few { continue }
+    end = overlapping_end(stretches, at, other, fit)
+    if doubts.rule_out(end) { continue }
 
     earlier = min(at, other)
     later = max(at, other)
@@ -111,8 +101,7 @@ fn next_join(stretches: [Stretch], at: Size, edit doubts: [Doubt]) -> Join? {
       return Join { earlier, later, place }
     }
 
-    least = ends.least_overlap(stretches[owner], side, stretches)
-    too_few = if least is some(enough) { enough - 1 } else { stretches[owner].signatures.size }
+    doubts.learn(end, stretches)
   }
 
   none

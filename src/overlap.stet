@@ -160,7 +160,7 @@ pub fn is_in_one_place(overlap: [Signature], stretches: [Stretch]) -> Bool {
     invariant onward.is_inside() and backward.is_inside()
     invariant every done in stretches[..at] {
       is_seen_once_at_most(done.signatures, overlap)
-        and is_recorded(done.signatures, overlap, onward, backward)
+        and agrees_with_readings(done.signatures, overlap, onward, backward)
     }
 
     piece = stretch.signatures
@@ -206,7 +206,9 @@ fn longer(one: Reading, other: Reading) -> Reading? {
   if one.size() >= other.size() { one } else { other }
 }
 
-spec fn is_recorded(
+// Whether `piece`, wherever it has `overlap`, reads on from there as `onward` does, and back as
+// `backward` does.
+spec fn agrees_with_readings(
   piece: [Signature],
   overlap: [Signature],
   onward: Reading,
