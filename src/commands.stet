@@ -248,14 +248,6 @@ pub fn load_image(
 
 pub fn serial(reel: Name, run: Name) -> Serial? { database.state().serial(reel, run) }
 
-pub fn position_count(reel: Name) -> Int { database.state().position_count(reel) }
-
-pub fn frame_count(reel: Name) -> Int { database.state().frame_count(reel) }
-
-pub fn stretch_count(reel: Name) -> Int { database.state().stretch_count(reel) }
-
-pub fn run_size(reel: Name, run: Name) -> Int { database.state().run_size(reel, run) }
-
 pub fn list_frames(reel: Name, run: Name) -> List<Text> {
   claim before reports.frame_lines(listed) {
     last saved_state.Database<State>.state(_) returned saved

@@ -22,11 +22,15 @@ pub type Request =
     size: ImageSize,
     checksum: Checksum,
   )
+  | report(Report)
+  | fetch(reel: Name, run: Name, number: FrameNumber)
+
+// A request for one of the listings that reports.stet makes.
+pub type Report =
   | reel(Name)
   | gaps(Name)
   | slips(reel: Name, run: Name)
   | frames(reel: Name, run: Name)
-  | fetch(reel: Name, run: Name, number: FrameNumber)
 
 // Returns the token from a connection's first line.
 pub fn parse_hello(line: [u8]) -> Text? {
@@ -55,10 +59,10 @@ pub fn parse_request(line: [u8]) -> Request? {
       try ImageSize.of(try size.parse_digits(10)),
       try parse_checksum(checksum),
     )
-    ["REEL", reel] => :reel(try Name.of(reel))
-    ["GAPS", reel] => :gaps(try Name.of(reel))
-    ["SLIPS", reel, run] => :slips(try Name.of(reel), try Name.of(run))
-    ["FRAMES", reel, run] => :frames(try Name.of(reel), try Name.of(run))
+    ["REEL", reel] => :report(:reel(try Name.of(reel)))
+    ["GAPS", reel] => :report(:gaps(try Name.of(reel)))
+    ["SLIPS", reel, run] => :report(:slips(try Name.of(reel), try Name.of(run)))
+    ["FRAMES", reel, run] => :report(:frames(try Name.of(reel), try Name.of(run)))
     ["FETCH", reel, run, frame] =>
       :fetch(try Name.of(reel), try Name.of(run), try parse_frame_number(frame))
     else => none

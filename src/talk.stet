@@ -9,25 +9,13 @@ import server/listener { Connection }
 import ./commands { Paths }
 import ./frames { Frame }
 import ./image_files
-import ./limits { Name }
-import ./protocol { FrameCount, Request }
+import ./protocol { FrameCount, Report, Request }
 import ./rejection { Rejection }
+import ./report_memory
 import ./runs { Amendment, Run }
 import ./state { Offer }
 
 const max_line_size = 512
-
-// About the most memory that it takes to build each listing, for each position of the reel.
-const reel_bytes_per_position = 512
-const gaps_bytes_per_position = 192
-
-// GAPS may also have a LOOP line for every two stretches, however few positions they have.
-const gaps_bytes_per_pair = 144
-
-// FRAMES needs some for each frame of the run, and SLIPS for each of the run and of the whole reel.
-const frames_bytes_per_frame = 128
-const slips_bytes_per_own_frame = 768
-const slips_bytes_per_reel_frame = 256
 
 pub const options: listener.Options = listener.Options {
   idle_timeout: 5m,
@@ -123,10 +111,10 @@ fn respond(edit connection: Connection, volunteer: Str, paths: Paths, request: R
     who == volunteer and request == :withdraw(reel, run)
   }
 
-  claim before commands.list_reel(reel) { request == :reel(reel) }
-  claim before commands.list_gaps(reel) { request == :gaps(reel) }
-  claim before commands.list_slips(reel, run) { request == :slips(reel, run) }
-  claim before commands.list_frames(reel, run) { request == :frames(reel, run) }
+  claim before commands.list_reel(reel) { request == :report(:reel(reel)) }
+  claim before commands.list_gaps(reel) { request == :report(:gaps(reel)) }
+  claim before commands.list_slips(reel, run) { request == :report(:slips(reel, run)) }
+  claim before commands.list_frames(reel, run) { request == :report(:frames(reel, run)) }
   claim before commands.add_image(_, offer, image, checksum) {
     request is :image(reel, run, number, signature, size, sum)
       and offer == Offer { volunteer, reel, run, serial: offer.serial, number, signature }
@@ -154,9 +142,9 @@ fn respond(edit connection: Connection, volunteer: Str, paths: Paths, request: R
       :amend(_, _, _, _, _) =>
         commands.amend_run returned _ and commands.list_wanted returned (lines)
       :want(_, _) => commands.list_wanted returned (lines)
-      :reel(_) => commands.list_reel returned (lines)
-      :slips(_, _) => commands.list_slips returned (lines)
-      :frames(_, _) => commands.list_frames returned (lines)
+      :report(:reel(_)) => commands.list_reel returned (lines)
+      :report(:slips(_, _)) => commands.list_slips returned (lines)
+      :report(:frames(_, _)) => commands.list_frames returned (lines)
       else => commands.list_gaps returned (lines)
     }
   }
@@ -207,22 +195,7 @@ fn respond(edit connection: Connection, volunteer: Str, paths: Paths, request: R
       was_needed = commands.add_image(paths, offer, image, checksum)
       connection.send(if was_needed { "OK saved\n" } else { "OK unneeded\n" })
     }
-    :reel(reel) => {
-      wait_for_memory(edit connection, reel_bytes_per_position * commands.position_count(reel))
-      send_listing(edit connection, commands.list_reel(reel))
-    }
-    :gaps(reel) => {
-      wait_for_memory(edit connection, gaps_bytes(reel))
-      send_listing(edit connection, commands.list_gaps(reel))
-    }
-    :slips(reel, run) => {
-      wait_for_memory(edit connection, slips_bytes(reel, run))
-      send_listing(edit connection, commands.list_slips(reel, run))
-    }
-    :frames(reel, run) => {
-      wait_for_memory(edit connection, frames_bytes_per_frame * commands.run_size(reel, run))
-      send_listing(edit connection, commands.list_frames(reel, run))
-    }
+    :report(report) => answer_report(edit connection, report)
     :fetch(reel, run, number) => {
       file = commands.find_image(reel, run, number)
 
@@ -236,21 +209,19 @@ fn respond(edit connection: Connection, volunteer: Str, paths: Paths, request: R
   }
 }
 
-// The search for anchors has freed its memory by the time that the LOOP lines are made.
-fn gaps_bytes(reel: Name) -> Int {
-  stretch_count = commands.stretch_count(reel)
-  pair_count = stretch_count * (stretch_count - 1) / 2
-  max(gaps_bytes_per_position * commands.position_count(reel), gaps_bytes_per_pair * pair_count)
-}
-
-fn slips_bytes(reel: Name, run: Name) -> Int {
-  slips_bytes_per_own_frame * commands.run_size(reel, run)
-    + slips_bytes_per_reel_frame * commands.frame_count(reel)
-}
-
-// Once the store has filled the memory, no wait would free any, so a listing is just tried.
-fn wait_for_memory(edit connection: Connection, bytes: Int) {
+fn answer_report(edit connection: Connection, report: Report) {
+  // Once the store has filled the memory, no wait would free any, so the report is just tried.
+  bytes = report_memory.bytes_for(report)
   if config.has_memory_for_growth() { connection.reserve_memory(bytes) }
+
+  lines = match report {
+    :reel(reel) => commands.list_reel(reel)
+    :gaps(reel) => commands.list_gaps(reel)
+    :slips(reel, run) => commands.list_slips(reel, run)
+    :frames(reel, run) => commands.list_frames(reel, run)
+  }
+
+  send_listing(edit connection, lines)
 }
 
 fn send_listing(edit connection: Connection, lines: [Text]) {
