@@ -176,13 +176,13 @@ pub fn add_image(paths: Paths, offer: Offer, image: [u8], checksum: Checksum) ->
     return restore_image(paths.images, offer, image, checksum)
   }
 
-  was_needed = save_image(paths, offer, image, checksum) catch e {
+  was_recorded = save_image(paths, offer, image, checksum) catch e {
     if e is not Rejection(:checksum) { deletion.delete_unneeded(paths.images, [checksum]) }
     fail e
   }
 
-  if not was_needed { deletion.delete_unneeded(paths.images, [checksum]) }
-  was_needed
+  if not was_recorded { deletion.delete_unneeded(paths.images, [checksum]) }
+  was_recorded
 }
 
 // No frame needs the file until it's recorded, so its lock is held until then.

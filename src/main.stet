@@ -18,6 +18,19 @@ import ./room
 import ./state { database }
 import ./talk
 
+// Each command is only called for its own request, by a function whose claims say what it gets.
+claim never uses commands.add_run except [talk.answer_run]
+claim never uses commands.amend_run except [talk.answer_amend]
+claim never uses commands.withdraw_run except [talk.answer_withdraw]
+claim never uses commands.add_image except [talk.answer_image]
+claim never uses commands.serial except [talk.answer_amend, talk.answer_image]
+claim never uses commands.list_wanted except [talk.answer_want]
+claim never uses commands.list_reel except [talk.answer_report]
+claim never uses commands.list_gaps except [talk.answer_report]
+claim never uses commands.list_slips except [talk.answer_report]
+claim never uses commands.list_frames except [talk.answer_report]
+claim never uses talk.send_listing except [talk.answer_want, talk.answer_report]
+
 // A change to a reel's runs is only planned, assembled and saved once it has waited for its turn.
 claim before state.State.plan_run inside slots.run_when_free { true }
 claim before state.State.plan_amendment inside slots.run_when_free { true }

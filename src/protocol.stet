@@ -5,7 +5,7 @@ import ./image_files { Checksum, max_image_size }
 import ./limits { max_frames_per_run, Name }
 
 pub type FrameCount = Int where 0 <= it <= max_frames_per_run
-type RunSize = FrameCount where it >= 1
+pub type RunSize = FrameCount where it >= 1
 type ImageSize = Int where 1 <= it <= max_image_size
 
 // A request's first line.
@@ -14,16 +14,18 @@ pub type Request =
   | amend(reel: Name, run: Name, left: Size, right: Size, frame_count: FrameCount)
   | withdraw(reel: Name, run: Name)
   | want(reel: Name, run: Name)
-  | image(
-    reel: Name,
-    run: Name,
-    number: FrameNumber,
-    signature: Signature,
-    size: ImageSize,
-    checksum: Checksum,
-  )
+  | image(ImageLine)
   | report(Report)
   | fetch(reel: Name, run: Name, number: FrameNumber)
+
+pub data ImageLine {
+  reel: Name,
+  run: Name,
+  number: FrameNumber,
+  signature: Signature,
+  size: ImageSize,
+  checksum: Checksum,
+}
 
 // A request for one of the listings that reports.stet makes.
 pub type Report =
@@ -51,14 +53,14 @@ pub fn parse_request(line: [u8]) -> Request? {
     )
     ["WITHDRAW", reel, run] => :withdraw(try Name.of(reel), try Name.of(run))
     ["WANT", reel, run] => :want(try Name.of(reel), try Name.of(run))
-    ["IMAGE", reel, run, frame, mark, size, checksum] => :image(
-      try Name.of(reel),
-      try Name.of(run),
-      try parse_frame_number(frame),
-      try parse_mark(mark),
-      try ImageSize.of(try size.parse_digits(10)),
-      try parse_checksum(checksum),
-    )
+    ["IMAGE", reel, run, frame, mark, size, checksum] => :image(ImageLine {
+      reel: try Name.of(reel),
+      run: try Name.of(run),
+      number: try parse_frame_number(frame),
+      signature: try parse_mark(mark),
+      size: try ImageSize.of(try size.parse_digits(10)),
+      checksum: try parse_checksum(checksum),
+    })
     ["REEL", reel] => :report(:reel(try Name.of(reel)))
     ["GAPS", reel] => :report(:gaps(try Name.of(reel)))
     ["SLIPS", reel, run] => :report(:slips(try Name.of(reel), try Name.of(run)))

@@ -15,8 +15,14 @@ test "an amendment has two frame numbers or zeros, and up to 20,000 lines" {
 
 test "an image needs a frame from 1 up, a size within the limit, and a whole checksum" {
   checksum = "ab".repeat(32)
-  expect parse_request("IMAGE r a 1 f 67108864 {checksum}")
-    == some(:image("r", "a", 1, :mark(15), 64 << 20, [0xab; 32]))
+  expect parse_request("IMAGE r a 1 f 67108864 {checksum}") == some(:image(ImageLine {
+    reel: "r",
+    run: "a",
+    number: 1,
+    signature: :mark(15),
+    size: 64 << 20,
+    checksum: [0xab; 32],
+  }))
 
   rest = each("0 f 9 {checksum}", "1 f 0 {checksum}", "1 f 67108865 {checksum}", "1 f 9 abab")
   expect parse_request("IMAGE r a {rest}") is none
