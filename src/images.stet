@@ -18,8 +18,7 @@ ImageIndexes is store.Indexes<(Text, Text, Int), Image> {
 }
 
 // An image belongs to a run's frame, and not to a position, which moves as runs are joined. One
-// that has been outdone is kept, since it's needed again if that join is undone. The keys end with
-// the frame's number less one, which is its index only until the run is amended.
+// that has been outdone is kept, since it's needed again if that join is undone.
 pub type Images {
   by_frame: store.Table<(Text, Text, Int), Image, store.InMemory, ImageIndexes> = store.Table(),
 }
@@ -28,9 +27,26 @@ pub Images is store.Tables
 
 pub fn Images.new() -> Images { Images {} }
 
+// A saved key ends with the frame's number less one, and existing data needs it to stay so. That
+// isn't the frame's index once its run has been amended. Everything else here goes by the number.
+spec fn saved_key(reel: Str, run: Str, number: Int) -> (Text, Text, Int) { (reel, run, number - 1) }
+
+fn key_of(reel: Str, run: Str, number: FrameNumber) -> (Text, Text, Int) {
+  claim result == saved_key(reel, run, number)
+
+  (reel, run, number - 1)
+}
+
+// The reel, the run and the frame's number.
+fn frame_of(key: (Text, Text, Int)) -> (Str, Str, Int) {
+  claim key == saved_key(result.0, result.1, result.2)
+
+  (key.0, key.1, key.2 + 1)
+}
+
 // The image that has been received for the frame that goes by `number` in `run`.
 pub spec fn Images.received(self, reel: Str, run: Str, number: FrameNumber) -> Image? {
-  @by_frame.row((reel, run, number - 1))
+  @by_frame.row(saved_key(reel, run, number))
 }
 
 // Whether `run` has a frame that goes by `number`, and it lies at `position`.
@@ -97,7 +113,7 @@ pub fn Images.sharpest(self, saved: Runs, reel: Str, runs: [PlacedRun], position
     if not run.place.covers(position) { continue }
     number = saved.read((reel, run.name), row => row.number_at(run.place.index_at(position)))
       else panic("a stretch's runs are all stored")
-    image = @by_frame.get((reel, run.name, number - 1)) else continue
+    image = @by_frame.get(key_of(reel, run.name, number)) else continue
     if best is some(rival) and rival.sharpness >= image.sharpness { continue }
     best = Choice { run: run.name, number, sharpness: image.sharpness }
   }
@@ -124,7 +140,7 @@ pub fn Images.wants(
 pub fn Images.file(self, reel: Str, run: Str, number: FrameNumber) -> ImageFile? {
   claim result == @received(reel, run, number)?.file
 
-  @by_frame.get((reel, run, number - 1))?.file
+  @by_frame.get(key_of(reel, run, number))?.file
 }
 
 pub fn Images.count(self) -> Size { @by_frame.size() }
@@ -139,13 +155,13 @@ pub fn Images.needs_file(self, checksum: Checksum) -> Bool {
 }
 
 pub fn Images.add(edit self, reel: Str, run: Str, number: FrameNumber, image: Image) {
-  @by_frame.insert((reel, run, number - 1), image)
+  @by_frame.insert(key_of(reel, run, number), image)
 }
 
 // Returns the checksum of the image, if there was one.
 pub fn Images.remove(edit self, reel: Str, run: Str, number: FrameNumber) -> Checksum? {
   file = @file(reel, run, number)
-  @by_frame.remove((reel, run, number - 1))
+  @by_frame.remove(key_of(reel, run, number))
   file?.checksum
 }
 
@@ -184,7 +200,7 @@ pub spec fn Images.adds(
   image: Image,
 ) -> Bool {
   @received(reel, run, number) == image
-    and @by_frame.differs_only_at(before.by_frame, (reel, run, number - 1))
+    and @by_frame.differs_only_at(before.by_frame, saved_key(reel, run, number))
 }
 
 // Whether each of these images was in `before`, just as it is now.
@@ -196,15 +212,17 @@ pub spec fn Images.adds_nothing(self, before: Images) -> Bool {
 
 // Whether `rule` is true of each image that has been added since `before`.
 pub fn Images.all_added(self, before: Images, rule: fn(Str, Str, Int, Image) -> Bool) -> Bool {
-  @by_frame.all_changes(before.by_frame, ((reel, run, key), _, now) => {
-    if now is some(image) { rule(reel, run, key + 1, image) } else { true }
+  @by_frame.all_changes(before.by_frame, (key, _, now) => {
+    (reel, run, number) = frame_of(key)
+    if now is some(image) { rule(reel, run, number, image) } else { true }
   })
 }
 
 // Whether every image of `before` is still here and unchanged, unless `has_frame` is false for its
 // reel, run and number.
 pub fn Images.keeps(self, before: Images, has_frame: fn(Str, Str, Int) -> Bool) -> Bool {
-  @by_frame.all_changes(before.by_frame, ((reel, run, key), old_image, _) => {
-    old_image is none or not has_frame(reel, run, key + 1)
+  @by_frame.all_changes(before.by_frame, (key, old_image, _) => {
+    (reel, run, number) = frame_of(key)
+    old_image is none or not has_frame(reel, run, number)
   })
 }
