@@ -1,22 +1,23 @@
 # Microfilm runs joined up
 
-A TCP server that assembles a microfilm reel from volunteers' unnumbered scanning runs. A volunteer
-lists a run's frames, and the server finds where the run overlaps the others, whichever way it was
-wound. It asks only for the images that are new or sharper. It lists the joined stretches in order,
-and says where another scan would join them. If a scanner's slip has stopped a join, a volunteer can
-find it and correct just those frames. NOTES.md has the decisions behind the rules.
+This is a TCP server that assembles a microfilm reel from volunteers' scans. Each volunteer scans part
+of the reel in one sitting, which is called a *run*. The frames aren't numbered, and the film may have
+been wound backward, but the scanner gives each frame a short *signature* and says how sharp it is.
 
-## Running it
+A volunteer first sends a run's signatures. The server finds where the run overlaps the others, and
+asks only for the images that are new or sharper. Runs that are joined make a *stretch*, in which each
+frame of the film has one *position*. The server lists each stretch's positions in order, and says
+where another scan would join the stretches.
+
+## Trying it
+
+Build the server and start it, here with one volunteer, Ann. It keeps running until you stop it.
 
     stet build
     TOKENS=ann:a-long-random-token-for-ann tmp/main --listen 127.0.0.1:7000 --data data
 
-TOKENS has a `name:token` pair for each volunteer, with commas between them. Make each token from 16
-random bytes. There's no encryption, so use a tunnel across the Internet. The reels are kept in the
-`--data` folder, and their images in its images/, so back that up too. A WITHDRAW or AMEND can delete
-a file that an earlier copy of the reels still names, so copy both as they were at one moment.
-
-Here are two runs, of which the second was wound backward, and one image. In bash:
+Then run this in bash, in another terminal. It sends Monday's run of the reel `census` and one image,
+and then Friday's run, which was wound backward. Last, it asks for the reel and its gaps.
 
     exec 3<>/dev/tcp/127.0.0.1/7000
     printf '%s\n' 'HELLO a-long-random-token-for-ann' \
@@ -27,8 +28,8 @@ Here are two runs, of which the second was wound backward, and one image. In bas
       'REEL census' 'GAPS census' >&3
     timeout 1 cat <&3
 
-The second RUN is asked for its frames 1, 2 and 3, but not for the blank or the duller b2. The
-replies end with:
+The server asks for the images of Friday's frames 1, 2 and 3, but not for the blank or the duller b2.
+Its replies end with these lines:
 
     OK 9
     STRETCH 1 6
@@ -44,60 +45,8 @@ replies end with:
     SCAN 1 BEFORE 4 1
     SCAN 1 AFTER 4 6
 
-## Memory and disk
-
-There's no quota, since you choose the volunteers, so any one of them can fill the memory or the disk.
-
-- **Memory.** Every reel stays in memory, though its images don't. Allow about 25 bytes for each frame
-  of each run, 8 more once that run has been amended, and 130 for each image that's received. So a reel
-  of 3,000 frames that was scanned once takes about 470 KB, and one at the limits up to about 17 MB.
-  You can limit the server's memory with a setting such as `STET_MEMORY=2G`. The reels may use 70% of
-  it, less what's kept for removals (below).
-- **Disk.** WITHDRAW deletes the files of the run's images, and AMEND those of the frames that it
-  removes, before they reply. An image that's still arriving when its frame is taken out leaves no
-  file. One that has only been outdone by a sharper one stays. Images with the same bytes share one
-  file, even across reels, and it goes with the last of them.
-
-**The limit** is that nothing searches for files that were left behind. A crash may leave some, and so
-may a WITHDRAW or AMEND that was saved but got `ERR down` or no reply. Those that were left by a build
-which never deleted any stay too. If a file can't be deleted, the request still succeeds, and the log
-names the file.
-
-Once this build has added a run, an earlier build won't open the data.
-
-### When it's full
-
-Once the memory or the disk is full, a RUN, AMEND or IMAGE that would add a frame or an image gets
-`ERR down`, and its connection is closed. The log says why. What was saved can still be read, but if
-it's the memory that's full, a large FETCH or listing may get `ERR down` too.
-
-A *removal* is a WITHDRAW, or an AMEND with no lines. Removals still work, at the first try, on an
-otherwise idle server with 128M or more. The server keeps room for them, by refusing additions sooner.
-
-- **Memory.** It keeps the amounts below, where *names* is the most characters that any run's name and
-  its reel's have together. At 128M, with 20 such characters, that leaves room for about 900 reels of
-  3,000 frames with no images, or 100 with all of theirs. Without it, 1,400 or 200 would fit.
-
-  | Kept for | Bytes |
-  |-|-|
-  | Each frame of each run | 8, or 20 if it adds no position to its stretch |
-  | Each image | 50 + names |
-  | Assembling a reel | 80 for each frame, up to 8 MB |
-  | Taking out a run's images | 600 + 5 × names for each image, up to as many as the longest run has frames. That's 25 MB at most |
-
-- **Disk.** The file `reserve`, in the data folder, takes 80 bytes for each frame of each run, 1,000 for
-  each reel, run and image, and 2 to 11 MB more. It needs no backup. A removal that finds the disk full
-  uses that space, rewrites the store's journal to shorten it, and takes the space back. Other writes
-  wait meanwhile. That doesn't help on a disk that frees nothing when a file shrinks, as can happen
-  with snapshots.
-
-**The limit** is a start with no room left. Removals may then get `ERR down` or no reply until you help.
-
-| It was started | What to do |
-|-|-|
-| On a full disk, after a crash or a power failure | Stop it, delete `reserve`, and start it again. If the log still asks for space to copy the journal, free that much |
-| On a full disk with no `reserve`, as an earlier build leaves it | Stop it, free as much space as `reserve` takes, and start it again |
-| With its memory already full, as by an earlier build, or with a lower `STET_MEMORY` | Start it with twice the memory that it was filled with, and take out runs before you lower that |
+So the two runs make one stretch of six positions, and four of those still need an image. To add the
+film that comes after it, a volunteer should scan positions 4 to 6 again, and carry on.
 
 ## The protocol
 
@@ -122,7 +71,8 @@ amended run's numbers needn't be in order.
 The client names reels and runs, with up to 64 letters, digits, `-`, `_` and `.`. A reel's first run
 creates it. A signature is a number of up to 16 hex digits, and a sharpness is 0 to 65535, where
 higher is sharper. An image may have 64 MiB, a run 20,000 frames, and a reel 500 runs with 100,000
-frames between them. Only a run's own volunteer may send its images, amend it or withdraw it.
+frames between them. Only a run's own volunteer may send its images, amend it or withdraw it, but
+every volunteer may read every reel.
 
 | In REEL | Meaning |
 |-|-|
@@ -135,7 +85,7 @@ frames between them. Only a run's own volunteer may send its images, amend it or
 | In GAPS, where a side is `BEFORE` or `AFTER` | Meaning |
 |-|-|
 | `SCAN stretch side from to` | Scan these positions again, and carry on past that end until you've covered another stretch's SCAN positions. Either direction will do |
-| `LOOSE stretch side` | No part of this stretch will do for a join, since it has too few different frames, is all repeated elsewhere, or would fit in two ways. Cover its frames with a longer run, and withdraw it |
+| `LOOSE stretch side` | No part of this stretch will do for a join, since it has too few different frames, is all repeated elsewhere, or would fit in two ways. Try SLIPS on the reel's long runs first, since withdrawing deletes images (see Loose stretches, below) |
 | `NEAR stretch side other other-side shared` | A guess at which end comes next, from `shared` frames that weren't enough for a join |
 | `LOOP stretch other` | These two form a loop, so their order isn't to be trusted (see Loops, below). Each pair has one line, with the lower number first. These lines come last, in order of their numbers |
 
@@ -144,13 +94,6 @@ Stretch numbers and positions can change with any RUN, AMEND or WITHDRAW, and so
 src/rejection.stet explains each `ERR` word but two. `token` means that HELLO was missing or wrong.
 After `down`, or no reply, a write may or may not have been saved, and it's safe to send it again.
 The server closes the connection after `bad`, `token` and `down`, and after five idle minutes.
-
-## Restoring a damaged file
-
-If FETCH says `ERR damaged`, the run's volunteer can send that frame's IMAGE again. If it has the
-checksum that was recorded for the frame, and the file is damaged or gone, the file is put back and the
-reply is `OK saved`. No FETCH need come first, and the usual refusals apply, including `ERR checksum`.
-If the file is sound, or the checksum is another, the reply is `OK unneeded`.
 
 ## Mending a slip
 
@@ -190,7 +133,31 @@ first, and then the other frame's place.
 - A true repeat, such as a target card's frames, gives DIFFER lines too, though neither run slipped.
 - A slip in a short overlap may give no line, if there's no row that counts on either side of it.
 
-## Loops
+## Loose stretches
+
+One misread in a second long scan can make good runs inside it LOOSE, even if none of them reaches the
+misread frame. The runs x, 123456789, and y, 2345, make one stretch. Once z arrives as 1234567f9, 2345
+seems to be in two places, so all three are apart, and GAPS says that y's stretch is LOOSE.
+
+So **try SLIPS on the long runs first,** since withdrawing a run deletes its images. Here SLIPS of y
+lists nothing, but SLIPS of z lists `DIFFER 8 x 8`, and amending that frame makes one stretch again.
+If there's no slip, cover the loose stretch's frames with a longer run, and then withdraw its runs.
+
+## Repeats
+
+Frames can really occur twice on a reel. The same target cards may have been filmed in several places,
+and in a *retake*, a few pages were filmed again straight away. That leads to two limits, and GAPS
+warns of neither.
+
+- **Cards that repeat in the middle of a reel can hide film.** From the film abcd123456123789e, the
+  runs abcd123 and 123789e make one stretch, abcd123789e. GAPS names only its two ends and has no LOOP
+  line, so nobody is asked to scan 456. A scan across both sets of cards, such as d1234561237, puts
+  it right.
+- **A run that ends in a retake can stay apart.** The run 2341234 lies inside 1234123456789, but it
+  also fits before its start. They stay two stretches, with no LOOSE, LOOP or DIFFER line, and scans
+  that follow GAPS may not join them. You can withdraw the shorter run, which deletes its images.
+
+### Loops
 
 Two stretches form a loop when one of them, read in one direction, both carries on from the other's
 last frames and leads into its first. That means that one overlap, between those stretches or inside
@@ -207,6 +174,86 @@ AMEND or WITHDRAW ends the loop.
 
 **The limit** is that a repeat goes unnoticed until a run reveals it or the loop closes. Before
 bcd5678 arrives, 6789123abcd is listed with no warning.
+
+## Restoring a damaged file
+
+If FETCH says `ERR damaged`, the run's volunteer can send that frame's IMAGE again. If it has the
+checksum that was recorded for the frame, and the file is damaged or gone, the file is put back and the
+reply is `OK saved`. No FETCH need come first, and the usual refusals apply, including `ERR checksum`.
+If the file is sound, or the checksum is another, the reply is `OK unneeded`.
+
+## Operating the server
+
+TOKENS has a `name:token` pair for each volunteer, with commas between them, and nobody else can sign
+in. Make each token from 16 random bytes. There's no encryption, so use a tunnel across the Internet.
+
+The reels are kept in the `--data` folder, and their images in its images/, so back that up too. A
+WITHDRAW or AMEND can delete a file that an earlier copy of the reels still names, so copy both as they
+were at one moment. The server opens data that its older versions wrote, but an older version may not
+open the data afterward, so make a backup before you upgrade.
+
+There's no quota, since you choose the volunteers, so any one of them can fill the memory or the disk.
+
+### Memory
+
+Every reel stays in memory, though its images don't. Allow about 25 bytes for each frame of each run,
+8 more once that run has been amended, and 130 for each image that's received. So a reel of 3,000 frames
+that was scanned once takes about 470 KB, and one at the limits about 17 MB. Long names take more. With
+64 characters each for the reel and the run, an image takes about 320 bytes.
+
+You can limit the server's memory with a setting such as `STET_MEMORY=2G`. The reels may use 70% of it,
+less what's kept for removals (below). A FETCH needs free memory of twice its image's size, which leads
+to two limits.
+
+- An image can be accepted that's too large to fetch. At 128M, a 48 MiB image gets `OK saved`, but its
+  FETCH gets `ERR down`. At 256M, an idle server can send the largest, of 64 MiB.
+- When memory is short, a client that closes its sending side may get `ERR down` for a large FETCH. So
+  a client should keep that side open until it has the image.
+
+### Disk
+
+WITHDRAW deletes the files of the run's images, and AMEND those of the frames that it removes, before
+they reply. An image that's still arriving when its frame is taken out leaves no file. One that was
+saved, and has only been outdone by a sharper one, stays. Images with the same bytes share one file,
+even across reels, and it goes with the last of them.
+
+**The limit** is that nothing searches for files that were left behind. A crash may leave some, and so
+may a WITHDRAW or AMEND that was saved but got `ERR down` or no reply. If a file can't be deleted, the
+request still succeeds, and the log names the file.
+
+### When it's full
+
+Once the memory or the disk is full, a RUN, AMEND or IMAGE that would add a frame or an image gets
+`ERR down`, and its connection is closed. The log says why. What was saved can still be read, but if
+it's the memory that's full, a large FETCH or listing may get `ERR down` too.
+
+A *removal* is a WITHDRAW, or an AMEND with no lines. Removals still work, at the first try, on an
+otherwise idle server with 128M or more. The server keeps room for them, by refusing additions sooner.
+
+- **Memory.** It keeps the amounts below, where *names* is the most characters that any run's name and
+  its reel's have together. At 128M, with 20 such characters, that leaves room for about 900 reels of
+  3,000 frames with no images, or 100 with all of theirs. Without it, 1,400 or 200 would fit.
+
+  | Kept for | Bytes |
+  |-|-|
+  | Each frame of each run | 8, or 20 if it adds no position to its stretch |
+  | Each image | 50 + names |
+  | Assembling a reel | 80 for each frame, up to 8 MB |
+  | Taking out a run's images | 600 + 5 × names for each image, up to as many as the longest run has frames. That's 25 MB at most |
+
+- **Disk.** The file `reserve`, in the data folder, takes 80 bytes for each frame of each run, 1,000 for
+  each reel, run and image, and 2 to 11 MB more. It needs no backup. A removal that finds the disk full
+  uses that space, rewrites the store's journal to shorten it, and takes the space back. Other writes
+  wait meanwhile. That doesn't help on a disk that frees nothing when a file shrinks, as can happen
+  with snapshots.
+
+**The limit** is a start with no room left. Removals may then get `ERR down` or no reply until you help.
+
+| It was started | What to do |
+|-|-|
+| On a full disk, after a crash or a power failure | Stop it, delete `reserve`, and start it again. If the log still asks for space to copy the journal, free that much |
+| On a full disk, with no `reserve` in the data folder | Stop it, free as much space as `reserve` takes, and start it again |
+| With its memory already full, as when `STET_MEMORY` has been lowered | Start it with twice the memory that it was filled with, and take out runs before you lower that |
 
 ## What's proved
 
@@ -277,30 +324,41 @@ a run is amended or loaded, it's checked that no two of its frames have the same
 
 ## What's only tested
 
-- That runs which should join do, and the direction of a stretch. On drawn reels that are full of
-  repeats, all of which some run reveals, joins are compared with the true positions, with the runs
-  arriving in shuffled orders.
-- That assembly's shortcuts change no join, against a version that tries every pair, and that a few
-  misreads don't get `ERR tangled`, on reels of 500 runs with no blanks or repeats.
-- That removals work with the memory full, on the built server, and with the disk full, on a simulated
-  disk.
-- GAPS's SCAN, LOOSE and NEAR lines. On those reels, a scan that follows a SCAN line has to meet the
-  rule for joining its stretch. That it then closes the gap is tested on a reel with no repeats, and
-  isn't always so with them (NOTES.md).
-- On drawn reels with target cards at both ends, scanned all through, that a stretch in the wrong
-  order is named in a LOOP line, and that the remedy puts it right.
-- The whole server against a model that knows each frame's true position, as runs come and go and
-  the power fails.
-- SLIPS's lines, against a plain search of every two frames, on drawn reels with repeats and slips.
-- That after drawn amendments, a reel has the same stretches as a new one that's sent its runs as they
-  stand, and that new frames start with no image. FRAMES is compared with the same model.
-- Which refusal an AMEND gets, its limits, and images that arrive while it's carried out.
-- Parsing, which file an image goes in, that FETCH finds it, that a withdrawn run goes, the other
-  replies' wording, and that confirmed writes survive crashes and disk faults.
-- That the images folder holds just the files of the images that are kept, against both models, and
-  when removals race with IMAGE, FETCH and each other, or meet a full disk or a file that won't go.
-- Volunteers working at once, and that their turns come one at a time and in order.
+These are checked by tests, and aren't proved.
+
+- **Making joins.** Runs that should join do, and a stretch reads in the right direction. Joins are
+  compared with the true positions on random reels that are full of repeats, all of which some run
+  reveals, with the runs arriving in shuffled orders.
+- **Assembly's shortcuts.** They give the same joins as a version that tries every pair. A few misreads
+  don't get `ERR tangled`, on reels of 500 runs with no blanks or repeats.
+- **SCAN, LOOSE and NEAR lines.** On the random reels, a scan that follows a SCAN line has to meet the
+  rule for joining its stretch. It then closes the gap on a reel with no repeats, but doesn't always
+  with them (NOTES.md).
+- **Loops.** On random reels with target cards at both ends, scanned all through, a stretch in the
+  wrong order is named in a LOOP line, and the remedy puts it right.
+- **SLIPS.** Its lines are compared with a plain search of every two frames, on random reels with
+  repeats and slips.
+- **The whole server.** It's compared with a model that knows each frame's true position, as runs come
+  and go and the power fails.
+- **Amendments.** After random ones, a reel has the same stretches as a new one that's sent its runs
+  as they stand, and new frames start with no image. FRAMES is compared with the same model. Other
+  tests cover which refusal an AMEND gets, its limits, and images that arrive while it's carried out.
+- **The images folder.** It holds just the files of the images that are kept. That's compared with both
+  models, and tried when removals race with IMAGE, FETCH and each other, or meet a full disk or a file
+  that won't go.
+- **Running out of room.** Removals work with the memory full, on the built server, and with the disk
+  full, on a simulated disk.
+- **Working at once.** Several volunteers' requests all take effect, and their turns come one at a time
+  and in order.
+- **The rest.** Tests also cover parsing, which file an image goes in, that FETCH finds it, that a
+  withdrawn run goes, the other replies' wording, and that confirmed writes survive crashes and disk
+  faults.
 
 The scripts in test/ and slow/ run the built server at its limits, where a RUN or AMEND takes up to
 about 2 s, GAPS about 3 s, and SLIPS and FRAMES well under one. Deleting a full run's 20,000 files
 takes about 2 s.
+
+## Changing it
+
+SPEC.md is the brief, NOTES.md has the rules, and AGENTS.md says where the code and the tests are. To
+check a change, run `stet prove --thorough`, and then `stet test --thorough --scripts`.
