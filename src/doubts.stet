@@ -14,7 +14,8 @@ import ./stretch { Stretch }
 type Doubt =
   // An overlap of up to this many frames at that end won't do.
   | at_ends(before: Size, after: Size)
-  | throughout  // No overlap will do, since even the whole stretch is in doubt.
+  // No overlap will do, since even the whole stretch is in doubt.
+  | throughout
 
 const no_doubt: Doubt = :at_ends(0, 0)
 

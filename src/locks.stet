@@ -20,8 +20,8 @@ pub inline fn in_turn<E>(reel: Name, change: fn() fails E) {
     else fail error.other("a wait for the reel was canceled")
 }
 
-// Writes hold this together. A removal holds it alone while it uses the reserve's space, so that no
-// other write can take that space.
+// Additions and removals hold this together. A removal holds it alone while it uses the reserve's
+// space, so that none of the others can take that space. Restoring a file doesn't take this lock.
 pub inline fn with_reserve<T, E>(hold: Hold, work: fn() -> T fails E | error.Error) -> T {
   with_lock("the reserve", hold, work)
     else fail error.other("a wait for the disk's reserve was canceled")
@@ -36,8 +36,7 @@ pub inline fn with_file<T: Owned, E>(checksum: Checksum, hold: Hold, work: fn() 
 
 const all_shares = 1 << 30
 
-// Any number of requests may hold a lock together. One that holds it alone waits for all the
-// others.
+// Any number of requests may hold a lock together. To hold it alone, one takes all its shares.
 pub table Hold | shares: Size {
   together     | 1
   alone        | all_shares
